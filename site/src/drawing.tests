@@ -1,0 +1,30 @@
+import ./helpers { box, line, point, solid }
+
+test "a flat stroke is all at one depth" {
+  expect box(100, 100, 500, 300, depth: -120).depth_range() == (-120, -120)
+}
+
+test "leaning brings the right side, or the bottom, nearer" {
+  across = Stroke { ..box(100, 100, 500, 300), lean_across: 50 }
+  expect across.pane().depth_at(Vector { x: 500.0, y: 100.0 }) == 200.0
+  expect across.depth_range() == (0, 200)
+  down = Stroke { ..box(100, 100, 500, 300), lean_down: 50 }
+  expect down.pane().depth_at(Vector { x: 100.0, y: 300.0 }) == 150.0
+}
+
+test "a stroke leans only as far as there's room" {
+  wide = Stroke { ..line(point(0, 0), point(1600, 0), depth: 300), lean_across: 100 }
+  expect wide.depth_range() == (200, 400)
+}
+
+test "no stroke reaches beyond the largest radius" (stroke: Stroke) {
+  (farthest, nearest) = stroke.depth_range()
+  expect -400 <= farthest <= nearest <= 400
+}
+
+test "making a stroke solid closes it, unless it has no inside" {
+  bend = Stroke { name: "Bend", points: [point(0, 0), point(90, 0), point(90, 90)] }
+  expect bend.path().size == 3
+  expect solid(bend).path().last() == point(0, 0)
+  expect not solid(line(point(0, 0), point(90, 0))).is_loop()
+}

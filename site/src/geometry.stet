@@ -1,0 +1,62 @@
+// Places on the plate. Every length in the rules is in tenths of a millimeter, and y points down.
+import json { Json }
+
+pub const per_mm = 10
+pub const plate_width = 1600
+pub const plate_height = 1200
+
+// A place that's on the plate. These are whole numbers, so that rules about them are exact.
+pub data Point is Json { x: Int, y: Int } where 0 <= x <= plate_width and 0 <= y <= plate_height
+
+// A place or a movement that may have fractions, and may be off the plate.
+pub data Vector { x: F64 = 0.0, y: F64 = 0.0 }
+pub Vector is vector
+
+pub fn Point.vector(self) -> Vector { Vector { x: F64(@x), y: F64(@y) } }
+
+pub fn Vector.length(self) -> F64 { (@x * @x + @y * @y).sqrt() }
+pub fn Vector.dot(self, other: Vector) -> F64 { @x * other.x + @y * other.y }
+
+pub fn Vector.is_on_plate(self) -> Bool {
+  0.0 <= @x <= F64(plate_width) and 0.0 <= @y <= F64(plate_height)
+}
+
+pub fn Vector.nearest_point(self) -> Point {
+  Point {
+    x: @x.round().to_int_clamped(0, plate_width),
+    y: @y.round().to_int_clamped(0, plate_height),
+  }
+}
+
+pub fn Vector.distance_to_segment(self, from: Vector, to: Vector) -> F64 {
+  along = to - from
+  if along.length() == 0.0 { return (self - from).length() }
+  share = ((self - from).dot(along) / along.dot(along)).clamp(0.0, 1.0)
+  (self - (from + along * share)).length()
+}
+
+// The smallest upright rectangle that holds some points.
+pub data Bounds { left: Int, top: Int, right: Int, bottom: Int }
+
+pub fn Bounds.around(points: [Point]) -> Bounds {
+  require points.size > 0
+
+  var bounds = Bounds { left: plate_width, top: plate_height, right: 0, bottom: 0 }
+  for point in points {
+    bounds.left = min(bounds.left, point.x)
+    bounds.top = min(bounds.top, point.y)
+    bounds.right = max(bounds.right, point.x)
+    bounds.bottom = max(bounds.bottom, point.y)
+  }
+
+  bounds
+}
+
+pub fn Bounds.middle(self) -> Vector {
+  Vector { x: F64(@left + @right) / 2.0, y: F64(@top + @bottom) / 2.0 }
+}
+
+// A length as a number of millimeters, such as "12" or "7.5".
+pub fn in_mm(length: Int) -> Text {
+  (F64(length) / F64(per_mm)).to_fixed(if length % per_mm == 0 { 0 } else { 1 })
+}
