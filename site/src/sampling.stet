@@ -1,0 +1,87 @@
+// Picks the points of a stroke that may each become a scratch: its corners, and plain points that
+// are evenly spaced between them.
+import ./drawing { Pane, Stroke, max_radius }
+import ./geometry { Point, Vector }
+
+// A stroke has a corner wherever it turns by more than this.
+const corner_degrees = 38.0
+
+// The spacing is the distance between neighboring points of a stroke.
+pub table Detail | title: Str | spacing: Int {
+  fine           | "Fine"     | 10
+  medium         | "Medium"   | 20
+  by_hand        | "By hand"  | 40
+}
+
+// A point's depth is the radius of its arc, so it can't be zero.
+pub type Depth = Int where -max_radius <= it <= max_radius and it != 0
+
+pub data Sample {
+  at: Point,
+  depth: Depth,
+  is_corner: Bool = false,
+  // Plain points of a higher rank are given up later, so that a crowded line thins out evenly.
+  rank: Int = 0,
+}
+
+pub fn sample(stroke: Stroke, detail: Detail) -> List<Sample> {
+  (pane, path) = (stroke.pane(), stroke.path())
+  var samples = List<Sample>(), start = 0
+  for i in 0..path.size {
+    if i > 0 and i < path.size - 1 and not is_corner(stroke, i) { continue }
+    for step, place in spaced_along(path[start..=i], detail.spacing) {
+      samples.push(Sample { ..on_pane(pane, place), rank: rank_of(step + 1) })
+    }
+
+    // A loop's path ends at its first point, which has been sampled already.
+    if i < stroke.points.size {
+      samples.push(Sample { ..on_pane(pane, path[i]), is_corner: is_corner(stroke, i) })
+    }
+
+    start = i
+  }
+
+  samples
+}
+
+// The ends of an open stroke count as corners, since losing one would shorten it.
+fn is_corner(stroke: Stroke, index: Int) -> Bool {
+  count = stroke.points.size
+  if not stroke.is_loop() and (index == 0 or index == count - 1) { return true }
+  here = stroke.points[index].vector()
+  arriving = here - stroke.points[(index + count - 1) % count].vector()
+  leaving = stroke.points[(index + 1) % count].vector() - here
+  arriving.dot(leaving) < corner_degrees.to_radians().cos() * arriving.length() * leaving.length()
+}
+
+fn on_pane(pane: Pane, at: Point) -> Sample {
+  depth = pane.depth_at(at.vector()).round().to_int() else panic("a pane's depths are finite")
+  Sample { at, depth: if depth == 0 { 1 } else { depth } }
+}
+
+// Every fourth point outranks every second one, which outranks the rest.
+fn rank_of(step: Int) -> Int {
+  if step % 4 == 0 { 2 } else if step % 2 == 0 { 1 } else { 0 }
+}
+
+// The places that cut a path into equal lengths of about `spacing`, leaving out its two ends.
+fn spaced_along(path: [Point], spacing: Int) -> List<Point> {
+  var length = 0.0
+  for i in 1..path.size { length += (path[i].vector() - path[i - 1].vector()).length() }
+  parts = (length / F64(spacing)).round().to_int_clamped(low: 1)
+  step = length / F64(parts)
+
+  var places = List<Point>(), walked = 0.0
+  for i in 1..path.size {
+    from = path[i - 1].vector()
+    along: Vector = path[i].vector() - from
+    while places.size < parts - 1 and F64(places.size + 1) * step <= walked + along.length() {
+      share = (F64(places.size + 1) * step - walked) / along.length()
+      places.push((from + along * share).nearest_point())
+    }
+
+    walked += along.length()
+  }
+
+  places
+}
