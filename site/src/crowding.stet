@@ -1,0 +1,103 @@
+// Thins out the places where too many scratches would run together. The plate is divided into
+// square patches, and each has room for only so many points.
+import ./sampling { Detail, Sample }
+
+pub const patch_room = 10
+
+type Patch = (Int, Int)
+
+// A patch is four points wide, so that two lines can cross in it without losing any.
+fn patch_of(sample: Sample, detail: Detail) -> Patch {
+  side = 4 * detail.spacing
+  (sample.at.x / side, sample.at.y / side)
+}
+
+// Where strokes meet or run along each other at one depth, their points would make the same scratch
+// twice over, so those count as one point.
+fn coincide(a: Sample, b: Sample, detail: Detail) -> Bool {
+  reach = detail.spacing / 3
+  (a.at.x - b.at.x).abs() <= reach
+    and (a.at.y - b.at.y).abs() <= reach
+    and (a.depth - b.depth).abs() <= reach
+}
+
+spec fn in_patch(samples: [Sample], patch: Patch, detail: Detail) -> [Sample] {
+  samples.filter(sample => patch_of(sample, detail) == patch)
+}
+
+// A point is either kept, or has another in its place, or is in a patch that's full.
+spec fn is_accounted_for(sample: Sample, kept: [Sample], detail: Detail) -> Bool {
+  neighbors = in_patch(kept, patch_of(sample, detail), detail)
+  neighbors.size == patch_room or neighbors.any(it => coincide(it, sample, detail))
+}
+
+// Returns the samples that there's room for. Corners have the first claim on it, and then the
+// samples that come earlier.
+pub fn thin(samples: [Sample], detail: Detail) -> List<Sample> {
+  // Nothing is made up or repeated, and no patch is overfull.
+  claim every kept in result { samples.has(kept) }
+  claim every i in 0..result.size {
+    every j in 0..i { result[i] != result[j] }
+  }
+
+  claim every patch: Patch { in_patch(result, patch, detail).size <= patch_room }
+
+  // No point is lost without a reason.
+  claim every sample in samples { is_accounted_for(sample, result, detail) }
+
+  // A plain point is never the reason that a corner is lost.
+  claim every sample in samples {
+    if sample.is_corner {
+      is_accounted_for(sample, result.filter(it => it.is_corner), detail)
+    }
+  }
+
+  var crowd = Crowd { detail }
+  for i, sample in samples {
+    invariant crowd.detail == detail
+    invariant every kept in crowd.kept { kept.is_corner and samples.has(kept) }
+    invariant every seen in samples[..i] {
+      if seen.is_corner { is_accounted_for(seen, crowd.kept, detail) }
+    }
+
+    if sample.is_corner { crowd.admit(sample) }
+  }
+
+  spec corners = crowd.kept
+  for i, sample in samples {
+    invariant crowd.detail == detail and crowd.kept.filter(it => it.is_corner) == corners
+    invariant every kept in crowd.kept { samples.has(kept) }
+    invariant every j, seen in samples {
+      if seen.is_corner or j < i { is_accounted_for(seen, crowd.kept, detail) }
+    }
+
+    if not sample.is_corner { crowd.admit(sample) }
+  }
+
+  crowd.kept
+}
+
+// The points that have been kept so far, with an index to find those in one patch.
+type Crowd { detail: Detail, kept: List<Sample> = [], patches: Map<Patch, List<Sample>> = Map() }
+  claim every patch: Patch {
+    (@patches.get(patch) else []) == in_patch(@kept, patch, @detail)
+  }
+  claim every patch: Patch { in_patch(@kept, patch, @detail).size <= patch_room }
+  claim every i in 0..@kept.size {
+    every j in 0..i { @kept[i] != @kept[j] }
+  }
+
+fn Crowd.admit(edit self, sample: Sample) {
+  claim @detail == old @detail
+  claim @kept == old @kept or @kept == old @kept + [sample]
+  claim is_accounted_for(sample, @kept, @detail)
+  claim every other: Sample {
+    if is_accounted_for(other, old @kept, @detail) { is_accounted_for(other, @kept, @detail) }
+  }
+
+  detail = @detail
+  edit neighbors = @patches.get_or_insert(patch_of(sample, detail), [])
+  if neighbors.size >= patch_room or neighbors.any(it => coincide(it, sample, detail)) { return }
+  neighbors.push(sample)
+  @kept.push(sample)
+}

@@ -1,0 +1,29 @@
+import ./helpers { point }
+
+// Points at the same spot and different depths, which crowd their patch without coinciding.
+fn stack(count: Int, x: Int, is_corner: Bool) -> List<Sample> {
+  List.filled_by(count, i => Sample { at: point(x, 40), depth: 10 + 10 * i, is_corner })
+}
+
+test "a crowded patch keeps its corners, even those that were drawn last" {
+  kept = thin(stack(30, 10, false) + stack(4, 60, true), :medium)
+  expect kept == stack(4, 60, true) + stack(6, 10, false)
+}
+
+test "a patch that has too many corners keeps no plain point" {
+  expect thin(stack(3, 10, false) + stack(12, 60, true), :medium) == stack(10, 60, true)
+}
+
+test "a full patch costs the next one nothing" {
+  kept = thin(stack(12, 79, true) + stack(3, 80, false), :medium)
+  expect kept == stack(10, 79, true) + stack(3, 80, false)
+}
+
+test "a plain point gives way to a corner in the same place, but not to one at another depth" {
+  plain = Sample { at: point(40, 40), depth: 100 }
+  corner = Sample { at: point(46, 34), depth: 106, is_corner: true }
+  expect thin([plain, corner], :medium) == [corner]
+  expect thin([plain, Sample { ..corner, depth: 107 }], :medium).size == 2
+  expect thin([plain, Sample { ..corner, at: point(47, 40) }], :medium).size == 2
+  expect thin([plain, Sample { ..corner, at: point(40, 33) }], :medium).size == 2
+}
