@@ -1,0 +1,33 @@
+// What a solid shape hides.
+import ./drawing { Drawing, Pane, Stroke }
+import ./light { Notch }
+import ./region { Region }
+import ./sampling { Sample }
+
+// A solid has to be more than this much nearer than a point to hide it. Otherwise rounding would
+// let a shape hide its own outline, or that of a shape that shares an edge with it.
+const clearance = 5.0
+
+pub type Solid { pane: Pane, inside: Region }
+
+pub fn solids_in(drawing: Drawing) -> List<Solid> {
+  drawing.strokes.filter(it => it.is_solid and it.can_be_solid()).map(it => Solid(it))
+}
+
+fn Solid.new(stroke: Stroke) -> Solid {
+  Solid { pane: stroke.pane(), inside: Region(stroke.path()) }
+}
+
+// A pane never turns edge-on, so a point that's behind it is behind it for every bearing.
+pub fn Solid.is_nearer_than(self, sample: Sample) -> Bool {
+  @pane.depth_at(sample.at.vector()) > F64(sample.depth) + clearance
+}
+
+// Whether the solid appears over the place where the point's glint would be.
+pub fn Solid.covers(self, sample: Sample, notch: Notch) -> Bool {
+  // This follows the line of sight from the point to where it meets the pane.
+  slide = light.slide_at(notch)
+  gap = @pane.depth_at(sample.at.vector()) - F64(sample.depth)
+  meeting = sample.at.vector() - slide * (gap / (1.0 + @pane.slope.dot(slide)))
+  @inside.contains(meeting.x.round().to_int_clamped(), meeting.y.round().to_int_clamped())
+}
