@@ -14,10 +14,6 @@ pub const max_bearing = 40
 // The candle's bearing to the nearest degree, clockwise from the top of the plate.
 pub type Notch = Int where -max_bearing <= it <= max_bearing
 
-pub fn nearest_notch(bearing: F64) -> Notch {
-  bearing.round().to_int_clamped(-max_bearing, max_bearing)
-}
-
 // How far a glint has slid from its point, for each unit of the point's depth.
 pub fn slide(bearing: F64) -> Vector {
   angle = bearing.to_radians()

@@ -21,11 +21,10 @@ pub fn Region.new(path: [Point]) -> Region {
 }
 
 // A place is inside if the outline winds around it, so a loop that overlaps itself has no holes.
-pub fn Region.contains(self, x: Int, y: Int) -> Bool {
-  claim result == (@edges.sum(edge => edge.winding(x, y)) != 0)
+pub fn Region.contains(self, place: Point) -> Bool {
+  claim result == (@edges.sum(edge => edge.winding(place)) != 0)
 
-  if not (0 <= y <= plate_height) { return false }
-  @bands[y / band_height].sum(edge => edge.winding(x, y)) != 0
+  @bands[place.y / band_height].sum(edge => edge.winding(place)) != 0
 }
 
 fn Edge.meets(self, band: Int) -> Bool {
@@ -33,7 +32,8 @@ fn Edge.meets(self, band: Int) -> Bool {
 }
 
 // An edge that passes to the right of the place counts 1 going down, and -1 going up.
-fn Edge.winding(self, x: Int, y: Int) -> Int {
+fn Edge.winding(self, place: Point) -> Int {
+  (x, y) = (place.x, place.y)
   side = (@to.x - @from.x) * (y - @from.y) - (x - @from.x) * (@to.y - @from.y)
   if @from.y <= y < @to.y and side > 0 { return 1 }
   if @to.y <= y < @from.y and side < 0 { return -1 }

@@ -29,5 +29,5 @@ pub fn Solid.covers(self, sample: Sample, notch: Notch) -> Bool {
   slide = light.slide_at(notch)
   gap = @pane.depth_at(sample.at.vector()) - F64(sample.depth)
   meeting = sample.at.vector() - slide * (gap / (1.0 + @pane.slope.dot(slide)))
-  @inside.contains(meeting.x.round().to_int_clamped(), meeting.y.round().to_int_clamped())
+  meeting.is_on_plate() and @inside.contains(meeting.nearest_point())
 }

@@ -1,0 +1,70 @@
+// Turns a drawing into scratches, and finds the glints that a candle makes on them.
+import ./arcs { Arc, Span }
+import ./crowding
+import ./drawing { Drawing }
+import ./light { Notch }
+import ./sampling { Detail, Sample }
+import ./solids
+
+pub data Plate {
+  arcs: List<Arc> = [],
+  // How many samples there was no room for.
+  crowded_out: Int = 0,
+}
+
+pub fn etch(drawing: Drawing, detail: Detail) -> Plate {
+  // Each point that there's room for has exactly one arc, and there are no other arcs.
+  claim result.arcs.map(arc => arc.sample) == crowding.thin(candidates(drawing, detail), detail)
+  claim every i in 0..result.arcs.size {
+    every j in 0..i { result.arcs[i].sample != result.arcs[j].sample }
+  }
+
+  // An arc is cut away just where it would leave the plate, or a nearer solid would hide its glint.
+  claim every arc in result.arcs {
+    every notch: Notch {
+      arcs.is_scratched(arc.spans, notch)
+        == arcs.should_show(arc.sample, solids.solids_in(drawing), notch)
+    }
+  }
+
+  samples = candidates(drawing, detail)
+  kept = crowding.thin(samples, detail)
+  in_the_way = solids.solids_in(drawing)
+  Plate { arcs: kept.map(sample => Arc(sample, in_the_way)), crowded_out: samples.size - kept.size }
+}
+
+fn candidates(drawing: Drawing, detail: Detail) -> List<Sample> {
+  drawing.strokes.flat_map(stroke => sampling.sample(stroke, detail)).sorted_by(it => -it.rank)
+}
+
+// A glint is known by its arc's position in the plate, and the piece of that arc that it's on.
+pub data Glint { arc: Size, span: Span }
+
+pub fn Plate.glints(self, bearing: F64) -> List<Glint> {
+  // A glint is always on a piece that was scratched.
+  claim every glint in result {
+    glint.arc < @arcs.size
+      and @arcs[glint.arc].spans.has(glint.span)
+      and glint.span.start() <= bearing < glint.span.end()
+  }
+
+  // An arc has one glint if it's scratched at this bearing, and never two.
+  claim every i, arc in @arcs {
+    result.count(glint => glint.arc == i) == if arc.span_at(bearing) is none { 0 } else { 1 }
+  }
+
+  var glints = List<Glint>()
+  for i, arc in @arcs {
+    if arc.span_at(bearing) is some(span) { glints.push(Glint { arc: i, span }) }
+  }
+
+  glints
+}
+
+// The arcs that have lost some of their length, but not all.
+pub fn Plate.trimmed_count(self) -> Int {
+  whole = Span { first: -light.max_bearing, last: light.max_bearing }
+  @arcs.count(arc => not arc.spans.is_empty() and arc.spans[0] != whole)
+}
+
+pub fn Plate.scratched_count(self) -> Int { @arcs.count(arc => not arc.spans.is_empty()) }

@@ -1,0 +1,76 @@
+import ./drawing { Lean, Stroke, StrokeDepth }
+import ./geometry { Point, Vector }
+import ./helpers { box, line, point, solid }
+
+test "a blank drawing has no scratches and no glints" {
+  expect etch(Drawing {}, :fine) == Plate {} and Plate {}.glints(0.0).is_empty()
+}
+
+test "a line that's drawn twice is scratched once" {
+  stroke = line(point(400, 600), point(600, 600))
+  plate = etch(Drawing { strokes: [stroke, stroke] }, :medium)
+  expect plate.arcs.size == 11 and plate.crowded_out == 11 and plate.glints(12.3).size == 11
+}
+
+test "a solid hides a line behind it, but not one in front, whichever was drawn first" {
+  wall = solid(box(710, 400, 890, 800, depth: 0))
+  for (depth, showing) in [(-10, 12), (10, 21)] {
+    wire = line(point(600, 610), point(1000, 610), depth)
+    for strokes in [[wall, wire], [wire, wall]] {
+      plate = etch(Drawing { strokes: strokes.map(it => it) }, :medium)
+      expect plate.glints(0.0).count(it => plate.arcs[it.arc].sample.depth == depth) == showing
+    }
+  }
+}
+
+test "a pile of lines thins out evenly, and keeps all their ends" {
+  strokes = List.filled_by(5, i => line(point(400, 600), point(1200, 600), depth: 50 + 50 * i))
+  samples = etch(Drawing { strokes }, :medium).arcs.map(arc => arc.sample)
+  expect samples.count(it => it.is_corner) == 10
+  for stroke in strokes {
+    own = samples.filter(it => it.depth == stroke.depth).map(it => it.at.x).sorted()
+    expect own == List.filled_by(21, i => 400 + 40 * i)
+  }
+}
+
+// The model works the other way from the code. It moves each corner of the solid to where its own
+// glint would be, and asks whether the point's glint is inside that triangle.
+fn seen_at(place: Vector, depth: F64, bearing: Int) -> Vector {
+  angle = F64(bearing).to_radians()
+  Vector { x: place.x - depth * angle.sin(), y: place.y - depth + depth * angle.cos() }
+}
+
+fn is_right_of(from: Vector, to: Vector, place: Vector) -> Bool {
+  (to.x - from.x) * (place.y - from.y) > (to.y - from.y) * (place.x - from.x)
+}
+
+// A place in the middle of the plate, from which no arc reaches the edge.
+fn inner(x: u8, y: u8) -> Point { point(400 + 3 * Int(x), 200 + 3 * Int(y)) }
+
+test "trimming agrees with a picture of the solid from each bearing" (
+  places: [u8; 10],
+  depth: StrokeDepth,
+  wire_depth: StrokeDepth,
+  lean_across: Lean,
+  lean_down: Lean,
+) {
+  points = List.filled_by(3, i => inner(places[2 * i], places[2 * i + 1]))
+  sail = Stroke { name: "Sail", points, depth, lean_across, lean_down, is_solid: true }
+  wire = line(inner(places[6], places[7]), inner(places[8], places[9]), wire_depth)
+  pane = sail.pane()
+  for arc in etch(Drawing { strokes: [sail, wire] }, :by_hand).arcs {
+    (at, own_depth) = (arc.sample.at.vector(), F64(arc.sample.depth))
+    for bearing in -40..=40 by 4 {
+      glint = seen_at(at, own_depth, bearing)
+      corners = points.map(it => seen_at(it.vector(), pane.depth_at(it.vector()), bearing))
+      edges = List.filled_by(3, i => (corners[i], corners[(i + 1) % 3]))
+
+      // The code rounds to a tenth of a millimeter, so a glint right on an edge may go either way.
+      if edges.any(((from, to)) => glint.distance_to_segment(from, to) < 1.5) { continue }
+      is_inside = edges.all(((from, to)) => is_right_of(from, to, glint))
+        or edges.all(((from, to)) => is_right_of(to, from, glint))
+      is_hidden = is_inside and pane.depth_at(at) > own_depth + 5.0
+      expect (arc.span_at(F64(bearing)) is none) == is_hidden
+    }
+  }
+}
