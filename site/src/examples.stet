@@ -45,11 +45,11 @@ fn stars(sky: [(Int, Int, F64, StrokeDepth)]) -> List<Stroke> {
 // The rings lean through the planet, so it hides their far side.
 fn planet() -> List<Stroke> {
   middle = at(800, 610)
-  var strokes: List<Stroke> = [solid("Planet", oval(middle, 290.0, 290.0), 0)]
+  var strokes: List<Stroke> = [solid("Planet", oval(middle, 290.0, 290.0), -70)]
   for (name, size) in [("Inner ring", 480.0), ("Outer ring", 600.0)] {
     places = oval(Vector {}, size, size * 0.3).map(place => middle + turned(place, -16.0))
     strokes.push(Stroke {
-      ..wire(name, places, 0),
+      ..wire(name, places, -70),
       lean_across: 28,
       lean_down: 96,
       is_closed: true,
@@ -57,7 +57,7 @@ fn planet() -> List<Stroke> {
   }
 
   for (name, height, width, depth) in [
-    ("Low cloud", -70, 280.0, 40), ("High cloud", -180, 226.0, 30),
+    ("Low cloud", -70, 280.0, -30), ("High cloud", -180, 226.0, -35),
   ] {
     places =
       List.filled_by(25, i => around(at(0, height), width, width * 0.3, 0.25 + F64(i) / 48.0))
@@ -68,13 +68,13 @@ fn planet() -> List<Stroke> {
     })
   }
 
-  strokes.push(solid("Moon", oval(at(1180, 930), 85.0, 85.0), 280))
+  strokes.push(solid("Moon", oval(at(1120, 860), 85.0, 85.0), 280))
   strokes + stars([(330, 250, 90.0, -300), (1130, 240, 70.0, -280), (480, 1000, 60.0, -220)])
 }
 
 fn caged_star() -> List<Stroke> {
   middle = at(800, 600)
-  var strokes: List<Stroke> = [solid("Star", star(middle + at(0, 20), 300.0, 300.0), 0)]
+  var strokes: List<Stroke> = [solid("Star", star(middle + at(0, 20), 300.0, 300.0), -50)]
 
   // Each bit of a corner's number picks one of two opposite faces, so an edge changes one bit.
   for corner in 0..8 {
@@ -130,5 +130,5 @@ fn night_sail() -> List<Stroke> {
     wave("Near wave", 540, 1380, 980, 170),
     wave("Nearest wave", 240, 940, 1080, 280),
   ]
-  strokes + stars([(1270, 220, 60.0, -300), (850, 170, 45.0, -300)])
+  strokes + stars([(1270, 220, 60.0, -300), (240, 250, 50.0, -300)])
 }

@@ -8,7 +8,7 @@ const corner_degrees = 35.0
 
 // The spacing is the distance between neighboring points of a stroke.
 pub table Detail | title: Str | spacing: Int {
-  fine           | "Fine"     | 10
+  fine           | "Fine"     | 12
   medium         | "Medium"   | 20
   by_hand        | "By hand"  | 40
 }

@@ -1,0 +1,57 @@
+// Where the candle is. It sways by itself until someone puts it somewhere.
+import math { tau }
+
+import ./light { Notch }
+
+const sway_degrees = 30.0
+const sway_seconds = 8.0
+
+// The candle closes most of the gap to where it should be in this time.
+const easing_seconds = 0.09
+
+pub var bearing = 0.0
+pub var is_swaying = not Window.matches_media("(prefers-reduced-motion: reduce)")
+
+// Where the candle is heading.
+var target = 0.0
+var sway_phase = 0.0
+
+pub live notch: Notch = @target.round().to_int_clamped(-light.max_bearing, light.max_bearing)
+
+pub fn move_to(degrees: F64) {
+  @is_swaying = false
+  @target = degrees.clamp(F64(-light.max_bearing), F64(light.max_bearing))
+}
+
+pub fn stop() { move_to(F64(@notch)) }
+
+pub fn toggle_sway() {
+  if @is_swaying { return stop() }
+
+  // The sway takes up from where the candle is.
+  @sway_phase = (@target / sway_degrees).clamp(-1.0, 1.0).asin()
+  @is_swaying = true
+}
+
+task drift {
+  run while @is_swaying or @bearing != @target
+
+  var last_frame = await Window.next_frame()
+  loop {
+    now = await Window.next_frame()
+
+    // A hidden tab gets no frames, so a long gap counts as a short one.
+    advance(min(now - last_frame, 250.0) / 1000.0)
+    last_frame = now
+  }
+}
+
+fn advance(seconds: F64) {
+  if @is_swaying {
+    @sway_phase += seconds * tau / sway_seconds
+    @target = sway_degrees * @sway_phase.sin()
+  }
+
+  gap = (@target - @bearing) * (-seconds / easing_seconds).exp()
+  @bearing = if gap.abs() < 0.02 { @target } else { @target - gap }
+}

@@ -1,0 +1,87 @@
+// The plate, and the candle above it.
+import browser
+
+import ./candle
+import ./light { max_bearing }
+import ./paint
+import ./studio
+
+// More pixels than this would cost speed, and show nothing new.
+const max_pixels = 2000
+
+// How many of the screen's pixels there are across the plate.
+var pixels = 0
+
+pub view Stage() {
+  <div class="stage">
+    <Candle/>
+    <div class="plate" on.mount={measure(element)}>
+      <canvas id="metal" aria-hidden="true"></canvas>
+      <canvas id="scratches" aria-hidden="true"></canvas>
+      <canvas id="glints" aria-hidden="true"></canvas>
+    </div>
+  </div>
+}
+
+// The candle is the thumb of a slider, so it can be moved by a pointer, a finger or the keys.
+view Candle() {
+  <div class="rail">
+    <input
+      type="range"
+      aria-label="Candle"
+      aria-valuetext={describe_bearing(candle.notch)}
+      min={-max_bearing}
+      max={max_bearing}
+      value={candle.notch}
+      on.focus={candle.stop()}
+      on.pointerdown={candle.stop()}
+      on.input={candle.move_to(F64(value))}
+    />
+    <div class="candle" style.left="{50.0 + candle.bearing * 1.0625}%" aria-hidden="true">
+      <div class="flame"></div>
+      <div class="wax"></div>
+    </div>
+  </div>
+}
+
+fn describe_bearing(degrees: Int) -> Text {
+  if degrees == 0 { return "In the middle" }
+  "{degrees.abs()}° {if degrees < 0 { "left" } else { "right" }}"
+}
+
+fn measure(element: HTMLElement) {
+  ResizeObserver(_ => {
+    wanted = F64(element.client_width) * window.device_pixel_ratio
+    @pixels = wanted.round().to_int_clamped(0, max_pixels)
+  }).observe(element)
+}
+
+task paint_scratches {
+  run while @pixels > 0
+  restart on @pixels, studio.etched
+
+  pen = paint.fresh_pen(document.element("canvas#scratches"), @pixels) else return
+  paint.grain(pen)
+  paint.scratches(pen, studio.etched)
+}
+
+task paint_metal {
+  run while @pixels > 0
+  restart on candle.bearing
+
+  // The metal has no fine detail, so a few pixels are enough.
+  pen = paint.fresh_pen(document.element("canvas#metal"), 400) else return
+  paint.metal(pen, candle.bearing)
+}
+
+var halo: OffscreenCanvas? = none
+
+task paint_glints {
+  run while @pixels > 0
+  restart on @pixels, studio.etched, candle.bearing
+
+  glow = @halo else paint.halo()
+  @halo = glow
+  pen = paint.fresh_pen(document.element("canvas#glints"), @pixels) else return
+  paint.glints(pen, studio.etched, candle.bearing, glow)
+}
