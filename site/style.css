@@ -33,4 +33,20 @@ h1 {
 }
 
 .app > main { grid-area: main; display: flex; flex-direction: column; padding: 0 1rem 0.75rem }
-.room { flex: 1; display: flex; container-type: size }
+
+.panel { display: flex; flex-direction: column; gap: 1.5rem; padding: 0.75rem 1rem 1rem; overflow-y: auto }
+.panel.tools { grid-area: tools }
+.panel section { display: flex; flex-direction: column; gap: 0.75rem }
+.panel p { margin: 0 }
+
+.panel h2 {
+  margin: 0;
+  padding-bottom: 0.35rem;
+  border-bottom: 1px solid #e3b34c2e;
+  font-size: 1.1rem;
+  font-weight: 400;
+  color: #f0cd7b;
+}
+
+.segmented { display: flex }
+.segmented > button { flex: auto; padding-inline: 0.5rem }

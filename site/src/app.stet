@@ -1,17 +1,14 @@
-import ./candle
-import ./examples { Example }
+import widgets/tooltips
+
 import ./stage { Stage }
-import ./studio
+import ./toolbar { Toolbar }
+import ./tools { Tools }
 
 view Page() {
   <div class="app dark">
-    <header>
-      <h1>"Glints Scratched in Gold"</h1>
-      for example in Example.all {
-        <button on.click={studio.open_example(example)}>{example.title}</button>
-      }
-      <button aria-pressed={candle.is_swaying} on.click={candle.toggle_sway()}>"Sway"</button>
-    </header>
-    <main><div class="room"><Stage/></div></main>
+    <Toolbar/>
+    <Stage/>
+    <Tools/>
+    <tooltips.Tooltips/>
   </div>
 }

@@ -32,6 +32,15 @@ pub data Stroke is Json {
 
 pub data Drawing is Json { strokes: List<Stroke> = [] } where strokes.size <= max_strokes
 
+// Adds a stroke, with a number after its name. Returns false if there's no room for it.
+pub fn Drawing.add(edit self, take stroke: Stroke) -> Bool {
+  if @strokes.size == max_strokes { return false }
+  var number = 1
+  while @strokes.any(other => other.name == "{stroke.name} {number}") { number += 1 }
+  @strokes.push(Stroke { ..stroke, name: "{stroke.name} {number}" })
+  true
+}
+
 pub fn Stroke.can_be_solid(self) -> Bool { @points.size >= 3 }
 
 // A solid stroke is closed even if it wasn't drawn so, since it has to have an inside.

@@ -28,3 +28,10 @@ test "making a stroke solid closes it, unless it has no inside" {
   expect solid(bend).path().last() == point(0, 0)
   expect not solid(line(point(0, 0), point(90, 0))).is_loop()
 }
+
+test "strokes are numbered as they're added, until the plate is full" {
+  var drawing = Drawing {}
+  for _ in 0..100 { expect drawing.add(box(0, 0, 90, 90)) }
+  expect not drawing.add(box(0, 0, 90, 90))
+  expect drawing.strokes.size == 100 and drawing.strokes[99].name == "Box 100"
+}

@@ -1,4 +1,25 @@
-import test_tabs { BrowserTab, css, wait }
+import json
+import test_tabs { BrowserTab, css, open_blank_tab, wait }
+
+import ./drawing { Drawing, Stroke }
+
+// Opens the page with these strokes saved, the candle still, and a point every 2 mm.
+pub fn open_with(take strokes: List<Stroke>) -> BrowserTab {
+  tab = open_blank_tab()
+  tab.store(:local, "drawing", json.encode(Drawing { strokes }))
+  tab.set_reduced_motion(true)
+  tab.visit("/")
+  tab.set_frame_rate(10)
+  tab.click("Medium")
+  tab
+}
+
+pub fn saved_strokes(tab: BrowserTab) -> List<Stroke> {
+  text = tab.stored(:local, "drawing") else panic("nothing is saved")
+  (json.try_decode<Drawing>(text) else panic("what's saved can't be read")).strokes
+}
+
+pub fn tally(tab: BrowserTab) -> Text { tab.texts(css(".tally")).join("") }
 
 // Puts the candle at a bearing, and waits for it to get there.
 pub fn set_candle(tab: BrowserTab, degrees: Int) {

@@ -1,3 +1,6 @@
+.room { flex: 1; display: flex; container-type: size }
+.tally { margin: 0; text-align: center; font-size: 0.85rem; color: var(--muted-foreground) }
+
 .stage {
   /* The stage is as large as fits, at its own proportions. */
   width: min(100cqw, 100cqh * 160 / 146);

@@ -5,6 +5,7 @@ import ./candle
 import ./light { max_bearing }
 import ./paint
 import ./studio
+import ./wording
 
 // More pixels than this would cost speed, and show nothing new.
 const max_pixels = 2000
@@ -13,14 +14,19 @@ const max_pixels = 2000
 var pixels = 0
 
 pub view Stage() {
-  <div class="stage">
-    <Candle/>
-    <div class="plate" on.mount={measure(element)}>
-      <canvas id="metal" aria-hidden="true"></canvas>
-      <canvas id="scratches" aria-hidden="true"></canvas>
-      <canvas id="glints" aria-hidden="true"></canvas>
+  <main>
+    <div class="room">
+      <div class="stage">
+        <Candle/>
+        <div class="plate" on.mount={measure(element)}>
+          <canvas id="metal" aria-hidden="true"></canvas>
+          <canvas id="scratches" aria-hidden="true"></canvas>
+          <canvas id="glints" aria-hidden="true"></canvas>
+        </div>
+      </div>
     </div>
-  </div>
+    <p class="tally">{wording.tally(studio.etched)}</p>
+  </main>
 }
 
 // The candle is the thumb of a slider, so it can be moved by a pointer, a finger or the keys.
@@ -29,7 +35,7 @@ view Candle() {
     <input
       type="range"
       aria-label="Candle"
-      aria-valuetext={describe_bearing(candle.notch)}
+      aria-valuetext={wording.bearing(candle.notch)}
       min={-max_bearing}
       max={max_bearing}
       value={candle.notch}
@@ -42,11 +48,6 @@ view Candle() {
       <div class="wax"></div>
     </div>
   </div>
-}
-
-fn describe_bearing(degrees: Int) -> Text {
-  if degrees == 0 { return "In the middle" }
-  "{degrees.abs()}° {if degrees < 0 { "left" } else { "right" }}"
 }
 
 fn measure(element: HTMLElement) {

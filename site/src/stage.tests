@@ -1,6 +1,8 @@
 import test_tabs { open_blank_tab, open_tab, wait }
 
-import ./page_helpers { glints_at, is_dark_at, is_scratched_at, set_candle }
+import ./drawing { Stroke }
+import ./helpers { box, line, point, solid }
+import ./page_helpers { glints_at, is_dark_at, is_scratched_at, open_with, set_candle, tally }
 
 with test_tabs
 
@@ -12,8 +14,8 @@ test "the candle sways until it's put somewhere, and then stays there" {
   set_candle(tab, -12)
   wait(1s)
   expect tab.attribute("Candle", "aria-valuetext") == "12° left"
-  expect tab.attribute("Sway", "aria-pressed") == "false"
-  tab.click("Sway")
+  expect not tab.is_checked("Sway the candle")
+  tab.click("Sway the candle")
   wait(1s)
   expect tab.value("Candle") != "-12"
 }
@@ -36,4 +38,35 @@ test "a glint slides along its scratch as the candle moves" {
   expect glints_at(tab, 48.0, 20.02) and is_dark_at(tab, 33.0, 16.0)
   expect is_scratched_at(tab, 33.0, 16.0) and is_scratched_at(tab, 48.0, 20.02)
   expect not is_scratched_at(tab, 33.0, 14.0)
+}
+
+test "a point above the plate has the bottom of a circle, and moves against the candle" {
+  tab = open_with([line(point(800, 600), point(800, 200), depth: 200)])
+  set_candle(tab, 30)
+  expect glints_at(tab, 70.0, 57.32) and is_scratched_at(tab, 70.0, 57.32)
+  expect is_dark_at(tab, 90.0, 57.32) and is_scratched_at(tab, 90.0, 57.32)
+  expect not is_scratched_at(tab, 70.0, 62.68)
+}
+
+test "where a solid hides a point, there's neither a scratch nor a glint" {
+  // The post covers the dot from 9° to 20°.
+  dot = Stroke { name: "Dot", points: [point(800, 600)], depth: -200 }
+  tab = open_with([dot, solid(box(830, 100, 870, 1100, depth: 0))])
+  set_candle(tab, 14)
+  expect not glints_at(tab, 84.84, 60.59) and not is_scratched_at(tab, 84.84, 60.59)
+  set_candle(tab, -14)
+  expect glints_at(tab, 75.16, 60.59) and is_scratched_at(tab, 75.16, 60.59)
+  set_candle(tab, 30)
+  expect glints_at(tab, 90.0, 62.68) and is_scratched_at(tab, 90.0, 62.68)
+}
+
+test "the tally says what became of the points" {
+  // The wall has 40 points. A 3-point line is hidden behind it, and a dot peeps out at its side.
+  wall = solid(box(700, 500, 900, 700))
+  hidden = line(point(780, 600), point(820, 600), depth: 80)
+  dot = Stroke { name: "Dot", points: [point(880, 600)], depth: -100 }
+  tab = open_with([wall, hidden, dot, dot, dot])
+  expect tally(tab) == "41 arcs · 1 trimmed · 3 points always hidden · 2 crowded out"
+  tab.click("By hand")
+  expect tally(tab) == "21 arcs · 1 trimmed · 2 points always hidden · 2 crowded out"
 }

@@ -1,0 +1,26 @@
+// How the page puts numbers into words.
+import ./geometry { in_mm }
+import ./plate { Plate }
+
+pub fn bearing(degrees: Int) -> Text {
+  if degrees == 0 { return "In the middle" }
+  "{degrees.abs()}° {if degrees < 0 { "left" } else { "right" }}"
+}
+
+pub fn depth(tenths: Int) -> Text {
+  if tenths == 0 { return "at the surface" }
+  "{in_mm(tenths.abs())} mm {if tenths > 0 { "above" } else { "below" }}"
+}
+
+// What became of the drawing's points, leaving out whatever didn't happen to any.
+pub fn tally(plate: Plate) -> Text {
+  (trimmed, hidden) = (plate.trimmed_count(), plate.arcs.size - plate.scratched_count())
+  var parts: List<Text> = [plate.scratched_count().with_noun("arc", "arcs")]
+  if trimmed > 0 { parts.push("{trimmed.with_commas()} trimmed") }
+  if hidden > 0 {
+    parts.push("{hidden.with_noun("point", "points")} always hidden")
+  }
+
+  if plate.crowded_out > 0 { parts.push("{plate.crowded_out.with_commas()} crowded out") }
+  parts.join(" · ")
+}
