@@ -1,3 +1,4 @@
+import widgets/toasts
 import widgets/tooltips
 
 import ./stage { Stage }
@@ -9,6 +10,7 @@ view Page() {
     <Toolbar/>
     <Stage/>
     <Tools/>
+    <toasts.ToastList/>
     <tooltips.Tooltips/>
   </div>
 }

@@ -16,10 +16,14 @@ pub var is_swaying = not Window.matches_media("(prefers-reduced-motion: reduce)"
 var target = 0.0
 var sway_phase = 0.0
 
+// The candle waits while someone draws, so that the figure doesn't slide from under the pen.
+var is_held = false
+
 pub live notch: Notch = @target.round().to_int_clamped(-light.max_bearing, light.max_bearing)
 
 pub fn move_to(degrees: F64) {
   @is_swaying = false
+  @is_held = false
   @target = degrees.clamp(F64(-light.max_bearing), F64(light.max_bearing))
 }
 
@@ -33,8 +37,21 @@ pub fn toggle_sway() {
   @is_swaying = true
 }
 
+pub fn hold() {
+  release.stop()
+  @is_held = true
+}
+
+// The pause leaves time to begin the next stroke.
+pub action release() {
+  restart if running
+
+  await sleep(1200ms)
+  @is_held = false
+}
+
 task drift {
-  run while @is_swaying or @bearing != @target
+  run while not @is_held and (@is_swaying or @bearing != @target)
 
   var last_frame = await Window.next_frame()
   loop {

@@ -2,6 +2,7 @@ import json
 import test_tabs { BrowserTab, css, open_blank_tab, wait }
 
 import ./drawing { Drawing, Stroke }
+import ./geometry { Point }
 
 // Opens the page with these strokes saved, the candle still, and a point every 2 mm.
 pub fn open_with(take strokes: List<Stroke>) -> BrowserTab {
@@ -39,4 +40,25 @@ pub fn is_dark_at(tab: BrowserTab, x: F64, y: F64) -> Bool { opacity(tab, "#glin
 // A scratch is thinner than a pixel, so this looks just above and below the place too.
 pub fn is_scratched_at(tab: BrowserTab, x: F64, y: F64) -> Bool {
   [-0.2, 0.0, 0.2].any(offset => opacity(tab, "#scratches", x, y + offset) > 28)
+}
+
+// Presses the pointer at the first of these places on the plate, and drags it through the rest.
+pub fn drag_through(tab: BrowserTab, places: [(Int, Int)]) {
+  for i, (x, y) in places {
+    tab.point_at(css(".overlay"), F64(x), F64(y))
+    if i == 0 { tab.pointer_down() }
+  }
+}
+
+pub fn draw(tab: BrowserTab, places: [(Int, Int)]) {
+  drag_through(tab, places)
+  tab.pointer_up()
+}
+
+// The pointer lands on whole pixels, so a point may be a little off.
+pub fn is_near(points: [Point], places: [(Int, Int)]) -> Bool {
+  points.size == places.size
+    and List
+      .filled_by(points.size, i => i)
+      .all(i => (points[i].x - places[i].0).abs() <= 2 and (points[i].y - places[i].1).abs() <= 2)
 }

@@ -21,7 +21,7 @@
     0 3cqw 6cqw #000;
 }
 
-.plate > * {
+.plate > :global(*) {
   position: absolute;
   inset: 0;
   width: 100%;

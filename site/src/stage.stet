@@ -3,6 +3,7 @@ import browser
 
 import ./candle
 import ./light { max_bearing }
+import ./overlay { Overlay }
 import ./paint
 import ./studio
 import ./wording
@@ -22,6 +23,7 @@ pub view Stage() {
           <canvas id="metal" aria-hidden="true"></canvas>
           <canvas id="scratches" aria-hidden="true"></canvas>
           <canvas id="glints" aria-hidden="true"></canvas>
+          <Overlay/>
         </div>
       </div>
     </div>

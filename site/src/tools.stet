@@ -1,13 +1,65 @@
 // The panel that has the tools and the plate's settings.
+import icons { Icon }
+
 import ./candle
-import ./geometry { in_mm }
+import ./drawing { max_stroke_depth }
+import ./geometry { in_mm, per_mm }
+import ./hand { Tool }
 import ./sampling { Detail }
+import ./slider { Slider }
 import ./studio
+import ./wording
 
 pub view Tools() {
   <aside class="panel tools" aria-label="Tools">
+    <section>
+      <h2>"Draw"</h2>
+      <div class="tool-grid" role="group" aria-label="Tool">
+        for tool in Tool.all {
+          <button class="ghost" aria-pressed={tool == hand.tool} on.click={hand.choose(tool)}>
+            <ToolIcon tool={tool}/>{tool.title}
+          </button>
+        }
+      </div>
+      <p class="hint muted">{hand.tool.hint}</p>
+    </section>
+    <NextStroke/>
     <PlateSettings/>
   </aside>
+}
+
+view ToolIcon(tool: Tool) {
+  match tool {
+    :pen => <Icon name={icons.pen_line}/>
+    :line => <Icon name={icons.slash}/>
+    :box => <Icon name={icons.square}/>
+    :ring => <Icon name={icons.circle}/>
+    :star => <Icon name={icons.star}/>
+    :light => <Icon name={icons.flame}/>
+  }
+}
+
+view NextStroke() {
+  <section>
+    <h2>"Next stroke"</h2>
+    <Slider
+      label="Draw at"
+      reading={wording.depth(hand.depth)}
+      limit={max_stroke_depth}
+      step={per_mm}
+      setting={hand.depth}
+      on.slide={hand.set_depth(value)}
+    />
+    <label>
+      <input
+        type="checkbox"
+        role="switch"
+        checked={hand.draws_solid}
+        on.change={hand.set_solid(checked)}
+      />
+      "Make loops solid"
+    </label>
+  </section>
 }
 
 view PlateSettings() {

@@ -1,0 +1,92 @@
+// The tool that's in hand, and the gesture that it's making on the plate.
+import widgets/toasts
+
+import ./candle
+import ./drawing { Stroke, StrokeDepth, max_strokes }
+import ./geometry { Point, Vector, plate_width }
+import ./light { max_bearing }
+import ./shapes { Shape }
+import ./sight
+import ./studio
+
+pub table Tool | title: Str | shape: Shape? | hint: Str {
+  pen          | "Pen"      | :curve        | "Draw on the plate. End where you began to close a loop."
+  line         | "Line"     | :line         | "Drag from one end of a line to the other."
+  box          | "Box"      | :box          | "Drag from one corner of a box to the other."
+  ring         | "Ring"     | :ring         | "Drag across the plate to make a ring."
+  star         | "Star"     | :star         | "Drag across the plate to make a star."
+  light        | "Light"    | none          | "Drag anywhere on the plate to move the candle."
+}
+
+type Gesture = tracing(shape: Shape, trail: List<Point>) | lighting
+
+pub var tool = Tool.pen
+
+// What the next stroke will be like.
+pub var depth: StrokeDepth = 150
+pub var draws_solid = false
+
+var gesture: Gesture? = none
+
+// Only the pointer that began a gesture can go on with it, so a resting palm does nothing.
+var pointer = 0
+
+// The stroke that would be added if the pointer were lifted now.
+pub live draft: Stroke? = match @gesture {
+  some(:tracing(shape, trail)) => shape.stroke(trail).map(stroke => with_settings(stroke))
+  else => none
+}
+
+fn with_settings(take stroke: Stroke) -> Stroke {
+  Stroke { ..stroke, depth: @depth, is_solid: @draws_solid and stroke.is_loop() }
+}
+
+pub fn choose(chosen: Tool) {
+  cancel()
+  @tool = chosen
+}
+
+pub fn set_depth(tenths: StrokeDepth) { @depth = tenths }
+pub fn set_solid(is_solid: Bool) { @draws_solid = is_solid }
+
+pub fn press(event: PointerEvent) {
+  if event.button != 0 or (@gesture is not none and event.id != @pointer) { return }
+  @pointer = event.id
+  if @tool.shape is some(shape) {
+    candle.hold()
+    @gesture = :tracing(shape, [])
+  } else {
+    @gesture = :lighting
+  }
+
+  drag(event)
+}
+
+pub fn drag(event: PointerEvent) {
+  if event.id != @pointer { return }
+  place = Vector { x: event.x, y: event.y } * (F64(plate_width) / event.width)
+  point = sight.point_behind(place, @depth, candle.bearing)
+  match edit @gesture {
+    some(:tracing(_, trail)) => trail.push(point)
+    some(:lighting) => candle.move_to((2.0 * event.x / event.width - 1.0) * F64(max_bearing))
+    none => {}
+  }
+}
+
+pub fn lift(event: PointerEvent) {
+  if event.id != @pointer { return }
+  if @draft is some(stroke) and not studio.add(stroke) {
+    toasts.show("The plate holds {max_strokes} strokes. Delete one to make room.", kind: :warning)
+  }
+
+  cancel()
+}
+
+pub fn interrupt(event: PointerEvent) {
+  if event.id == @pointer { cancel() }
+}
+
+// Ends the gesture, and drops whatever it hasn't finished.
+pub fn cancel() {
+  if @gesture.take() is not none { candle.release() }
+}

@@ -1,0 +1,96 @@
+import test_tabs { css, wait }
+
+import ./helpers { box }
+import ./page_helpers {
+  drag_through, draw, glints_at, is_near, open_with, saved_strokes, set_candle,
+}
+
+with test_tabs
+
+test "a stroke is ink while it's drawn, and then turns into glints at the chosen depth" {
+  tab = open_with([])
+  expect tab.is_visible("Draw something")
+  tab.type("Draw at", "-200")
+  drag_through(tab, [(400, 400), (600, 400), (800, 400), (800, 700)])
+  expect tab.count(css(".draft")) == 1 and saved_strokes(tab).is_empty()
+  tab.pointer_up()
+  expect tab.count(css(".draft")) == 0 and not tab.is_visible("Draw something")
+
+  [stroke] = saved_strokes(tab) else panic("there should be one stroke")
+  expect stroke.name == "Curve 1" and stroke.depth == -200
+  expect is_near(stroke.points, [(400, 400), (800, 400), (800, 700)])
+  set_candle(tab, 30)
+  expect glints_at(tab, 90.0, 42.68) and not glints_at(tab, 40.0, 40.0)
+}
+
+test "a stroke appears under the pen even when the candle is to one side" {
+  tab = open_with([])
+  set_candle(tab, -30)
+  draw(tab, [(400, 400)])
+  expect glints_at(tab, 40.0, 40.0)
+  expect is_near(saved_strokes(tab)[0].points, [(325, 420)])
+}
+
+test "only loops are made solid, and a click with a shape makes nothing" {
+  tab = open_with([])
+  tab.click("Make loops solid")
+  draw(tab, [(100, 100), (300, 100), (300, 300)])
+  for tool in ["Line", "Box", "Ring", "Star"] {
+    tab.click(tool)
+    draw(tab, [(400, 400), (700, 600)])
+    draw(tab, [(900, 900)])
+  }
+
+  expect saved_strokes(tab).map(it => "{it.name} {it.is_solid}")
+    == ["Curve 1 false", "Line 1 false", "Box 1 true", "Ring 1 true", "Star 1 true"]
+}
+
+test "a stroke that leaves the plate stops at its edge" {
+  tab = open_with([])
+  tab.click("Line")
+  draw(tab, [(400, 400), (1900, 400)])
+  expect is_near(saved_strokes(tab)[0].points, [(400, 400), (1600, 400)])
+}
+
+test "a second finger doesn't draw, and a touch that's interrupted leaves nothing" {
+  (tab, plate) = (open_with([]), css(".overlay"))
+  tab.finger_down(plate, 200.0, 200.0)
+  tab.finger_down(plate, 900.0, 900.0, finger: 2)
+  tab.finger_move(plate, 1000.0, 900.0, finger: 2)
+  tab.finger_up(finger: 2)
+  tab.finger_move(plate, 600.0, 200.0)
+  tab.finger_up()
+  tab.finger_down(plate, 200.0, 500.0)
+  tab.finger_move(plate, 600.0, 500.0)
+  tab.cancel_touch()
+  expect saved_strokes(tab).size == 1 and tab.count(css(".draft")) == 0
+  expect is_near(saved_strokes(tab)[0].points, [(200, 200), (600, 200)])
+}
+
+test "the candle waits while a stroke is drawn, and then sways on" {
+  tab = open_with([])
+  tab.click("Sway the candle")
+  wait(500ms)
+  drag_through(tab, [(400, 400), (600, 400)])
+  held_at = tab.value("Candle")
+  wait(2s)
+  tab.pointer_up()
+  wait(1s)
+  expect tab.value("Candle") == held_at
+  wait(1s)
+  expect tab.value("Candle") != held_at
+}
+
+test "the Light tool moves the candle, and draws nothing" {
+  tab = open_with([])
+  tab.click("Light")
+  draw(tab, [(800, 600), (1200, 300)])
+  expect tab.value("Candle") == "20" and saved_strokes(tab).is_empty()
+}
+
+test "a full plate says so" {
+  tab = open_with(List.filled(100, box(100, 100, 140, 140)))
+  draw(tab, [(400, 400), (600, 400)])
+  expect tab.is_visible("The plate holds 100 strokes. Delete one to make room.")
+  expect saved_strokes(tab).size == 100
+}

@@ -1,0 +1,9 @@
+.overlay { cursor: crosshair; touch-action: none }
+.overlay.with-light { cursor: ew-resize }
+.overlay * { pointer-events: none }
+
+path { fill: none; stroke: #fff6dc; stroke-width: 4; stroke-linecap: round; stroke-linejoin: round }
+path.solid { fill: #fff6dc22 }
+
+text { fill: #f7dc9699; font: italic 84px var(--font-heading); text-anchor: middle }
+text.small { font-size: 48px }

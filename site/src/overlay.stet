@@ -1,0 +1,33 @@
+// The layer over the plate that takes the pointer, and shows strokes as lines of ink.
+import ./candle
+import ./drawing { Stroke }
+import ./geometry { plate_height, plate_width }
+import ./hand
+import ./sight
+import ./studio
+
+pub view Overlay() {
+  <svg
+    class="overlay with-{hand.tool.name}"
+    viewBox="0 0 {plate_width} {plate_height}"
+    role="img"
+    aria-label="Gold plate"
+    on.pointerdown={hand.press(event)}
+    on.pointermove={hand.drag(event)}
+    on.pointerup={hand.lift(event)}
+    on.pointercancel={hand.interrupt(event)}
+  >
+    if hand.draft is some(draft) {
+      <path class="draft" class.solid={draft.is_solid} d={ink(draft, candle.bearing)}/>
+    } else if studio.artwork.strokes.is_empty() {
+      <text x="800" y="590">"Draw something"</text>
+      <text class="small" x="800" y="670">"and then move the candle"</text>
+    }
+  </svg>
+}
+
+// A path begins with a line of no length, so that a dot shows too.
+fn ink(stroke: Stroke, bearing: F64) -> Text {
+  places = sight.seen_path(stroke, bearing).map(it => "{it.x.to_fixed(1)} {it.y.to_fixed(1)}")
+  "M {places[0]} L {places.join(" ")}"
+}
