@@ -36,6 +36,7 @@ h1 {
 
 .panel { display: flex; flex-direction: column; gap: 1.5rem; padding: 0.75rem 1rem 1rem; overflow-y: auto }
 .panel.tools { grid-area: tools }
+.panel.strokes { grid-area: strokes }
 .panel section { display: flex; flex-direction: column; gap: 0.75rem }
 .panel p { margin: 0 }
 

@@ -2,6 +2,7 @@ import widgets/toasts
 import widgets/tooltips
 
 import ./stage { Stage }
+import ./strokes { Strokes }
 import ./toolbar { Toolbar }
 import ./tools { Tools }
 
@@ -10,6 +11,7 @@ view Page() {
     <Toolbar/>
     <Stage/>
     <Tools/>
+    <Strokes/>
     <toasts.ToastList/>
     <tooltips.Tooltips/>
   </div>

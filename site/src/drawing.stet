@@ -41,6 +41,12 @@ pub fn Drawing.add(edit self, take stroke: Stroke) -> Bool {
   true
 }
 
+pub fn Drawing.replacing(self, index: Int, stroke: Stroke) -> Drawing {
+  Drawing {
+    strokes: List.filled_by(@strokes.size, i => if i == index { stroke } else { @strokes[i] }),
+  }
+}
+
 pub fn Stroke.can_be_solid(self) -> Bool { @points.size >= 3 }
 
 // A solid stroke is closed even if it wasn't drawn so, since it has to have an inside.

@@ -7,3 +7,9 @@ path.solid { fill: #fff6dc22 }
 
 text { fill: #f7dc9699; font: italic 84px var(--font-heading); text-anchor: middle }
 text.small { font-size: 48px }
+
+.fading { opacity: 0; animation: fade 0.9s ease-out }
+
+@keyframes fade {
+  from { opacity: 1 }
+}

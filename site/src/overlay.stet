@@ -17,6 +17,10 @@ pub view Overlay() {
     on.pointerup={hand.lift(event)}
     on.pointercancel={hand.interrupt(event)}
   >
+    // A stroke shows as ink when it's drawn or chosen, and the ink then fades to leave its glints.
+    if studio.selected_stroke is some(stroke) {
+      <path class="fading" key={stroke.name} d={ink(stroke, candle.bearing)}/>
+    }
     if hand.draft is some(draft) {
       <path class="draft" class.solid={draft.is_solid} d={ink(draft, candle.bearing)}/>
     } else if studio.artwork.strokes.is_empty() {

@@ -13,32 +13,84 @@ var history = undo.History<Drawing>.new(max_steps: 100)
 
 pub var detail = Detail.fine
 
-pub live artwork: Drawing = @saved.value
+// The position of the stroke that's being edited.
+pub var selected: Int? = none
+
+// The selected stroke as it looks partway through a drag. The whole drag is saved as one step.
+var trial: Stroke? = none
+
+pub live artwork: Drawing = match (@selected, @trial) {
+  (some(index), some(stroke)) => @saved.value.replacing(index, stroke)
+  else => @saved.value
+}
+
+pub live selected_stroke: Stroke? = @artwork.strokes.get(try @selected)
 pub live etched: Plate = plate.etch(@artwork, @detail)
-pub live can_undo = @history.can_undo()
+pub live can_undo = @history.can_undo() or @artwork != @saved.value
 pub live can_redo = @history.can_redo()
 
 pub fn set_detail(chosen: Detail) { @detail = chosen }
 
-// Puts another drawing on the plate, as a step that can be undone.
-pub fn open(take other: Drawing) { save(other) }
+pub fn select(index: Int?) {
+  settle()
+  @selected = index
+}
 
-// Returns false if the plate is full.
+// Shows a change to the selected stroke, without saving it yet.
+pub fn try_out(change: fn(edit Stroke)) {
+  var stroke = @selected_stroke else return
+  change(edit stroke)
+  @trial = stroke
+}
+
+pub fn settle() {
+  save(@artwork)
+  @trial = none
+}
+
+pub fn delete_selected() {
+  index = @selected else return
+  select(none)
+  var changed = copy @saved.value
+  _ = changed.strokes.remove(index)
+  save(changed)
+}
+
+// Puts another drawing on the plate, as a step that can be undone.
+pub fn open(other: Drawing) {
+  select(none)
+  save(other)
+}
+
+// Adds a stroke and selects it. Returns false if the plate is full.
 pub fn add(take stroke: Stroke) -> Bool {
+  settle()
   var changed = copy @saved.value
   if not changed.add(stroke) { return false }
   save(changed)
+  @selected = changed.strokes.size - 1
   true
 }
 
 pub fn step_back() {
+  settle()
   var earlier = copy @saved.value
-  if @history.undo(edit earlier) { @saved.set(earlier) }
+  if @history.undo(edit earlier) { restore(earlier) }
 }
 
 pub fn step_forward() {
+  settle()
   var later = copy @saved.value
-  if @history.redo(edit later) { @saved.set(later) }
+  if @history.redo(edit later) { restore(later) }
+}
+
+// The selection lasts only if its position still holds the same stroke.
+fn restore(other: Drawing) {
+  if @selected is some(index) and other.strokes.get(index)?.name != @selected_stroke?.name {
+    @selected = none
+  }
+
+  @saved.set(other)
 }
 
 fn save(changed: Drawing) {
@@ -48,4 +100,8 @@ fn save(changed: Drawing) {
 }
 
 // Undoing a step after another tab has changed the drawing would erase that tab's work.
-fn start_afresh() { @history.clear() }
+fn start_afresh() {
+  @history.clear()
+  @selected = none
+  @trial = none
+}

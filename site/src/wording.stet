@@ -12,6 +12,20 @@ pub fn depth(tenths: Int) -> Text {
   "{in_mm(tenths.abs())} mm {if tenths > 0 { "above" } else { "below" }}"
 }
 
+pub fn lean(percent: Int, negative: Str, positive: Str) -> Text {
+  if percent == 0 { return "flat" }
+  "{if percent < 0 { negative } else { positive }} nearer, {percent.abs()}%"
+}
+
+// Describes a stroke by the depths of its farthest and nearest points.
+pub fn extent(farthest: Int, nearest: Int) -> Text {
+  if farthest == nearest {
+    return "Its arcs have a radius of {in_mm(max(nearest.abs(), 1))} mm."
+  }
+
+  "Its far end is {depth(farthest)}, and its near end is {depth(nearest)}."
+}
+
 // What became of the drawing's points, leaving out whatever didn't happen to any.
 pub fn tally(plate: Plate) -> Text {
   (trimmed, hidden) = (plate.trimmed_count(), plate.arcs.size - plate.scratched_count())

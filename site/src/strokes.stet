@@ -1,0 +1,100 @@
+// The panel that lists the strokes, and edits the one that's selected.
+import icons { Icon }
+
+import ./drawing { Stroke, max_stroke_depth }
+import ./geometry { per_mm }
+import ./slider { Slider }
+import ./studio
+import ./wording
+
+pub view Strokes() {
+  <aside class="panel strokes" aria-label="Strokes">
+    <section class="listing">
+      <h2>"Strokes"</h2>
+      if studio.artwork.strokes.is_empty() {
+        <p class="muted">"There are none yet."</p>
+      } else {
+        <ul>
+          for i, stroke in studio.artwork.strokes key i { <Row index={i} stroke={stroke}/> }
+        </ul>
+      }
+    </section>
+    <section class="editor" tabindex="-1">
+      if studio.selected_stroke is some(stroke) {
+        <Editor stroke={stroke}/>
+      } else {
+        <h2>"Depth"</h2>
+        <p class="muted">"Draw a stroke or choose one from the list, and set its depth here."</p>
+        <p class="muted">"The larger its arcs, the farther it floats from the plate."</p>
+      }
+    </section>
+  </aside>
+}
+
+view Row(index: Int, stroke: Stroke) {
+  live is_selected = studio.selected == index
+
+  <li id="stroke-{index}">
+    <button
+      class="plain"
+      aria-pressed={@is_selected}
+      on.click={studio.select(if @is_selected { none } else { index })}
+    >
+      <span class="swatch" class.solid={stroke.is_solid} aria-hidden="true"></span>
+      <span class="name">{stroke.name}</span>
+      <small class="muted">{wording.depth(stroke.depth)}</small>
+    </button>
+  </li>
+}
+
+view Editor(stroke: Stroke) {
+  live range = stroke.depth_range()
+
+  <h2>{stroke.name}</h2>
+  <Slider
+    label="Depth"
+    reading={wording.depth(stroke.depth)}
+    limit={max_stroke_depth}
+    step={per_mm}
+    setting={stroke.depth}
+    on.slide={studio.try_out(it => it.depth = value)}
+    on.settle={studio.settle()}
+  />
+  <Slider
+    label="Turn"
+    reading={wording.lean(stroke.lean_across, "left", "right")}
+    limit={100}
+    step={2}
+    setting={stroke.lean_across}
+    on.slide={studio.try_out(it => it.lean_across = value)}
+    on.settle={studio.settle()}
+  />
+  <Slider
+    label="Tip"
+    reading={wording.lean(stroke.lean_down, "top", "bottom")}
+    limit={100}
+    step={2}
+    setting={stroke.lean_down}
+    on.slide={studio.try_out(it => it.lean_down = value)}
+    on.settle={studio.settle()}
+  />
+  <p class="extent muted">{wording.extent(@range.0, @range.1)}</p>
+  <div class="row">
+    <label data-tip="A solid shape hides what's behind it">
+      <input
+        type="checkbox"
+        role="switch"
+        checked={stroke.is_solid}
+        disabled={not stroke.can_be_solid()}
+        on.change={
+          studio.try_out(it => it.is_solid = checked)
+          studio.settle()
+        }
+      />
+      "Solid"
+    </label>
+    <button class="ghost end" on.click={studio.delete_selected()}>
+      <Icon name={icons.trash_2}/>"Delete"
+    </button>
+  </div>
+}

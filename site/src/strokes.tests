@@ -1,0 +1,94 @@
+import test_tabs { BrowserTab, css, open_tab, wait }
+
+import ./examples
+import ./helpers { box, line, point }
+import ./page_helpers { draw, glints_at, open_with, saved_strokes, set_candle }
+
+with test_tabs
+
+// A box that's 10 mm above the plate, and a line that passes 20 mm behind it.
+fn open_box_and_line() -> BrowserTab {
+  open_with([box(700, 400, 900, 800), line(point(500, 600), point(1100, 600), depth: -100)])
+}
+
+fn choose(tab: BrowserTab, name: Str) { tab.click(css(".name", text: name)) }
+
+// This leaves the pointer down.
+fn slide_depth_to_bottom(tab: BrowserTab) {
+  slider = css("input[aria-label=Depth]")
+  tab.point_at(slider, 80.0, 10.0)
+  tab.pointer_down()
+  for x in [60.0, 30.0, 1.0] { tab.point_at(slider, x, 10.0) }
+}
+
+test "the list gives each stroke's depth, and a new stroke is selected" {
+  tab = open_box_and_line()
+  draw(tab, [(100, 100), (300, 100)])
+  expect tab.texts(css(".strokes li"))
+    == ["Box 10 mm above", "Line 10 mm below", "Curve 1 15 mm above"]
+  expect tab.texts(css(".editor h2")) == ["Curve 1"]
+}
+
+test "the depth sets the radius, and sliding it is one step" {
+  tab = open_box_and_line()
+  choose(tab, "Line")
+  slide_depth_to_bottom(tab)
+  tab.pointer_up()
+  expect tab.texts(css(".extent")) == ["Its arcs have a radius of 30 mm."]
+  set_candle(tab, 30)
+  expect glints_at(tab, 125.0, 64.02)
+  expect saved_strokes(tab).map(it => it.depth) == [100, -300]
+  tab.click("Undo")
+  expect tab.value("Depth") == "-100" and tab.is_disabled("Undo")
+}
+
+test "Turn and Tip lean a stroke the way that they say" {
+  tab = open_box_and_line()
+  choose(tab, "Box")
+  tab.type("Turn", "50")
+  tab.type("Tip", "-100")
+  expect tab.texts(css(".editor .reading"))
+    == ["10 mm above", "right nearer, 50%", "top nearer, 100%"]
+  expect tab.texts(css(".extent"))
+    == ["Its far end is 15 mm below, and its near end is 35 mm above."]
+
+  // The top right corner is the nearest, so it slides the farthest.
+  set_candle(tab, -30)
+  expect glints_at(tab, 107.5, 35.31)
+}
+
+test "a solid hides the line behind it, until the line is brought in front" {
+  tab = open_box_and_line()
+  choose(tab, "Box")
+  expect glints_at(tab, 80.0, 60.0)
+  tab.click("Solid")
+  expect not glints_at(tab, 80.0, 60.0) and glints_at(tab, 60.0, 60.0)
+  choose(tab, "Line")
+  expect tab.is_disabled("Solid")
+  tab.type("Depth", "110")
+  expect glints_at(tab, 80.0, 60.0)
+}
+
+test "Delete removes just the selected stroke, and Undo brings it back in its place" {
+  tab = open_box_and_line()
+  choose(tab, "Box")
+  tab.click("Delete")
+  expect tab.texts(css(".name")) == ["Line"] and tab.texts(css(".editor h2")) == ["Depth"]
+  choose(tab, "Line")
+  tab.click("Undo")
+  expect tab.texts(css(".name")) == ["Box", "Line"] and tab.texts(css(".editor h2")) == ["Depth"]
+}
+
+test "a half-made change is dropped when another tab replaces the drawing" {
+  tab = open_box_and_line()
+  choose(tab, "Line")
+  slide_depth_to_bottom(tab)
+  expect tab.value("Depth") == "-300"
+  other = open_tab("/")
+  other.click("Examples")
+  other.click("Caged star")
+  wait(200ms)
+  tab.pointer_up()
+  choose(tab, "Star")
+  expect saved_strokes(tab) == examples.Example.cage.drawing().strokes
+}
