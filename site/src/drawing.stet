@@ -1,7 +1,7 @@
 // What a person draws. Each stroke lies on a flat pane, which floats at a depth and may lean.
 import json { Json }
 
-import ./geometry { Bounds, Point, Vector }
+import ./geometry { Bounds, Point, Vector, plate_height, plate_width }
 
 pub const max_strokes = 100
 pub const max_stroke_points = 400
@@ -49,12 +49,22 @@ pub fn Drawing.replacing(self, index: Int, stroke: Stroke) -> Drawing {
 
 pub fn Stroke.can_be_solid(self) -> Bool { @points.size >= 3 }
 
+pub fn Stroke.hides_things(self) -> Bool { @is_solid and @can_be_solid() }
+
 // A solid stroke is closed even if it wasn't drawn so, since it has to have an inside.
 pub fn Stroke.is_loop(self) -> Bool { @can_be_solid() and (@is_closed or @is_solid) }
 
 // The points in order, with the first one again at the end of a loop.
 pub fn Stroke.path(self) -> List<Point> {
   if @is_loop() { @points + [@points[0]] } else { @points }
+}
+
+// Moves the stroke as far as it can go without leaving the plate, so that it keeps its shape.
+pub fn Stroke.shift(edit self, right: Int, down: Int) {
+  bounds = Bounds.around(@points)
+  dx = right.clamp(-bounds.left, plate_width - bounds.right)
+  dy = down.clamp(-bounds.top, plate_height - bounds.bottom)
+  @points = @points.map(point => Point { x: point.x + dx, y: point.y + dy })
 }
 
 // The plane that a stroke lies in.

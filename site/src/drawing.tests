@@ -35,3 +35,9 @@ test "strokes are numbered as they're added, until the plate is full" {
   expect not drawing.add(box(0, 0, 90, 90))
   expect drawing.strokes.size == 100 and drawing.strokes[99].name == "Box 100"
 }
+
+test "a stroke that's pushed against the edge keeps its shape" {
+  var stroke = box(100, 100, 300, 200)
+  stroke.shift(-500, 5000)
+  expect stroke == box(0, 1100, 200, 1200)
+}

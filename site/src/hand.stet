@@ -9,16 +9,20 @@ import ./shapes { Shape }
 import ./sight
 import ./studio
 
+const wobble = 6.0
+
 pub table Tool | title: Str | shape: Shape? | hint: Str {
   pen          | "Pen"      | :curve        | "Draw on the plate. End where you began to close a loop."
   line         | "Line"     | :line         | "Drag from one end of a line to the other."
   box          | "Box"      | :box          | "Drag from one corner of a box to the other."
   ring         | "Ring"     | :ring         | "Drag across the plate to make a ring."
   star         | "Star"     | :star         | "Drag across the plate to make a star."
+  move         | "Move"     | none          | "Click a stroke to choose it, and drag to move it."
+  erase        | "Erase"    | none          | "Click a stroke to remove it."
   light        | "Light"    | none          | "Drag anywhere on the plate to move the candle."
 }
 
-type Gesture = tracing(shape: Shape, trail: List<Point>) | lighting
+type Gesture = tracing(shape: Shape, trail: List<Point>) | moving(from: Vector) | lighting
 
 pub var tool = Tool.pen
 
@@ -55,19 +59,43 @@ pub fn press(event: PointerEvent) {
   if @tool.shape is some(shape) {
     candle.hold()
     @gesture = :tracing(shape, [])
-  } else {
+  } else if @tool == :light {
     @gesture = :lighting
+  } else {
+    pick(place_of(event))
   }
 
   drag(event)
 }
 
+fn pick(place: Vector) {
+  studio.select(sight.stroke_at(studio.artwork, place, candle.bearing))
+  if @tool == :erase {
+    studio.delete_selected()
+  } else if studio.selected is not none {
+    candle.hold()
+    @gesture = :moving(place)
+  }
+}
+
+fn place_of(event: PointerEvent) -> Vector {
+  Vector { x: event.x, y: event.y } * (F64(plate_width) / event.width)
+}
+
+// A click that wobbles a little chooses a stroke without moving it.
+fn move_by(offset: Vector) {
+  if offset.length() < wobble { return studio.abandon() }
+  (right, down) = (offset.x.round().to_int_clamped(), offset.y.round().to_int_clamped())
+  studio.try_out(it => it.shift(right, down))
+}
+
 pub fn drag(event: PointerEvent) {
   if event.id != @pointer { return }
-  place = Vector { x: event.x, y: event.y } * (F64(plate_width) / event.width)
+  place = place_of(event)
   point = sight.point_behind(place, @depth, candle.bearing)
   match edit @gesture {
     some(:tracing(_, trail)) => trail.push(point)
+    some(:moving(from)) => move_by(place - from)
     some(:lighting) => candle.move_to((2.0 * event.x / event.width - 1.0) * F64(max_bearing))
     none => {}
   }
@@ -79,6 +107,7 @@ pub fn lift(event: PointerEvent) {
     toasts.show("The plate holds {max_strokes} strokes. Delete one to make room.", kind: :warning)
   }
 
+  studio.settle()
   cancel()
 }
 
@@ -88,5 +117,7 @@ pub fn interrupt(event: PointerEvent) {
 
 // Ends the gesture, and drops whatever it hasn't finished.
 pub fn cancel() {
-  if @gesture.take() is not none { candle.release() }
+  if @gesture.take() is none { return }
+  studio.abandon()
+  candle.release()
 }

@@ -1,6 +1,6 @@
 import test_tabs { css, wait }
 
-import ./helpers { box }
+import ./helpers { box, solid }
 import ./page_helpers {
   drag_through, draw, glints_at, is_near, open_with, saved_strokes, set_candle,
 }
@@ -93,4 +93,40 @@ test "a full plate says so" {
   draw(tab, [(400, 400), (600, 400)])
   expect tab.is_visible("The plate holds 100 strokes. Delete one to make room.")
   expect saved_strokes(tab).size == 100
+}
+
+test "a stroke is picked where it appears, and moving it is one step" {
+  // With the candle at 30°, this box appears 15 mm to the right and 4 mm down.
+  tab = open_with([box(1000, 100, 1100, 200), box(400, 400, 500, 500, depth: -300)])
+  set_candle(tab, 30)
+  tab.click("Move")
+  draw(tab, [(400, 450)])
+  expect tab.count(css(".guide.selected")) == 0
+  draw(tab, [(550, 490), (552, 490)])
+  expect tab.count(css(".guide.selected")) == 1 and tab.is_disabled("Undo")
+  draw(tab, [(550, 490), (600, 600), (750, 790)])
+  expect is_near(saved_strokes(tab)[1].points, [(600, 700), (700, 700), (700, 800), (600, 800)])
+  tab.click("Undo")
+  expect saved_strokes(tab)[1] == box(400, 400, 500, 500, depth: -300) and tab.is_disabled("Undo")
+}
+
+test "a move that's interrupted puts the stroke back" {
+  tab = open_with([box(400, 400, 500, 500)])
+  tab.click("Move")
+  tab.finger_down(css(".overlay"), 400.0, 450.0)
+  tab.finger_move(css(".overlay"), 800.0, 450.0)
+  expect glints_at(tab, 90.0, 40.0)
+  tab.cancel_touch()
+  expect glints_at(tab, 40.0, 40.0) and tab.is_disabled("Undo")
+}
+
+test "Erase takes a line before a solid, and the nearer of two solids first" {
+  (near, far) = (solid(box(200, 200, 900, 900, 200)), solid(box(300, 300, 1000, 1000, -200)))
+  tab = open_with([near, far, box(500, 500, 700, 700)])
+  tab.click("Erase")
+  draw(tab, [(1400, 100)])
+  draw(tab, [(500, 600)])
+  expect saved_strokes(tab) == [near, far]
+  draw(tab, [(500, 600)])
+  expect saved_strokes(tab) == [far]
 }

@@ -1,5 +1,6 @@
 .overlay { cursor: crosshair; touch-action: none }
 .overlay.with-light { cursor: ew-resize }
+.overlay.with-move, .overlay.with-erase { cursor: pointer }
 .overlay * { pointer-events: none }
 
 path { fill: none; stroke: #fff6dc; stroke-width: 4; stroke-linecap: round; stroke-linejoin: round }
@@ -13,3 +14,6 @@ text.small { font-size: 48px }
 @keyframes fade {
   from { opacity: 1 }
 }
+
+.guide { stroke-width: 2; stroke-dasharray: 6 10; opacity: 0.35 }
+.guide.selected { stroke: #8fe3ff; stroke-width: 4; stroke-dasharray: none; opacity: 0.9 }

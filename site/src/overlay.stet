@@ -17,6 +17,11 @@ pub view Overlay() {
     on.pointerup={hand.lift(event)}
     on.pointercancel={hand.interrupt(event)}
   >
+    if hand.tool is :move | :erase {
+      for i, stroke in studio.artwork.strokes key i {
+        <path class="guide" class.selected={studio.selected == i} d={ink(stroke, candle.bearing)}/>
+      }
+    }
     // A stroke shows as ink when it's drawn or chosen, and the ink then fades to leave its glints.
     if studio.selected_stroke is some(stroke) {
       <path class="fading" key={stroke.name} d={ink(stroke, candle.bearing)}/>

@@ -5,14 +5,10 @@
 input {
   grid-column: 1 / -1;
   width: 100%;
-  height: 1.5rem;
   margin: 0;
-  appearance: none;
-  background:
-    linear-gradient(#9a7c40 0 0) center / 1px 0.8rem no-repeat,
-    linear-gradient(#6b5226 0 0) center / 100% 3px no-repeat;
-  cursor: pointer;
+  background: linear-gradient(#9a7c40 0 0) center / 1px 0.8rem no-repeat;
 }
 
-input::-webkit-slider-thumb { appearance: none; width: 1rem; height: 1rem; border-radius: 50%; background: #f0cd7b }
-input::-moz-range-thumb { width: 1rem; height: 1rem; border: 0; border-radius: 50%; background: #f0cd7b }
+input::-webkit-slider-runnable-track { background: #6b5226 }
+input::-webkit-slider-thumb { border-image: none; box-shadow: none }
+input::-moz-range-track, input::-moz-range-progress { background: #6b5226 }

@@ -11,7 +11,7 @@ const clearance = 5.0
 pub type Solid { pane: Pane, inside: Region }
 
 pub fn solids_in(drawing: Drawing) -> List<Solid> {
-  drawing.strokes.filter(it => it.is_solid and it.can_be_solid()).map(it => Solid(it))
+  drawing.strokes.filter(it => it.hides_things()).map(it => Solid(it))
 }
 
 fn Solid.new(stroke: Stroke) -> Solid {

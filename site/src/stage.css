@@ -1,5 +1,5 @@
 .room { flex: 1; display: flex; container-type: size }
-.tally { margin: 0; text-align: center; font-size: 0.85rem; color: var(--muted-foreground) }
+.tally { position: relative; margin: 0; text-align: center; font-size: 0.85rem; color: var(--muted-foreground) }
 
 .stage {
   /* The stage is as large as fits, at its own proportions. */

@@ -36,12 +36,15 @@ pub fn select(index: Int?) {
   @selected = index
 }
 
-// Shows a change to the selected stroke, without saving it yet.
+// Shows a change to the selected stroke, without saving it yet. The change is made to the stroke as
+// it was saved, so it takes the place of any that's being tried.
 pub fn try_out(change: fn(edit Stroke)) {
-  var stroke = @selected_stroke else return
+  var stroke = @saved.value.strokes[@selected else return]
   change(edit stroke)
   @trial = stroke
 }
+
+pub fn abandon() { @trial = none }
 
 pub fn settle() {
   save(@artwork)

@@ -28,7 +28,7 @@ pub view Toolbar() {
       <Icon name={icons.redo_2}/>
     </button>
     <button class="ghost" on.click={studio.open(Drawing {})}>
-      <Icon name={icons.eraser}/>"Blank plate"
+      <Icon name={icons.file}/>"Blank plate"
     </button>
     <menus.Menu class="ghost">
       view label() { <Icon name={icons.sparkles}/>"Examples" }

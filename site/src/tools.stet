@@ -35,6 +35,8 @@ view ToolIcon(tool: Tool) {
     :box => <Icon name={icons.square}/>
     :ring => <Icon name={icons.circle}/>
     :star => <Icon name={icons.star}/>
+    :move => <Icon name={icons.mouse_pointer_2}/>
+    :erase => <Icon name={icons.eraser}/>
     :light => <Icon name={icons.flame}/>
   }
 }
