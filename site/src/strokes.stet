@@ -1,4 +1,5 @@
 // The panel that lists the strokes, and edits the one that's selected.
+import browser
 import icons { Icon }
 
 import ./drawing { Stroke, max_stroke_depth }
@@ -14,7 +15,7 @@ pub view Strokes() {
       if studio.artwork.strokes.is_empty() {
         <p class="muted">"There are none yet."</p>
       } else {
-        <ul>
+        <ul id="stroke-list">
           for i, stroke in studio.artwork.strokes key i { <Row index={i} stroke={stroke}/> }
         </ul>
       }
@@ -31,10 +32,22 @@ pub view Strokes() {
   </aside>
 }
 
+// A stroke that's drawn or picked on the plate may be far down the list. Only the list is scrolled,
+// since on a phone, scrolling the page would take the plate from under the finger.
+task show_selected {
+  restart on studio.selected
+
+  await next_draw()
+  row = document.query_selector("#stroke-list [aria-pressed=true]") else return
+  list = document.element("ul#stroke-list")
+  (inner, outer) = (row.get_bounding_client_rect(), list.get_bounding_client_rect())
+  list.scroll_top += min(inner.top - outer.top, 0.0) + max(inner.bottom - outer.bottom, 0.0)
+}
+
 view Row(index: Int, stroke: Stroke) {
   live is_selected = studio.selected == index
 
-  <li id="stroke-{index}">
+  <li>
     <button
       class="plain"
       aria-pressed={@is_selected}

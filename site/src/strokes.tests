@@ -92,3 +92,10 @@ test "a half-made change is dropped when another tab replaces the drawing" {
   choose(tab, "Star")
   expect saved_strokes(tab) == examples.Example.cage.drawing().strokes
 }
+
+test "a new stroke's row is scrolled into view" {
+  tab = open_with(List.filled(40, box(700, 400, 900, 800)))
+  draw(tab, [(100, 100), (300, 100)])
+  expect tab.bounding_box(css(".name", text: "Curve 1"))
+    .overlaps(tab.bounding_box(css("#stroke-list")))
+}

@@ -6,6 +6,7 @@ import ./drawing { max_stroke_depth }
 import ./geometry { in_mm, per_mm }
 import ./hand { Tool }
 import ./sampling { Detail }
+import ./side_view { SideView }
 import ./slider { Slider }
 import ./studio
 import ./wording
@@ -25,6 +26,10 @@ pub view Tools() {
     </section>
     <NextStroke/>
     <PlateSettings/>
+    <section>
+      <h2>"From the side"</h2>
+      <SideView/>
+    </section>
   </aside>
 }
 
