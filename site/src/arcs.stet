@@ -20,9 +20,8 @@ pub data Arc { sample: Sample, spans: List<Span> }
 pub fn Arc.radius(self) -> Int { @sample.depth.abs() }
 
 // Where the needle of a compass would go, which may be off the plate.
-pub fn Arc.center(self) -> Vector {
-  Vector { x: F64(@sample.at.x), y: F64(@sample.at.y - @sample.depth) }
-}
+pub fn Arc.center(self) -> Vector { Vector { x: F64(@sample.at.x), y: F64(@center_y()) } }
+pub fn Arc.center_y(self) -> Int { @sample.at.y - @sample.depth }
 
 // The place on the arc's circle that faces a candle at this bearing.
 pub fn Arc.place_at(self, bearing: F64) -> Vector {

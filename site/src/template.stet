@@ -1,0 +1,40 @@
+// Shares a plate's arcs out among sheets of paper. Each arc is printed with a cross for the needle
+// of a compass and its radius beside that, so arcs whose labels would overlap go on different
+// sheets.
+import ./arcs { Arc }
+import ./plate { Plate }
+
+// The room that a cross and its label need.
+const label_width = 76
+const label_height = 28
+
+pub type Sheet { pub readonly arcs: List<Arc> }
+  claim every i in 0..@arcs.size {
+    every j in 0..i { are_apart(@arcs[j], @arcs[i]) }
+  }
+
+fn are_apart(a: Arc, b: Arc) -> Bool {
+  (a.sample.at.x - b.sample.at.x).abs() >= label_width
+    or (a.center_y() - b.center_y()).abs() >= label_height
+}
+
+pub fn sheets(plate: Plate) -> List<Sheet> {
+  // Each arc that has any length is printed once, and nothing else is.
+  claim every arc: Arc {
+    result.sum(sheet => sheet.arcs.count(it => it == arc))
+      == if arc.spans.is_empty() { 0 } else { plate.arcs.count(it => it == arc) }
+  }
+
+  // Going from left to right leaves the fewest gaps, and so takes fewer sheets.
+  var pile = List<Sheet>()
+  for arc in plate.arcs.sorted_by(it => it.sample.at.x) {
+    if arc.spans.is_empty() { continue }
+    if pile.find_where(sheet => sheet.arcs.all(other => are_apart(other, arc))) is some(index) {
+      pile[index].arcs.push(arc)
+    } else {
+      pile.push(Sheet { arcs: [arc] })
+    }
+  }
+
+  pile
+}
