@@ -44,10 +44,17 @@ h1 {
   margin: 0;
   padding-bottom: 0.35rem;
   border-bottom: 1px solid #e3b34c2e;
-  font-size: 1.1rem;
-  font-weight: 400;
+  font: 1.15rem var(--font-heading);
   color: #f0cd7b;
 }
 
 .segmented { display: flex }
 .segmented > button { flex: auto; padding-inline: 0.5rem }
+
+@page { margin: 10mm }
+
+/* The app fills one window, but the template has to run on over many sheets. */
+@media print {
+  .app:has(> dialog) { display: block; height: auto; overflow: visible; background: none }
+  .app:has(> dialog) > :not(dialog) { display: none }
+}

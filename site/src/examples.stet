@@ -50,21 +50,21 @@ fn planet() -> List<Stroke> {
     places = oval(Vector {}, size, size * 0.3).map(place => middle + turned(place, -16.0))
     strokes.push(Stroke {
       ..wire(name, places, -70),
-      lean_across: 28,
-      lean_down: 96,
+      lean_across: 22,
+      lean_down: 76,
       is_closed: true,
     })
   }
 
   for (name, height, width, depth) in [
-    ("Low cloud", -70, 280.0, -30), ("High cloud", -180, 226.0, -35),
+    ("Low cloud", -70, 280.0, -40), ("High cloud", -180, 226.0, -40),
   ] {
     places =
       List.filled_by(25, i => around(at(0, height), width, width * 0.3, 0.25 + F64(i) / 48.0))
     strokes.push(Stroke {
       ..wire(name, places.map(it => middle + turned(it, -16.0)), depth),
-      lean_across: 28,
-      lean_down: 96,
+      lean_across: 22,
+      lean_down: 76,
     })
   }
 

@@ -9,6 +9,9 @@ input {
   background: linear-gradient(#9a7c40 0 0) center / 1px 0.8rem no-repeat;
 }
 
-input::-webkit-slider-runnable-track { background: #6b5226 }
+input::-webkit-slider-runnable-track {
+  background: linear-gradient(#6b5226 0 0) center / 100% 3px no-repeat;
+}
+
 input::-webkit-slider-thumb { border-image: none; box-shadow: none }
-input::-moz-range-track, input::-moz-range-progress { background: #6b5226 }
+input::-moz-range-track, input::-moz-range-progress { height: 3px; background: #6b5226 }

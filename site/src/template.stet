@@ -5,7 +5,7 @@ import ./arcs { Arc }
 import ./plate { Plate }
 
 // The room that a cross and its label need.
-const label_width = 76
+const label_width = 66
 const label_height = 28
 
 pub type Sheet { pub readonly arcs: List<Arc> }
@@ -27,7 +27,13 @@ pub fn sheets(plate: Plate) -> List<Sheet> {
 
   // Going from left to right leaves the fewest gaps, and so takes fewer sheets.
   var pile = List<Sheet>()
-  for arc in plate.arcs.sorted_by(it => it.sample.at.x) {
+  in_order = plate.arcs.sorted_by(it => it.sample.at.x)
+  for i, arc in in_order {
+    invariant every other: Arc {
+      pile.sum(sheet => sheet.arcs.count(it => it == other))
+        == if other.spans.is_empty() { 0 } else { in_order[..i].count(it => it == other) }
+    }
+
     if arc.spans.is_empty() { continue }
     if pile.find_where(sheet => sheet.arcs.all(other => are_apart(other, arc))) is some(index) {
       pile[index].arcs.push(arc)

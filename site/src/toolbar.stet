@@ -6,7 +6,7 @@ import ./drawing { Drawing }
 import ./examples { Example }
 import ./studio
 
-pub view Toolbar() {
+pub view Toolbar(on.template) {
   <header>
     <h1>"Glints Scratched in Gold"</h1>
     <button
@@ -36,5 +36,8 @@ pub view Toolbar() {
         <menus.MenuItem on.click={studio.open(example.drawing())}>{example.title}</menus.MenuItem>
       }
     </menus.Menu>
+    <button class="primary" on.click={on.template()}>
+      <Icon name={icons.drafting_compass}/>"Compass template"
+    </button>
   </header>
 }

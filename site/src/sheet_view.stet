@@ -1,0 +1,51 @@
+// One sheet of the compass template. It's drawn in plate units, and printed at its true size.
+import ./arcs { Arc }
+import ./geometry { Vector, in_mm, plate_height, plate_width }
+import ./template { Sheet }
+
+// The paper has room for needles that are above or below the plate, a heading and a ruler.
+pub view SheetView(sheet: Sheet, number: Int, total: Int) {
+  <svg
+    class="sheet"
+    viewBox="-100 -560 1800 2300"
+    role="img"
+    aria-label="Sheet {number} of {total}"
+  >
+    <text class="title" x="0" y="-470">"Glints Scratched in Gold"</text>
+    <text class="count" x={plate_width} y="-470">
+      "Sheet {number} of {total} · {sheet.arcs.size.with_noun("arc", "arcs")}"
+    </text>
+    <rect width={plate_width} height={plate_height}/>
+    <text class="note" x="0" y="-14">"Top of the plate"</text>
+    <path class="spokes" d={sheet.arcs.map(spokes).join(" ")}/>
+    <path class="arcs" d={sheet.arcs.map(curves).join(" ")}/>
+    <path class="needles" d={sheet.arcs.map(cross).join(" ")}/>
+    for i, arc in sheet.arcs key i {
+      <text class="radius" x={arc.sample.at.x + 11} y={arc.center_y() + 8}>
+        {in_mm(arc.radius())}
+      </text>
+    }
+    <path class="ruler" d="M 0 1660 v 24 h 1000 v -24"/>
+    <text class="note" x="1030" y="1684">"This bar should measure 100 mm."</text>
+  </svg>
+}
+
+fn xy(place: Vector) -> Text { "{place.x.to_fixed(1)} {place.y.to_fixed(1)}" }
+
+// As the bearing grows, a glint goes clockwise round its circle, whichever half it's on.
+fn curves(arc: Arc) -> Text {
+  pieces = arc.spans.map(span => {
+    (from, to) = (xy(arc.place_at(span.start())), xy(arc.place_at(span.end())))
+    "M {from} A {arc.radius()} {arc.radius()} 0 0 1 {to}"
+  })
+
+  pieces.join(" ")
+}
+
+// A faint line joins the needle to the middle of each piece, to show which are its own.
+fn spokes(arc: Arc) -> Text {
+  middles = arc.spans.map(span => arc.place_at((span.start() + span.end()) / 2.0))
+  middles.map(middle => "M {xy(arc.center())} L {xy(middle)}").join(" ")
+}
+
+fn cross(arc: Arc) -> Text { "M {xy(arc.center())} m -7 0 h 14 m -7 -7 v 14" }
