@@ -1,21 +1,27 @@
+// Strokes that are drawn on a gold plate become circular scratches, whose glints show the drawing
+// in depth.
 import widgets/toasts
 import widgets/tooltips
 
+import ./commands
+import ./help { HelpDialog }
 import ./printing { TemplateDialog }
 import ./stage { Stage }
 import ./strokes { Strokes }
 import ./toolbar { Toolbar }
 import ./tools { Tools }
 
-var shows_template = false
-
 view Page() {
-  <div class="app dark">
-    <Toolbar on.template={@shows_template = true}/>
+  <div class="app dark" on.keydown={commands.hear(event)}>
+    <Toolbar/>
     <Stage/>
     <Tools/>
     <Strokes/>
-    if @shows_template { <TemplateDialog on.close={@shows_template = false}/> }
+    match commands.dialog {
+      some(:help) => <HelpDialog on.close={commands.show(none)}/>
+      some(:template) => <TemplateDialog on.close={commands.show(none)}/>
+      none => {}
+    }
     <toasts.ToastList/>
     <tooltips.Tooltips/>
   </div>

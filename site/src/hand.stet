@@ -11,15 +11,15 @@ import ./studio
 
 const wobble = 6.0
 
-pub table Tool | title: Str | shape: Shape? | hint: Str {
-  pen          | "Pen"      | :curve        | "Draw on the plate. End where you began to close a loop."
-  line         | "Line"     | :line         | "Drag from one end of a line to the other."
-  box          | "Box"      | :box          | "Drag from one corner of a box to the other."
-  ring         | "Ring"     | :ring         | "Drag across the plate to make a ring."
-  star         | "Star"     | :star         | "Drag across the plate to make a star."
-  move         | "Move"     | none          | "Click a stroke to choose it, and drag to move it."
-  erase        | "Erase"    | none          | "Click a stroke to remove it."
-  light        | "Light"    | none          | "Drag anywhere on the plate to move the candle."
+pub table Tool | title: Str | key: Str | shape: Shape? | hint: Str {
+  pen          | "Pen"      | "p"      | :curve        | "Draw on the plate. End where you began to close a loop."
+  line         | "Line"     | "l"      | :line         | "Drag from one end of a line to the other."
+  box          | "Box"      | "b"      | :box          | "Drag from one corner of a box to the other."
+  ring         | "Ring"     | "r"      | :ring         | "Drag across the plate to make a ring."
+  star         | "Star"     | "s"      | :star         | "Drag across the plate to make a star."
+  move         | "Move"     | "m"      | none          | "Click a stroke to choose it, and drag to move it."
+  erase        | "Erase"    | "e"      | none          | "Click a stroke to remove it."
+  light        | "Light"    | "c"      | none          | "Drag anywhere on the plate to move the candle."
 }
 
 type Gesture = tracing(shape: Shape, trail: List<Point>) | moving(from: Vector) | lighting

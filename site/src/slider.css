@@ -13,5 +13,5 @@ input::-webkit-slider-runnable-track {
   background: linear-gradient(#6b5226 0 0) center / 100% 3px no-repeat;
 }
 
-input::-webkit-slider-thumb { border-image: none; box-shadow: none }
+input::-webkit-slider-thumb { border-radius: 50%; border-image: none; background: #e3b34c; box-shadow: none }
 input::-moz-range-track, input::-moz-range-progress { height: 3px; background: #6b5226 }

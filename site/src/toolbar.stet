@@ -2,11 +2,12 @@
 import icons { Icon }
 import widgets/menus
 
+import ./commands
 import ./drawing { Drawing }
 import ./examples { Example }
 import ./studio
 
-pub view Toolbar(on.template) {
+pub view Toolbar() {
   <header>
     <h1>"Glints Scratched in Gold"</h1>
     <button
@@ -36,7 +37,10 @@ pub view Toolbar(on.template) {
         <menus.MenuItem on.click={studio.open(example.drawing())}>{example.title}</menus.MenuItem>
       }
     </menus.Menu>
-    <button class="primary" on.click={on.template()}>
+    <button class="ghost" on.click={commands.show(:help)}>
+      <Icon name={icons.lightbulb}/>"How it works"
+    </button>
+    <button class="primary" on.click={commands.show(:template)}>
       <Icon name={icons.drafting_compass}/>"Compass template"
     </button>
   </header>
