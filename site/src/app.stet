@@ -1,5 +1,6 @@
 // Strokes that are drawn on a gold plate become circular scratches, whose glints show the drawing
 // in depth.
+import widgets/dialog
 import widgets/toasts
 import widgets/tooltips
 
@@ -22,6 +23,7 @@ view Page() {
       some(:template) => <TemplateDialog on.close={commands.show(none)}/>
       none => {}
     }
+    <dialog.ConfirmDialog/>
     <toasts.ToastList/>
     <tooltips.Tooltips/>
   </div>

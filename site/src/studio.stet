@@ -26,6 +26,10 @@ pub live artwork: Drawing = match (@selected, @trial) {
 
 pub live selected_stroke: Stroke? = @artwork.strokes.get(try @selected)
 pub live etched: Plate = plate.etch(@artwork, @detail)
+
+pub live has_own_work =
+  not @artwork.strokes.is_empty() and not Example.all.any(example => example.drawing() == @artwork)
+
 pub live can_undo = @history.can_undo() or @artwork != @saved.value
 pub live can_redo = @history.can_redo()
 

@@ -5,6 +5,7 @@ import widgets/menus
 import ./commands
 import ./drawing { Drawing }
 import ./examples { Example }
+import ./sharing
 import ./studio
 
 pub view Toolbar() {
@@ -37,6 +38,9 @@ pub view Toolbar() {
         <menus.MenuItem on.click={studio.open(example.drawing())}>{example.title}</menus.MenuItem>
       }
     </menus.Menu>
+    <button class="ghost" on.click={sharing.copy_link()}>
+      <Icon name={icons.link}/>"Copy link"
+    </button>
     <button class="ghost" on.click={commands.show(:help)}>
       <Icon name={icons.lightbulb}/>"How it works"
     </button>

@@ -1,0 +1,84 @@
+// Packs a drawing into text that's short enough to go in a link.
+//
+// The text is base64 of a version byte, the number of strokes, and then each in turn. A stroke is
+// its name's size, its name, its depth, its two leans, its flags, its number of points, and then
+// each x and y. Every number takes two bytes, and those that may be negative have `offset` added.
+import codec
+
+import ./drawing { Drawing, Lean, Name, Outline, Stroke, StrokeDepth, max_strokes }
+import ./geometry { Point, plate_height, plate_width }
+
+const version: u8 = 1
+const offset = 1000
+const closed_flag = 1
+const solid_flag = 2
+
+pub fn pack(drawing: Drawing) -> Text {
+  var bytes: List<u8> = [version]
+  bytes.put_be16(u16(drawing.strokes.size))
+  for stroke in drawing.strokes {
+    bytes.put_be16(u16(stroke.name.size))
+    bytes.extend(stroke.name)
+    for n in [stroke.depth, stroke.lean_across, stroke.lean_down] {
+      bytes.put_be16(u16(n + offset))
+    }
+
+    flags = (if stroke.is_closed { closed_flag } else { 0 })
+      + (if stroke.is_solid { solid_flag } else { 0 })
+    bytes.put_be16(u16(flags))
+    bytes.put_be16(u16(stroke.points.size))
+    for point in stroke.points {
+      bytes.put_be16(u16(point.x))
+      bytes.put_be16(u16(point.y))
+    }
+  }
+
+  codec.base64_url(bytes)
+}
+
+// Returns none if the text is damaged.
+pub fn unpack(text: Str) -> Drawing? {
+  var reader = Reader { bytes: try codec.from_base64(text), at: 1 }
+  if reader.bytes.first() != version { return none }
+  count = try reader.number()
+  if count > max_strokes { return none }
+  var strokes = List<Stroke>()
+  for _ in 0..count { strokes.push(try reader.stroke()) }
+  Drawing { strokes }
+}
+
+type Reader { bytes: List<u8>, at: Int }
+
+fn Reader.number(edit self) -> Int? {
+  @at += 2
+  Int(try @bytes.be16(@at - 2))
+}
+
+fn Reader.name(edit self) -> Name? {
+  size = try @number()
+  if size > @bytes.size - @at { return none }
+  @at += size
+  Name.of(try @bytes[@at - size..@at].utf8())
+}
+
+fn Reader.outline(edit self) -> Outline? {
+  var points = List<Point>()
+  for _ in 0..(try @number()) {
+    x = try @number()
+    y = try @number()
+    if x > plate_width or y > plate_height { return none }
+    points.push(Point { x, y })
+  }
+
+  Outline.of(points)
+}
+
+fn Reader.stroke(edit self) -> Stroke? {
+  name = try @name()
+  depth = try StrokeDepth.of((try @number()) - offset)
+  lean_across = try Lean.of((try @number()) - offset)
+  lean_down = try Lean.of((try @number()) - offset)
+  flags = try @number()
+  (is_closed, is_solid) = ((flags & closed_flag) != 0, (flags & solid_flag) != 0)
+  Stroke { name, points: try @outline(), depth, lean_across, lean_down, is_closed, is_solid }
+}

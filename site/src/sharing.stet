@@ -1,0 +1,45 @@
+// Copies a link to the drawing, and opens one that someone has sent. The drawing is in the link's
+// fragment, so it's never sent to a server.
+import browser
+import router
+import widgets/dialog
+import widgets/toasts
+
+import ./link
+import ./studio
+
+pub action copy_link() {
+  skip if running
+
+  address = "{window.location.origin}{window.location.pathname}#{link.pack(studio.artwork)}"
+  if await Clipboard.write(address) {
+    toasts.show("A link to this drawing has been copied.", kind: :success)
+  } else {
+    toasts.show("This browser wouldn't copy the link.", kind: :error)
+  }
+}
+
+task open_link {
+  restart on router.url
+
+  if router.fragment().is_empty() { return }
+  if link.unpack(router.fragment()) is some(shared) {
+    if not studio.has_own_work or shared == studio.artwork or await may_replace() {
+      studio.open(shared)
+    }
+  } else {
+    toasts.show("That link is damaged, or has been cut short.", kind: :error)
+  }
+
+  // Otherwise a reload would open the link again, over any changes.
+  router.replace("/")
+}
+
+fn may_replace() -> Bool {
+  await dialog.confirm(
+    "Open the shared drawing?",
+    detail: "It will replace the one on your plate. Undo brings yours back, until you leave the page.",
+    accept: "Open it",
+    decline: "Keep mine",
+  )
+}
