@@ -9,27 +9,12 @@
 }
 
 .app {
+  position: relative;
   display: grid;
   grid-template: "head head head" auto "tools main strokes" minmax(0, 1fr) / 15.5rem minmax(0, 1fr) 16.5rem;
   height: 100dvh;
   overflow: clip;
   background: radial-gradient(90% 80% at 50% 15%, #1d140a, #0b0805);
-}
-
-.app > header {
-  grid-area: head;
-  display: flex;
-  align-items: center;
-  gap: 0.25rem;
-  padding: 0.6rem 1rem;
-}
-
-h1 {
-  margin: 0 auto 0 0;
-  font-size: 1.45rem;
-  font-weight: 400;
-  letter-spacing: 0.01em;
-  color: #f0cd7b;
 }
 
 .app > main { grid-area: main; display: flex; flex-direction: column; padding: 0 1rem 0.75rem }
@@ -50,6 +35,24 @@ h1 {
 
 .segmented { display: flex }
 .segmented > button { flex: auto; padding-inline: 0.5rem }
+
+/* On a narrow screen the panels go under the plate, and the page scrolls. */
+@media (width < 60rem) {
+  .app { grid-template: "head head" "main main" "tools strokes" 1fr / 1fr 1fr; height: auto; min-height: 100dvh }
+  .app > main { padding-inline: 0.6rem }
+  .panel { overflow: visible }
+}
+
+/* On a phone the plate stays in view, and the selected stroke's sliders come next after the tools. */
+@media (width < 36rem) {
+  .app { display: flex; flex-direction: column }
+  .app > main { position: sticky; top: 0; z-index: 2; background: #120d07 }
+  .panel { display: contents }
+  .panel section { order: 3; padding: 0.75rem 1rem }
+  .panel .draw { order: 0 }
+  .panel .editor { order: 1 }
+  .panel .listing { order: 2 }
+}
 
 @page { margin: 10mm }
 

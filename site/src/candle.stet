@@ -12,6 +12,8 @@ const easing_seconds = 0.09
 pub var bearing = 0.0
 pub var is_swaying = not Window.matches_media("(prefers-reduced-motion: reduce)")
 
+pub var has_been_moved = false
+
 // Where the candle is heading.
 var target = 0.0
 var sway_phase = 0.0
@@ -22,6 +24,7 @@ var is_held = false
 pub live notch: Notch = @target.round().to_int_clamped(-light.max_bearing, light.max_bearing)
 
 pub fn move_to(degrees: F64) {
+  @has_been_moved = true
   @is_swaying = false
   @is_held = false
   @target = degrees.clamp(F64(-light.max_bearing), F64(light.max_bearing))

@@ -1,5 +1,5 @@
 .room { flex: 1; display: flex; container-type: size }
-.tally { position: relative; margin: 0; text-align: center; font-size: 0.85rem; color: var(--muted-foreground) }
+.tally { position: relative; margin: 0.7rem 0 0; text-align: center; font-size: 0.85rem; color: var(--muted-foreground) }
 
 .stage {
   /* The stage is as large as fits, at its own proportions. */
@@ -61,6 +61,14 @@
   background: linear-gradient(90deg, #6b5226 1px, transparent 0) 0 0 / calc((100% - 1px) / 8) 100%;
 }
 
+.rail p {
+  position: absolute;
+  inset: auto auto 2.6cqw 7.5%;
+  margin: 0;
+  font: italic max(2.1cqw, 0.75rem) var(--font-heading);
+  color: #c9a75e;
+}
+
 .candle {
   position: absolute;
   bottom: 1.2cqw;
@@ -72,7 +80,7 @@
   pointer-events: none;
 }
 
-.rail input:focus-visible + .candle { outline: 2px solid var(--ring); outline-offset: 3px }
+.rail input:focus-visible ~ .candle { outline: 2px solid var(--ring); outline-offset: 3px }
 
 .candle::before {
   content: "";
@@ -124,4 +132,10 @@
 
 @media (prefers-reduced-motion: reduce) {
   .flame { animation: none }
+}
+
+@media (width < 60rem) {
+  .room { flex: none; container-type: normal }
+  .stage { width: min(100%, 85svh) }
+  .tally { font-size: min(0.85rem, 2.9vw) }
 }

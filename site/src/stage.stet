@@ -45,6 +45,7 @@ view Candle() {
       on.pointerdown={candle.stop()}
       on.input={candle.move_to(F64(value))}
     />
+    if not candle.has_been_moved { <p>"Drag the candle"</p> }
     <div class="candle" style.left="{50.0 + candle.bearing * 1.0625}%" aria-hidden="true">
       <div class="flame"></div>
       <div class="wax"></div>

@@ -10,8 +10,9 @@ test "the candle sways until it's put somewhere, and then stays there" {
   tab = open_tab("/")
   tab.set_frame_rate(10)
   wait(2s)
-  expect tab.value("Candle") == "30"
+  expect tab.value("Candle") == "30" and tab.is_visible("Drag the candle")
   set_candle(tab, -12)
+  expect not tab.is_visible("Drag the candle")
   wait(1s)
   expect tab.attribute("Candle", "aria-valuetext") == "12° left"
   expect not tab.is_checked("Sway the candle")

@@ -22,3 +22,9 @@ li button[aria-pressed="true"] { background: #e3b34c30 }
 .name { flex: 1; overflow: hidden; text-align: start; text-overflow: ellipsis; white-space: nowrap }
 .swatch { width: 0.7rem; height: 0.7rem; border: 1px solid #e3b34c; border-radius: 50% }
 .swatch.solid { background: #e3b34c }
+
+@media (width < 60rem) {
+  .listing, .editor { flex: none; min-height: 0 }
+  ul { max-height: 16rem }
+  li button { padding-block: 0.55rem }
+}

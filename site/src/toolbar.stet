@@ -11,41 +11,35 @@ import ./studio
 pub view Toolbar() {
   <header>
     <h1>"Glints Scratched in Gold"</h1>
-    <button
-      class="ghost icon"
-      aria-label="Undo"
-      data-tip="Undo"
-      disabled={not studio.can_undo}
-      on.click={studio.step_back()}
-    >
-      <Icon name={icons.undo_2}/>
-    </button>
-    <button
-      class="ghost icon"
-      aria-label="Redo"
-      data-tip="Redo"
-      disabled={not studio.can_redo}
-      on.click={studio.step_forward()}
-    >
-      <Icon name={icons.redo_2}/>
-    </button>
-    <button class="ghost" on.click={studio.open(Drawing {})}>
-      <Icon name={icons.file}/>"Blank plate"
-    </button>
-    <menus.Menu class="ghost">
-      view label() { <Icon name={icons.sparkles}/>"Examples" }
-      for example in Example.all {
-        <menus.MenuItem on.click={studio.open(example.drawing())}>{example.title}</menus.MenuItem>
-      }
-    </menus.Menu>
-    <button class="ghost" on.click={sharing.copy_link()}>
-      <Icon name={icons.link}/>"Copy link"
-    </button>
-    <button class="ghost" on.click={commands.show(:help)}>
-      <Icon name={icons.lightbulb}/>"How it works"
-    </button>
-    <button class="primary" on.click={commands.show(:template)}>
-      <Icon name={icons.drafting_compass}/>"Compass template"
-    </button>
+    <div class="actions">
+      <History/>
+      <button class="ghost" on.click={studio.open(Drawing {})}>
+        <Icon name={icons.file}/><span>"Blank plate"</span>
+      </button>
+      <menus.Menu class="ghost">
+        view label() { <Icon name={icons.sparkles}/><span>"Examples"</span> }
+        for example in Example.all {
+          <menus.MenuItem on.click={studio.open(example.drawing())}>{example.title}</menus.MenuItem>
+        }
+      </menus.Menu>
+      <button class="ghost" on.click={sharing.copy_link()}>
+        <Icon name={icons.link}/><span>"Copy link"</span>
+      </button>
+      <button class="ghost" on.click={commands.show(:help)}>
+        <Icon name={icons.lightbulb}/><span>"How it works"</span>
+      </button>
+      <button class="primary" on.click={commands.show(:template)}>
+        <Icon name={icons.drafting_compass}/><span>"Compass template"</span>
+      </button>
+    </div>
   </header>
+}
+
+view History() {
+  <button class="ghost" disabled={not studio.can_undo} on.click={studio.step_back()}>
+    <Icon name={icons.undo_2}/><span>"Undo"</span>
+  </button>
+  <button class="ghost" disabled={not studio.can_redo} on.click={studio.step_forward()}>
+    <Icon name={icons.redo_2}/><span>"Redo"</span>
+  </button>
 }

@@ -13,7 +13,7 @@ import ./wording
 
 pub view Tools() {
   <aside class="panel tools" aria-label="Tools">
-    <section>
+    <section class="draw">
       <h2>"Draw"</h2>
       <div class="tool-grid" role="group" aria-label="Tool">
         for tool in Tool.all {
