@@ -12,13 +12,13 @@ fn patch_of(sample: Sample, detail: Detail) -> Patch {
   (sample.at.x / side, sample.at.y / side)
 }
 
-// Where strokes meet or run along each other at one depth, their points would make the same scratch
-// twice over, so those count as one point.
-fn coincide(a: Sample, b: Sample, detail: Detail) -> Bool {
-  reach = detail.spacing / 3
-  (a.at.x - b.at.x).abs() <= reach
-    and (a.at.y - b.at.y).abs() <= reach
-    and (a.depth - b.depth).abs() <= reach
+// Where strokes run along each other at one depth, their points would make the same scratch twice
+// over, so a point that's kept does for those right beside it. A corner has to match exactly.
+fn stands_in_for(kept: Sample, sample: Sample, detail: Detail) -> Bool {
+  reach = if sample.is_corner { 0 } else { detail.spacing / 3 }
+  (kept.at.x - sample.at.x).abs() <= reach
+    and (kept.at.y - sample.at.y).abs() <= reach
+    and (kept.depth - sample.depth).abs() <= reach
 }
 
 spec fn in_patch(samples: [Sample], patch: Patch, detail: Detail) -> [Sample] {
@@ -28,7 +28,7 @@ spec fn in_patch(samples: [Sample], patch: Patch, detail: Detail) -> [Sample] {
 // A point is either kept, or has another in its place, or is in a patch that's full.
 spec fn is_accounted_for(sample: Sample, kept: [Sample], detail: Detail) -> Bool {
   neighbors = in_patch(kept, patch_of(sample, detail), detail)
-  neighbors.size == patch_room or neighbors.any(it => coincide(it, sample, detail))
+  neighbors.size == patch_room or neighbors.any(it => stands_in_for(it, sample, detail))
 }
 
 // Returns the samples that there's room for. Corners have the first claim on it, and then the
@@ -49,6 +49,13 @@ pub fn thin(samples: [Sample], detail: Detail) -> List<Sample> {
   claim every sample in samples {
     if sample.is_corner {
       is_accounted_for(sample, result.filter(it => it.is_corner), detail)
+    }
+  }
+
+  // So a patch that has lost a corner has no plain point left.
+  claim every sample in samples {
+    if sample.is_corner and not result.any(it => it.at == sample.at and it.depth == sample.depth) {
+      in_patch(result, patch_of(sample, detail), detail).all(it => it.is_corner)
     }
   }
 
@@ -97,7 +104,10 @@ fn Crowd.admit(edit self, sample: Sample) {
 
   detail = @detail
   edit neighbors = @patches.get_or_insert(patch_of(sample, detail), [])
-  if neighbors.size >= patch_room or neighbors.any(it => coincide(it, sample, detail)) { return }
+  if neighbors.size >= patch_room or neighbors.any(it => stands_in_for(it, sample, detail)) {
+    return
+  }
+
   neighbors.push(sample)
   @kept.push(sample)
 }

@@ -27,3 +27,9 @@ test "a plain point gives way to a corner in the same place, but not to one at a
   expect thin([plain, Sample { ..corner, at: point(47, 40) }], :medium).size == 2
   expect thin([plain, Sample { ..corner, at: point(40, 33) }], :medium).size == 2
 }
+
+test "corners that are a hair apart are both kept, and identical ones are kept once" {
+  corner = Sample { at: point(40, 40), depth: 100, is_corner: true }
+  beside = Sample { ..corner, at: point(41, 40) }
+  expect thin([corner, beside, corner], :by_hand) == [corner, beside]
+}

@@ -33,8 +33,12 @@ pub fn etch(drawing: Drawing, detail: Detail) -> Plate {
   Plate { arcs: kept.map(sample => Arc(sample, in_the_way)), crowded_out: samples.size - kept.size }
 }
 
+// Among points of one rank, the nearer ones come first, since the farther ones may be hidden
+// anyway.
 fn candidates(drawing: Drawing, detail: Detail) -> List<Sample> {
-  drawing.strokes.flat_map(stroke => sampling.sample(stroke, detail)).sorted_by(it => -it.rank)
+  drawing.strokes
+    .flat_map(stroke => sampling.sample(stroke, detail))
+    .sorted_by(it => (-it.rank, -it.depth))
 }
 
 // A glint is known by its arc's position in the plate, and the piece of that arc that it's on.

@@ -74,3 +74,9 @@ test "trimming agrees with a picture of the solid from each bearing" (
     }
   }
 }
+
+test "a crowd of farther lines doesn't squeeze out the nearest" {
+  strokes = List.filled_by(30, i => line(point(400, 600), point(1200, 600), depth: 10 + 10 * i))
+  nearest = etch(Drawing { strokes }, :medium).arcs.filter(arc => arc.sample.depth == 300)
+  expect nearest.size == 11
+}
