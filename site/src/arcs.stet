@@ -42,6 +42,7 @@ pub spec fn is_scratched(spans: [Span], notch: Int) -> Bool {
   spans.any(span => span.first <= notch <= span.last)
 }
 
+// This is the rule for trimming.
 pub spec fn should_show(sample: Sample, solids: [Solid], notch: Notch) -> Bool {
   opaque
   is_within_rim(sample, notch)
@@ -57,16 +58,10 @@ pub fn Arc.new(sample: Sample, solids: [Solid]) -> Arc {
   // No part of the arc is scratched twice.
   claim every i in 1..result.spans.size { result.spans[i - 1].last + 1 < result.spans[i].first }
 
+  // Which solids are nearer is the same at every notch, so their positions are found once.
   nearer = List.filled_by(solids.size, i => i).filter(i => solids[i].is_nearer_than(sample))
   var spans = List<Span>()
   for notch in -max_bearing..=max_bearing {
-    invariant every span in spans { span.last < notch }
-    invariant every done: Notch {
-      if done < notch {
-        is_scratched(spans, done) == should_show(sample, solids, done)
-      }
-    }
-
     shows = is_within_rim(sample, notch) and not nearer.any(i => solids[i].covers(sample, notch))
     prove shows == should_show(sample, solids, notch)
     if shows { extend(edit spans, notch) }

@@ -9,6 +9,7 @@ import ./shapes { Shape }
 import ./sight
 import ./studio
 
+// A pointer that moves less than this has clicked, and not dragged.
 const wobble = 6.0
 
 pub table Tool | title: Str | key: Str | shape: Shape? | hint: Str {
@@ -82,7 +83,6 @@ fn place_of(event: PointerEvent) -> Vector {
   Vector { x: event.x, y: event.y } * (F64(plate_width) / event.width)
 }
 
-// A click that wobbles a little chooses a stroke without moving it.
 fn move_by(offset: Vector) {
   if offset.length() < wobble { return studio.abandon() }
   (right, down) = (offset.x.round().to_int_clamped(), offset.y.round().to_int_clamped())

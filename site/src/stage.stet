@@ -11,6 +11,9 @@ import ./wording
 // More pixels than this would cost speed, and show nothing new.
 const max_pixels = 2000
 
+// The rail runs this percentage of the stage's width to either side, as it does in stage.css.
+const rail_reach = 42.5
+
 // How many of the screen's pixels there are across the plate.
 var pixels = 0
 
@@ -46,7 +49,11 @@ view Candle() {
       on.input={candle.move_to(F64(value))}
     />
     if not candle.has_been_moved { <p>"Drag the candle"</p> }
-    <div class="candle" style.left="{50.0 + candle.bearing * 1.0625}%" aria-hidden="true">
+    <div
+      class="candle"
+      style.left="{50.0 + rail_reach * candle.bearing / F64(max_bearing)}%"
+      aria-hidden="true"
+    >
       <div class="flame"></div>
       <div class="wax"></div>
     </div>
