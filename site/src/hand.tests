@@ -26,7 +26,10 @@ test "a stroke is ink while it's drawn, and then turns into glints at the chosen
 test "a stroke appears under the pen even when the candle is to one side" {
   tab = open_with([])
   set_candle(tab, -30)
-  draw(tab, [(400, 400)])
+  drag_through(tab, [(400, 400)])
+  (ink, plate) = (tab.bounding_box(css(".draft")), tab.bounding_box(css(".plate")))
+  expect (ink.x - plate.x).is_near(plate.width / 4.0, 3.0)
+  tab.pointer_up()
   expect glints_at(tab, 40.0, 40.0)
   expect is_near(saved_strokes(tab)[0].points, [(325, 420)])
 }

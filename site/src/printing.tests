@@ -16,6 +16,8 @@ test "each arc is printed with its needle and its radius" {
   expect tab.attribute(css(".radius", text: "20"), "y") == "-92"
   expect tab.attribute(css(".needles"), "d")
     == "M 400.0 -100.0 m -7 0 h 14 m -7 -7 v 14 M 900.0 725.0 m -7 0 h 14 m -7 -7 v 14"
+  expect tab.attribute(css(".spokes"), "d")
+    == "M 400.0 -100.0 L 400.0 100.0 M 900.0 725.0 L 900.0 600.0"
 
   // Each arc runs for 40.5° to either side, whose sine is 0.6494 and whose cosine is 0.7604.
   expect tab.attribute(css(".arcs"), "d")
@@ -52,6 +54,7 @@ test "on paper, the plate is its true size and the buttons are gone" {
   plate = tab.bounding_box(css(".sheet rect"))
   expect (plate.width / pixels_per_mm).is_near(160.0, 0.4)
   expect (plate.height / pixels_per_mm).is_near(120.0, 0.4)
+  expect (tab.bounding_box(css(".ruler")).width / pixels_per_mm).is_near(100.0, 0.4)
   expect not tab.is_visible(role(:button, "Print")) and not tab.is_visible(css(".plate"))
 }
 

@@ -1,4 +1,4 @@
-import test_tabs { open_blank_tab, open_tab, wait }
+import test_tabs { css, open_blank_tab, open_tab, wait }
 
 import ./drawing { Stroke }
 import ./helpers { box, line, point, solid }
@@ -70,4 +70,12 @@ test "the tally says what became of the points" {
   expect tally(tab) == "41 arcs · 1 trimmed · 3 points always hidden · 2 crowded out"
   tab.click("By hand")
   expect tally(tab) == "21 arcs · 1 trimmed · 2 points always hidden · 2 crowded out"
+}
+
+test "the candle stands on the side that the plate is lit from" {
+  tab = open_with([])
+  set_candle(tab, -40)
+  (flame, plate) = (tab.bounding_box(css(".candle")), tab.bounding_box(css(".plate")))
+  expect ((flame.x + flame.width / 2.0 - plate.x) / plate.width).is_near(0.075, 0.005)
+  expect tab.color_at(css("#metal"), 50.0, 20.0).r > tab.color_at(css("#metal"), 650.0, 20.0).r + 80
 }
