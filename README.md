@@ -42,11 +42,12 @@ a shape is proved to agree with a plain one. (`arcs.stet`, `solids.stet`, `regio
 **Crowded areas lose plain points before they lose corners.** The plate is divided into patches,
 each with room for ten points. It's proved that no patch is overfull, that a point is lost only to a
 full patch or to another point right beside it, and that a patch that has lost a corner has no plain
-point left. That lines thin out evenly is only tested. (`crowding.stet`)
+point left. Which patch a point is in, what counts as right beside it, and that lines thin out
+evenly are only tested. (`crowding.stet`)
 
 **The template has every scratch once.** It's proved that each arc that has any length is on exactly
-one sheet, and that the needle marks on a sheet are a label's size apart. Drawing the sheets at true
-size is only tested. (`template.stet`)
+one sheet, and that each pair of needle marks on a sheet has passed a check for room. That check,
+and drawing the sheets at true size, are only tested. (`template.stet`)
 
 The proofs are about calls that return, and don't rule out a panic. Gestures, Undo, saving, links
 and the layout are only tested.

@@ -15,21 +15,20 @@ pub var dialog: Dialog? = none
 
 var listener = shortcuts.Listener()
 
-pub live all: List<Command<Action>> = Tool.all.map(tool => Command {
-  id: Action.use(tool),
-  label: tool.title,
-  keys: tool.key,
-})
-  + [
-    Command { id: Action.raise(per_mm), label: "Raise the stroke", keys: "]" },
-    Command { id: Action.raise(-per_mm), label: "Lower the stroke", keys: "[" },
-    Command { id: Action.delete, label: "Delete the stroke", keys: "backspace" },
-    Command { id: Action.escape, label: "Cancel a drag", keys: "escape" },
-    Command { id: Action.undo, label: "Undo", keys: "mod+z" },
-    Command { id: Action.redo, label: "Redo", keys: "mod+shift+z" },
-    Command { id: Action.sway, label: "Sway the candle", keys: "w" },
-    Command { id: Action.show(:template), label: "Compass template", keys: "mod+p" },
-  ]
+fn tool_command(tool: Tool) -> Command<Action> {
+  Command { id: Action.use(tool), label: tool.title, keys: tool.key }
+}
+
+pub live all: List<Command<Action>> = Tool.all.map(tool_command) + [
+  Command { id: Action.raise(per_mm), label: "Raise the stroke", keys: "]" },
+  Command { id: Action.raise(-per_mm), label: "Lower the stroke", keys: "[" },
+  Command { id: Action.delete, label: "Delete the stroke", keys: "backspace" },
+  Command { id: Action.escape, label: "Cancel a drag", keys: "escape" },
+  Command { id: Action.undo, label: "Undo", keys: "mod+z" },
+  Command { id: Action.redo, label: "Redo", keys: "mod+shift+z" },
+  Command { id: Action.sway, label: "Sway the candle", keys: "w" },
+  Command { id: Action.show(:template), label: "Compass template", keys: "mod+p" },
+]
 
 // These work too, but aren't listed.
 live aliases: List<Command<Action>> = [

@@ -6,7 +6,7 @@ pub const patch_room = 10
 
 type Patch = (Int, Int)
 
-// A patch is four points wide, so that two lines can cross in it without losing any.
+// A patch is four points wide, so it has room for about two lines.
 fn patch_of(sample: Sample, detail: Detail) -> Patch {
   side = 4 * detail.spacing
   (sample.at.x / side, sample.at.y / side)
