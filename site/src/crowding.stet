@@ -26,7 +26,7 @@ spec fn in_patch(samples: [Sample], patch: Patch, detail: Detail) -> [Sample] {
 }
 
 // A point is either kept, or has another in its place, or is in a patch that's full.
-spec fn is_accounted_for(sample: Sample, kept: [Sample], detail: Detail) -> Bool {
+pub spec fn is_accounted_for(sample: Sample, kept: [Sample], detail: Detail) -> Bool {
   neighbors = in_patch(kept, patch_of(sample, detail), detail)
   neighbors.size == patch_room or neighbors.any(it => stands_in_for(it, sample, detail))
 }

@@ -13,11 +13,37 @@ pub data Plate {
 }
 
 pub fn etch(drawing: Drawing, detail: Detail) -> Plate {
+  spec scratched = result.arcs.map(arc => arc.sample)
+
   // Each point that there's room for has exactly one arc, and there are no other arcs.
-  claim result.arcs.map(arc => arc.sample) == crowding.thin(candidates(drawing, detail), detail)
+  claim scratched == crowding.thin(candidates(drawing, detail), detail)
   claim every i in 0..result.arcs.size {
     every j in 0..i { result.arcs[i].sample != result.arcs[j].sample }
   }
+
+  // Every arc is for a point of some stroke, and no point of any stroke is lost without a reason.
+  claim every sample in scratched {
+    any stroke in drawing.strokes { sampling.sample(stroke, detail).has(sample) }
+  }
+
+  claim every stroke in drawing.strokes {
+    every sample in sampling.sample(stroke, detail) {
+      crowding.is_accounted_for(sample, scratched, detail)
+    }
+  }
+
+  // A plain point is never the reason that a stroke loses a corner.
+  claim every stroke in drawing.strokes {
+    every sample in sampling.sample(stroke, detail) {
+      if sample.is_corner {
+        crowding.is_accounted_for(sample, scratched.filter(it => it.is_corner), detail)
+      }
+    }
+  }
+
+  // Every point that has no arc is counted.
+  claim result.arcs.size + result.crowded_out
+    == drawing.strokes.sum(stroke => sampling.sample(stroke, detail).size)
 
   // An arc is cut away just where it would leave the plate, or a nearer solid would hide its glint.
   claim every arc in result.arcs {
@@ -36,6 +62,12 @@ pub fn etch(drawing: Drawing, detail: Detail) -> Plate {
 // Among points of one rank, the nearer ones come first, since the farther ones may be hidden
 // anyway.
 fn candidates(drawing: Drawing, detail: Detail) -> List<Sample> {
+  claim every stroke in drawing.strokes {
+    every sample in sampling.sample(stroke, detail) { result.has(sample) }
+  }
+
+  claim result.size == drawing.strokes.sum(stroke => sampling.sample(stroke, detail).size)
+
   drawing.strokes
     .flat_map(stroke => sampling.sample(stroke, detail))
     .sorted_by(it => (-it.rank, -it.depth))

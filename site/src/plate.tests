@@ -1,6 +1,6 @@
 import ./drawing { Lean, Stroke, StrokeDepth }
 import ./geometry { Point, Vector }
-import ./helpers { box, line, point, solid }
+import ./helpers { box, dot, grid, line, point, solid }
 
 test "a blank drawing has no scratches and no glints" {
   expect etch(Drawing {}, :fine) == Plate {} and Plate {}.glints(0.0).is_empty()
@@ -10,6 +10,12 @@ test "a line that's drawn twice is scratched once" {
   stroke = line(point(400, 600), point(600, 600))
   plate = etch(Drawing { strokes: [stroke, stroke] }, :medium)
   expect plate.arcs.size == 11 and plate.crowded_out == 11 and plate.glints(12.3).size == 11
+}
+
+test "every stroke of a full plate gets its arcs" {
+  plate = etch(Drawing { strokes: grid().map(at => dot(at)) }, :fine)
+  expect plate.arcs.map(arc => arc.sample.at) == grid() and plate.crowded_out == 0
+  expect plate.glints(-40.0).size == 100 and plate.glints(40.0).size == 100
 }
 
 test "a solid hides a line behind it, but not one in front, whichever was drawn first" {
