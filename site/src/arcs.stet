@@ -85,7 +85,7 @@ fn extend(edit spans: List<Span>, notch: Notch) {
   }
 }
 
-fn is_within_rim(sample: Sample, notch: Notch) -> Bool {
+pub fn is_within_rim(sample: Sample, notch: Notch) -> Bool {
   place = sample.at.vector() + light.slide_at(notch) * F64(sample.depth)
   rim <= place.x <= F64(plate_width) - rim and rim <= place.y <= F64(plate_height) - rim
 }

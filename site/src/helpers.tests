@@ -1,3 +1,5 @@
+import random
+
 import ./drawing { Stroke, StrokeDepth }
 import ./geometry { Point }
 
@@ -25,4 +27,25 @@ pub fn solid(take stroke: Stroke) -> Stroke { Stroke { ..stroke, is_solid: true 
 // A place for each stroke of a full plate. They're too far apart for one to crowd or hide another.
 pub fn grid() -> List<Point> {
   List.filled_by(100, i => point(125 + 150 * (i % 10), 150 + 100 * (i / 10)))
+}
+
+// Strokes of up to `max_points` points, anywhere on the plate. Generated values would huddle at its
+// edges, where few of them overlap.
+pub fn scribbles(seed: u64, count: Int, max_points: Int) -> List<Stroke> {
+  var dice = random.new(seed), strokes = List<Stroke>()
+  for _ in 0..count {
+    var points = List<Point>()
+    for _ in 0..=dice.below(max_points) { points.push(point(dice.below(1601), dice.below(1201))) }
+    strokes.push(Stroke {
+      name: "Scribble",
+      points,
+      depth: dice.below(601) - 300,
+      lean_across: dice.below(201) - 100,
+      lean_down: dice.below(201) - 100,
+      is_closed: dice.below(2) == 0,
+      is_solid: dice.below(2) == 0,
+    })
+  }
+
+  strokes
 }

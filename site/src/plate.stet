@@ -53,6 +53,15 @@ pub fn etch(drawing: Drawing, detail: Detail) -> Plate {
     }
   }
 
+  // Every stroke of the drawing has its say in that, wherever it comes in the list.
+  claim every arc in result.arcs {
+    every notch: Notch {
+      arcs.is_scratched(arc.spans, notch)
+        == (arcs.is_within_rim(arc.sample, notch)
+          and not drawing.strokes.any(stroke => solids.hides(stroke, arc.sample, notch)))
+    }
+  }
+
   samples = candidates(drawing, detail)
   kept = crowding.thin(samples, detail)
   in_the_way = solids.solids_in(drawing)

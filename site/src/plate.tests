@@ -1,6 +1,8 @@
+import math { pi }
+
 import ./drawing { Lean, Stroke, StrokeDepth }
 import ./geometry { Point, Vector }
-import ./helpers { box, dot, grid, line, point, solid }
+import ./helpers { box, dot, grid, line, point, scribbles, solid }
 
 test "a blank drawing has no scratches and no glints" {
   expect etch(Drawing {}, :fine) == Plate {} and Plate {}.glints(0.0).is_empty()
@@ -16,6 +18,17 @@ test "every stroke of a full plate gets its arcs" {
   plate = etch(Drawing { strokes: grid().map(at => dot(at)) }, :fine)
   expect plate.arcs.map(arc => arc.sample.at) == grid() and plate.crowded_out == 0
   expect plate.glints(-40.0).size == 100 and plate.glints(40.0).size == 100
+}
+
+test "the last solid on a full plate hides as well as the first" {
+  tiles = grid()[1..].map(at => solid(box(at.x - 20, at.y - 20, at.x + 20, at.y + 20)))
+  in_the_way = solids.solids_in(Drawing { strokes: tiles })
+  for i, at in grid() {
+    expect (Arc(Sample { at, depth: 90 }, in_the_way).spans.is_empty()) == (i > 0)
+  }
+
+  plate = etch(Drawing { strokes: [dot(grid()[99], depth: 90)] + tiles }, :by_hand)
+  expect plate.arcs.filter(arc => arc.spans.is_empty()).map(arc => arc.sample.at) == [grid()[99]]
 }
 
 test "a solid hides a line behind it, but not one in front, whichever was drawn first" {
@@ -79,6 +92,55 @@ test "trimming agrees with a picture of the solid from each bearing" (
       expect (arc.span_at(F64(bearing)) is none) == is_hidden
     }
   }
+}
+
+// The angles that an outline's sides take up, seen from a place, make whole turns if it's inside.
+fn surrounds(corners: [Vector], place: Vector) -> Bool {
+  var turned = 0.0
+  for i, corner in corners {
+    (from, to) = (corner - place, corners[(i + 1) % corners.size] - place)
+    turned += (from.x * to.y - from.y * to.x).atan2(from.dot(to))
+  }
+
+  turned.abs() > pi
+}
+
+// Whether a point should glint, or none if it's so close to a solid's edge that either would do.
+fn should_glint(strokes: [Stroke], sample: Sample, bearing: Int) -> Bool? {
+  glint = seen_at(sample.at.vector(), F64(sample.depth), bearing)
+  var is_seen = 4.0 <= glint.x <= 1596.0 and 4.0 <= glint.y <= 1196.0
+  for stroke in strokes {
+    pane = stroke.pane()
+    if not stroke.is_solid or stroke.points.size < 3 { continue }
+    if pane.depth_at(sample.at.vector()) <= F64(sample.depth) + 5.0 { continue }
+    corners = stroke.points.map(it => seen_at(it.vector(), pane.depth_at(it.vector()), bearing))
+    for i, corner in corners {
+      if glint.distance_to_segment(corner, corners[(i + 1) % corners.size]) < 1.5 { return none }
+    }
+
+    if surrounds(corners, glint) { is_seen = false }
+  }
+
+  is_seen
+}
+
+fn expect_glints_as_pictured(take strokes: List<Stroke>, bearing: Notch) {
+  plate = etch(Drawing { strokes }, :by_hand)
+  lit = Set.of(plate.glints(F64(bearing)).map(glint => Int(glint.arc)))
+  for i, arc in plate.arcs {
+    if should_glint(strokes, arc.sample, bearing) is some(is_seen) { expect lit.has(i) == is_seen }
+  }
+}
+
+test "several solids of any shape hide what a picture of them does" (seed: u64, bearing: Notch) {
+  expect_glints_as_pictured(scribbles(seed, 4, 6), bearing)
+}
+
+test "a solid with the most points that a stroke can have hides with all its teeth" {
+  teeth = List.filled_by(398, i => point(4 * i, if i % 8 < 4 { 500 } else { 700 }))
+  comb = Stroke { name: "Comb", points: [point(1588, 900), point(0, 900)] + teeth }
+  wire = line(point(0, 600), point(1600, 600), depth: -300)
+  for bearing in [-40, -13, 0, 27] { expect_glints_as_pictured([solid(comb), wire], bearing) }
 }
 
 test "a crowd of farther lines doesn't squeeze out the nearest" {

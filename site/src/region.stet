@@ -15,8 +15,13 @@ pub type Region { edges: List<Edge>, bands: List<List<Edge>> }
 pub fn Region.new(path: [Point]) -> Region {
   require path.size > 0
 
+  // Every side of the outline is an edge, however many there are.
+  claim result.edges.size == path.size - 1
+  claim every i, edge in result.edges { edge.from == path[i] and edge.to == path[i + 1] }
+
   edges = List.filled_by(path.size - 1, i => Edge { from: path[i], to: path[i + 1] })
-  bands = List.filled_by(band_count, band => edges.filter(edge => edge.meets(band)))
+  var bands = List<List<Edge>>()
+  for band in 0..band_count { bands.push(edges.filter(edge => edge.meets(band))) }
   Region { edges, bands }
 }
 

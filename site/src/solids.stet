@@ -10,7 +10,23 @@ const clearance = 5.0
 
 pub type Solid { pane: Pane, inside: Region }
 
+// Whether this stroke is a solid shape that's in front of the point's glint.
+pub spec fn hides(stroke: Stroke, sample: Sample, notch: Notch) -> Bool {
+  stroke.is_solid
+    and stroke.points.size >= 3
+    and Solid(stroke).is_nearer_than(sample)
+    and Solid(stroke).covers(sample, notch)
+}
+
 pub fn solids_in(drawing: Drawing) -> List<Solid> {
+  // The solids hide all that the drawing's strokes do, and nothing else.
+  claim every sample: Sample {
+    every notch: Notch {
+      result.any(solid => solid.is_nearer_than(sample) and solid.covers(sample, notch))
+        == drawing.strokes.any(stroke => hides(stroke, sample, notch))
+    }
+  }
+
   drawing.strokes.filter(it => it.hides_things()).map(it => Solid(it))
 }
 

@@ -13,6 +13,12 @@ test "a solid is nearer than a point that's a millimeter behind it, but not one 
   expect not wall.is_nearer_than(Sample { at: point(500, 500), depth: 110 })
 }
 
+test "a solid has to be more than half a millimeter nearer to hide a point" {
+  wall = Solid(solid(box(400, 400, 600, 600, depth: 100)))
+  expect wall.is_nearer_than(Sample { at: point(500, 500), depth: 94 })
+  expect not wall.is_nearer_than(Sample { at: point(500, 500), depth: 95 })
+}
+
 test "a solid slides over a farther point as the candle moves" {
   // They're 20 mm apart in depth and 10 mm across, and the sine of 30° is a half.
   wall = Solid(solid(box(400, 400, 600, 600, depth: 100)))
