@@ -24,6 +24,15 @@ pub fn box(left: Int, top: Int, right: Int, bottom: Int, depth: StrokeDepth = 10
 
 pub fn solid(take stroke: Stroke) -> Stroke { Stroke { ..stroke, is_solid: true } }
 
+// The posts cover the dot from 9° to 20° on each side, which leaves its arc in three pieces.
+pub fn dot_behind_two_posts() -> List<Stroke> {
+  [
+    dot(point(800, 600), depth: -200),
+    solid(box(730, 100, 770, 1100, depth: 0)),
+    solid(box(830, 100, 870, 1100, depth: 0)),
+  ]
+}
+
 // A place for each stroke of a full plate. They're too far apart for one to crowd or hide another.
 pub fn grid() -> List<Point> {
   List.filled_by(100, i => point(125 + 150 * (i % 10), 150 + 100 * (i / 10)))

@@ -1,5 +1,5 @@
 import json
-import test_tabs { BrowserTab, css, open_blank_tab, wait }
+import test_tabs { BrowserTab, TestColor, css, open_blank_tab, wait }
 
 import ./drawing { Drawing, Stroke }
 import ./geometry { Point }
@@ -28,11 +28,16 @@ pub fn set_candle(tab: BrowserTab, degrees: Int) {
   wait(1s)
 }
 
-// How opaque one of the plate's canvases is at a place, which is given in millimeters.
-fn opacity(tab: BrowserTab, canvas: Str, x: F64, y: F64) -> Int {
+// The color of one of the plate's canvases at a place, which is given in millimeters.
+fn color(tab: BrowserTab, canvas: Str, x: F64, y: F64) -> TestColor {
   per_mm = tab.bounding_box(css(".plate")).width / 160.0
-  tab.color_at(css(canvas), x * per_mm, y * per_mm).a
+  tab.color_at(css(canvas), x * per_mm, y * per_mm)
 }
+
+fn opacity(tab: BrowserTab, canvas: Str, x: F64, y: F64) -> Int { color(tab, canvas, x, y).a }
+
+// A glint's core is white, and the glow round it is yellow.
+pub fn is_core_at(tab: BrowserTab, x: F64, y: F64) -> Bool { color(tab, "#glints", x, y).b > 230 }
 
 pub fn glints_at(tab: BrowserTab, x: F64, y: F64) -> Bool { opacity(tab, "#glints", x, y) > 150 }
 pub fn is_dark_at(tab: BrowserTab, x: F64, y: F64) -> Bool { opacity(tab, "#glints", x, y) == 0 }

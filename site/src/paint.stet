@@ -51,6 +51,15 @@ pub fn grain(pen: CanvasRenderingContext2D) {
 
 // A groove has a wall in shadow, and one just below it that catches the light.
 pub fn scratches(pen: CanvasRenderingContext2D, plate: Plate) {
+  // Every piece of every arc is traced from end to end, and nothing else is.
+  claim before follow(_, arc, from, to) {
+    plate.arcs.has(arc) and arc.spans.any(span => from == span.start() and to == span.end())
+  }
+
+  claim every arc in plate.arcs {
+    every span in arc.spans { follow(_, arc, span.start(), span.end()) called }
+  }
+
   pen.line_width = 1.4
   for (color, offset) in [("rgb(30 14 0 / 0.2)", -1.6), ("rgb(255 205 105 / 0.24)", 1.6)] {
     pen.translate(0, offset)
@@ -86,6 +95,17 @@ pub fn halo() -> OffscreenCanvas {
 }
 
 pub fn glints(pen: CanvasRenderingContext2D, plate: Plate, bearing: F64, glow: OffscreenCanvas) {
+  // A glint's core is where the candle puts it, and stays within one piece of a scratch.
+  claim before follow(_, arc, from, to) {
+    plate.arcs.has(arc)
+      and arc.spans.any(span => span.start() <= from <= bearing <= to <= span.end())
+  }
+
+  // Every arc that's scratched at this bearing gets a core.
+  claim every arc in plate.arcs {
+    if arc.span_at(bearing) is not none { follow(_, arc, _, _) called }
+  }
+
   pen.stroke_style = "#fffdf4"
   pen.line_width = 3.0
   pen.line_cap = :round

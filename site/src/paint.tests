@@ -1,0 +1,55 @@
+import test_tabs { css }
+
+import ./helpers { dot, dot_behind_two_posts, grid, point }
+import ./page_helpers { glints_at, is_core_at, is_dark_at, is_scratched_at, open_with, set_candle }
+
+with test_tabs
+
+test "each of an arc's three pieces is painted, and neither gap is" {
+  tab = open_with(dot_behind_two_posts())
+  for (bearing, x, y) in [(-30, 70.0, 62.68), (0, 80.0, 60.0), (30, 90.0, 62.68)] {
+    set_candle(tab, bearing)
+    expect is_scratched_at(tab, x, y) and glints_at(tab, x, y)
+  }
+
+  for (bearing, x, y) in [(-14, 75.16, 60.59), (14, 84.84, 60.59)] {
+    set_candle(tab, bearing)
+    expect not is_scratched_at(tab, x, y) and not glints_at(tab, x, y)
+  }
+}
+
+test "a glint's core stops at each end of its scratch" {
+  // On a radius of 4 mm, a core that's free to do so reaches 5° to either side.
+  tab = open_with([dot(point(800, 600), depth: -40)])
+  tab.resize(1280, 800, pixel_ratio: 3.0)
+  for side in [-1, 1] {
+    set_candle(tab, 40 * side)
+
+    // These places on the circle are at 35.5° and 44.5°, and the scratch ends at 40.5°.
+    expect is_core_at(tab, 80.0 + 2.32 * F64(side), 60.74)
+    expect not is_core_at(tab, 80.0 + 2.8 * F64(side), 61.15)
+  }
+}
+
+test "every stroke of a full plate is scratched, and glints" {
+  tab = open_with(grid().map(at => dot(at)))
+  for at in grid() {
+    (x, y) = (F64(at.x) / 10.0, F64(at.y) / 10.0)
+    expect is_scratched_at(tab, x, y) and glints_at(tab, x, y)
+  }
+}
+
+test "the scratches keep up with the glints when the drawing or the window changes" {
+  // With the candle at 30°, the dot glints at (90, 62.68) from below, and (70, 57.32) from above.
+  tab = open_with([dot(point(800, 600), depth: -200)])
+  set_candle(tab, 30)
+  expect is_scratched_at(tab, 90.0, 62.68) and glints_at(tab, 90.0, 62.68)
+  tab.click(css(".name", text: "Dot"))
+  tab.type("Depth", "200")
+  for (across, down) in [(1280, 800), (1500, 1000)] {
+    tab.resize(across, down)
+    expect is_scratched_at(tab, 70.0, 57.32) and glints_at(tab, 70.0, 57.32)
+    expect not is_scratched_at(tab, 90.0, 62.68) and is_dark_at(tab, 90.0, 62.68)
+    expect tab.bounding_box(css("#scratches")) == tab.bounding_box(css("#glints"))
+  }
+}
