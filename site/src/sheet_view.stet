@@ -1,5 +1,5 @@
 // One sheet of the compass template. It's drawn in plate units, and printed at its true size.
-import ./arcs { Arc }
+import ./arcs { Arc, Span }
 import ./geometry { Vector, in_mm, plate_height, plate_width }
 import ./template { Sheet }
 
@@ -32,14 +32,17 @@ pub view SheetView(sheet: Sheet, number: Int, total: Int) {
 
 fn xy(place: Vector) -> Text { "{place.x.to_fixed(1)} {place.y.to_fixed(1)}" }
 
-// As the bearing grows, a glint goes clockwise round its circle, whichever half it's on.
 fn curves(arc: Arc) -> Text {
-  pieces = arc.spans.map(span => {
-    (from, to) = (xy(arc.place_at(span.start())), xy(arc.place_at(span.end())))
-    "M {from} A {arc.radius()} {arc.radius()} 0 0 1 {to}"
-  })
+  // No piece is left out, however many there are.
+  claim every span in arc.spans { result.contains(curve(arc, span)) }
 
-  pieces.join(" ")
+  arc.spans.map(span => curve(arc, span)).join(" ")
+}
+
+// As the bearing grows, a glint goes clockwise round its circle, whichever half it's on.
+fn curve(arc: Arc, span: Span) -> Text {
+  (from, to) = (xy(arc.place_at(span.start())), xy(arc.place_at(span.end())))
+  "M {from} A {arc.radius()} {arc.radius()} 0 0 1 {to}"
 }
 
 // A faint line joins the needle to the middle of each piece, to show which are its own.
