@@ -16,7 +16,8 @@ pub view SheetView(sheet: Sheet, number: Int, total: Int) {
       "Sheet {number} of {total} · {sheet.arcs.size.with_noun("arc", "arcs")}"
     </text>
     <rect width={plate_width} height={plate_height}/>
-    <text class="note" x="0" y="-14">"Top of the plate"</text>
+    // A needle may be anywhere above the plate, so this runs up the margin beside it.
+    <text class="note" y="-30" text-anchor="end" transform="rotate(-90)">"Top of the plate →"</text>
     <path class="spokes" d={sheet.arcs.map(spokes).join(" ")}/>
     <path class="arcs" d={sheet.arcs.map(curves).join(" ")}/>
     <path class="needles" d={sheet.arcs.map(cross).join(" ")}/>

@@ -1,7 +1,7 @@
-import test_tabs { css }
+import test_tabs { BoundingBox, BrowserTab, css }
 
 import ./drawing { Drawing, Stroke }
-import ./helpers { box, dot, dot_behind_two_posts, grid, point, solid }
+import ./helpers { box, dot, dot_behind_two_posts, grid, line, point, solid }
 import ./page_helpers { open_with }
 import ./plate
 
@@ -77,4 +77,63 @@ test "an arc behind a fence is printed in all its pieces" {
   expect plate.etch(Drawing { strokes: fence + [behind] }, :medium).arcs
     .any(arc => arc.spans.size == 13)
   expect_printed_in_full(fence + [behind])
+}
+
+fn print_template(take strokes: List<Stroke>) -> BrowserTab {
+  tab = open_with(strokes)
+  tab.click("Compass template")
+  tab.set_printing(true)
+  tab
+}
+
+// Where a sheet's crosses and their labels are in the window.
+fn marks(tab: BrowserTab, number: Int) -> List<BoundingBox> {
+  own = ".sheet:nth-child({number})"
+  paper = tab.bounding_box(css(own))
+  scale = paper.width / 1800.0
+  crosses = parts_of(tab.attribute(css("{own} .needles"), "d")).map(it => {
+    (x, y) = (paper.x + (it[0] + 100.0) * scale, paper.y + (it[1] + 560.0) * scale)
+    arm = it[4] / 2.0 * scale
+    BoundingBox { x: x - arm, y: y - arm, width: 2.0 * arm, height: 2.0 * arm }
+  })
+
+  crosses + tab.bounding_boxes(css("{own} .radius"))
+}
+
+// The least that a dot has to move in some direction to share a sheet with one that stayed behind.
+fn least_gap(right: Int, down: Int) -> Int {
+  for gap in 1..200 {
+    strokes = [dot(point(400, 600)), dot(point(400 + gap * right, 600 + gap * down))]
+    if template.sheets(plate.etch(Drawing { strokes: strokes.map(it => it) }, :medium)).size == 1 {
+      return gap
+    }
+  }
+
+  panic("dots that are 20 mm apart share a sheet")
+}
+
+test "the longest labels don't touch, even when they're as close as a sheet allows" {
+  (across, down) = (least_gap(1, 0), least_gap(0, 1))
+  places = List.filled_by(4, i => point(400 + across * (i % 2), 600 + down * (i / 2)))
+  boxes = marks(print_template(places.map(at => dot(at, depth: 288))), 1)
+  expect boxes.size == 8
+  for i, mark in boxes { expect not boxes[..i].any(other => other.overlaps(mark)) }
+}
+
+test "a needle mark is on the paper and clear of the captions, however far off the plate it is" {
+  // The lines lean, so that their needles run from the plate's edges to 40 mm beyond them.
+  above = Stroke { ..line(point(4, 4), point(404, 4), depth: 200), lean_across: 100 }
+  below = Stroke { ..line(point(1196, 1196), point(1596, 1196), depth: -200), lean_across: -100 }
+  tab = print_template([above, below, dot(point(4, 400), depth: 300)])
+  expect tab.count(css(".radius", text: "40")) == 2
+  for number in 1..=tab.count(css(".sheet")) {
+    own = ".sheet:nth-child({number})"
+    paper = tab.bounding_box(css(own))
+    captions = tab.bounding_boxes(css("{own} :is(.title, .count, .note, .ruler)"))
+    for mark in marks(tab, number) {
+      expect paper.x < mark.x and mark.x + mark.width < paper.x + paper.width
+      expect paper.y < mark.y and mark.y + mark.height < paper.y + paper.height
+      expect not captions.any(caption => caption.overlaps(mark))
+    }
+  }
 }
