@@ -46,12 +46,24 @@ pub fn sample(stroke: Stroke, detail: Detail) -> List<Sample> {
 
 // The ends of an open stroke count as corners, since losing one would shorten it.
 fn is_corner(stroke: Stroke, index: Int) -> Bool {
-  count = stroke.points.size
-  if not stroke.is_loop() and (index == 0 or index == count - 1) { return true }
   here = stroke.points[index].vector()
-  arriving = here - stroke.points[(index + count - 1) % count].vector()
-  leaving = stroke.points[(index + 1) % count].vector() - here
+  arriving = here - (neighbor(stroke, index, -1) else return true).vector()
+  leaving = (neighbor(stroke, index, 1) else return true).vector() - here
   arriving.dot(leaving) < corner_degrees.to_radians().cos() * arriving.length() * leaving.length()
+}
+
+// The next point along the stroke in one direction, or none at its end. This passes over repeats of
+// the point itself, which have no direction and so would hide a turn.
+fn neighbor(stroke: Stroke, index: Int, direction: Int) -> Point? {
+  count = stroke.points.size
+  for steps in 1..count {
+    position = index + direction * steps
+    other =
+      try stroke.points.get(if stroke.is_loop() { position.floor_mod(count) } else { position })
+    if other != stroke.points[index] { return other }
+  }
+
+  none
 }
 
 fn on_pane(pane: Pane, at: Point) -> Sample {

@@ -69,7 +69,7 @@ fn simplified(places: [Vector], tolerance: F64) -> List<Vector> {
   kept
 }
 
-// Rounds places to points. A point that's repeated would hide a corner, so it's left out.
+// Rounds places to points. A point that's repeated adds nothing, so it's left out.
 pub fn outline(places: [Vector]) -> Outline {
   var points = List<Point>()
   for place in places {
