@@ -15,6 +15,18 @@ fn patch_of(sample: Sample, detail: Detail) -> Patch {
 // Where strokes run along each other at one depth, their points would make the same scratch twice
 // over, so a point that's kept does for those right beside it. A corner has to match exactly.
 fn stands_in_for(kept: Sample, sample: Sample, detail: Detail) -> Bool {
+  // Only the very same corner does for a corner.
+  claim if sample.is_corner {
+    result == (kept.at == sample.at and kept.depth == sample.depth)
+  }
+
+  // A point is never given up for one that's half a step away, whether across, down or in depth.
+  claim if result {
+    [kept.at.x - sample.at.x, kept.at.y - sample.at.y, kept.depth - sample.depth].all(
+      gap => -detail.spacing < 2 * gap < detail.spacing
+    )
+  }
+
   reach = if sample.is_corner { 0 } else { detail.spacing / 3 }
   (kept.at.x - sample.at.x).abs() <= reach
     and (kept.at.y - sample.at.y).abs() <= reach
@@ -29,6 +41,13 @@ spec fn in_patch(samples: [Sample], patch: Patch, detail: Detail) -> [Sample] {
 pub spec fn is_accounted_for(sample: Sample, kept: [Sample], detail: Detail) -> Bool {
   neighbors = in_patch(kept, patch_of(sample, detail), detail)
   neighbors.size == patch_room or neighbors.any(it => stands_in_for(it, sample, detail))
+}
+
+// Only points that are close together compete for room.
+pub proof fn patches_are_small(a: Sample, b: Sample, detail: Detail) {
+  claim if patch_of(a, detail) == patch_of(b, detail) {
+    (a.at.x - b.at.x).abs() < 4 * detail.spacing and (a.at.y - b.at.y).abs() < 4 * detail.spacing
+  }
 }
 
 // Returns the samples that there's room for. Corners have the first claim on it, and then the

@@ -19,6 +19,19 @@ test "a full patch costs the next one nothing" {
   expect kept == stack(10, 79, true) + stack(3, 80, false)
 }
 
+test "a patch is a square that's four points wide, at each detail" {
+  for (detail, side) in [(Detail.fine, 48), (:medium, 80), (:by_hand, 160)] {
+    crowd = List.filled_by(10, i => Sample { at: point(side, side), depth: 20 + 20 * i })
+    for x in [side - 1, side, 2 * side - 1, 2 * side] {
+      for y in [side - 1, side, 2 * side - 1, 2 * side] {
+        is_in_patch = x / side == 1 and y / side == 1
+        kept = thin(crowd + [Sample { at: point(x, y), depth: -100 }], detail)
+        expect kept.size == if is_in_patch { 10 } else { 11 }
+      }
+    }
+  }
+}
+
 test "a plain point gives way to a corner in the same place, but not to one at another depth" {
   plain = Sample { at: point(40, 40), depth: 100 }
   corner = Sample { at: point(46, 34), depth: 106, is_corner: true }

@@ -25,11 +25,36 @@ pub data Sample {
 }
 
 pub fn sample(stroke: Stroke, detail: Detail) -> List<Sample> {
+  // Each of the stroke's corners is sampled as a corner, and no other point is.
+  claim every i, at in stroke.points {
+    if is_corner(stroke, i) { result.any(it => it.is_corner and it.at == at) }
+  }
+
+  claim every found in result {
+    if found.is_corner { any i, at in stroke.points { at == found.at and is_corner(stroke, i) } }
+  }
+
+  // No stroke goes unsampled, and an open one is sampled to both its ends.
+  claim result.any(it => it.at == stroke.points[0])
+  claim if not stroke.is_closed and not stroke.is_solid {
+    every end in [stroke.points[0], stroke.points[stroke.points.size - 1]] {
+      result.any(it => it.is_corner and it.at == end)
+    }
+  }
+
+  // Every point is at the depth of the stroke's pane.
+  claim every found in result { found.depth == on_pane(stroke.pane(), found.at).depth }
+
   (pane, path) = (stroke.pane(), stroke.path())
   var samples = List<Sample>(), start = 0
   for i in 0..path.size {
+    invariant i == 0 or samples.any(it => it.at == stroke.points[0])
+    invariant every found in samples { found.depth == on_pane(pane, found.at).depth }
+
     if i > 0 and i < path.size - 1 and not is_corner(stroke, i) { continue }
     for step, place in spaced_along(path[start..=i], detail.spacing) {
+      invariant every found in samples { found.depth == on_pane(pane, found.at).depth }
+
       samples.push(Sample { ..on_pane(pane, place), rank: rank_of(step + 1) })
     }
 
@@ -46,6 +71,8 @@ pub fn sample(stroke: Stroke, detail: Detail) -> List<Sample> {
 
 // The ends of an open stroke count as corners, since losing one would shorten it.
 fn is_corner(stroke: Stroke, index: Int) -> Bool {
+  require 0 <= index < stroke.points.size
+
   here = stroke.points[index].vector()
   arriving = here - (neighbor(stroke, index, -1) else return true).vector()
   leaving = (neighbor(stroke, index, 1) else return true).vector() - here
@@ -67,6 +94,8 @@ fn neighbor(stroke: Stroke, index: Int, direction: Int) -> Point? {
 }
 
 fn on_pane(pane: Pane, at: Point) -> Sample {
+  claim result.at == at and not result.is_corner
+
   depth = pane.depth_at(at.vector()).round().to_int() else panic("a pane's depths are finite")
   Sample { at, depth: if depth == 0 { 1 } else { depth } }
 }
