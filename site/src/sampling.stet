@@ -31,7 +31,9 @@ pub fn sample(stroke: Stroke, detail: Detail) -> List<Sample> {
   }
 
   claim every found in result {
-    if found.is_corner { any i, at in stroke.points { at == found.at and is_corner(stroke, i) } }
+    if found.is_corner {
+      any i, at in stroke.points { at == found.at and is_corner(stroke, i) }
+    }
   }
 
   // No stroke goes unsampled, and an open one is sampled to both its ends.
@@ -96,7 +98,9 @@ fn neighbor(stroke: Stroke, index: Int, direction: Int) -> Point? {
 fn on_pane(pane: Pane, at: Point) -> Sample {
   claim result.at == at and not result.is_corner
 
-  depth = pane.depth_at(at.vector()).round().to_int() else panic("a pane's depths are finite")
+  // A stroke's own points are within `max_radius`, but a place between two of them has been
+  // rounded, and on a steep pane that can put it a tenth of a millimeter beyond.
+  depth = pane.depth_at(at.vector()).round().to_int_clamped(-max_radius, max_radius)
   Sample { at, depth: if depth == 0 { 1 } else { depth } }
 }
 

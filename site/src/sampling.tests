@@ -126,3 +126,14 @@ test "a curve with the most points and no bend is sampled from end to end" {
   stroke = Stroke { name: "Curve", points: List.filled_by(400, i => point(4 * i, 50)) }
   expect sample(stroke, :fine).map(it => it.at.x) == List.filled_by(134, i => 12 * i)
 }
+
+test "a ring that leans as far as it can still has no radius over 40 mm" {
+  for size in 100..=400 {
+    for depth in [-300, 300] {
+      ring =
+        Shape.ring.stroke([point(500, 400), point(500 + size, 400 + size)]) else panic("a ring")
+      leaning = Stroke { ..ring, depth, lean_across: 100, lean_down: 100 }
+      expect sample(leaning, :fine).all(it => it.depth.abs() <= 400)
+    }
+  }
+}

@@ -1,5 +1,6 @@
 import test_tabs { BrowserTab, css, open_tab, wait }
 
+import ./drawing { Stroke }
 import ./examples
 import ./helpers { box, line, point }
 import ./page_helpers { draw, glints_at, open_with, saved_strokes, set_candle }
@@ -55,6 +56,19 @@ test "Turn and Tip lean a stroke the way that they say" {
   // The top right corner is the nearest, so it slides the farthest.
   set_candle(tab, -30)
   expect glints_at(tab, 107.5, 35.31)
+}
+
+test "a stroke with all its sliders at their limits still glints" {
+  // Its near side is 40 mm up, and some places along that are rounded to just beyond it.
+  wedge = Stroke { name: "Wedge", points: [point(700, 500), point(885, 600), point(800, 685)] }
+  tab = open_with([wedge])
+  choose(tab, "Wedge")
+  for (slider, limit) in [("Depth", "300"), ("Turn", "100"), ("Tip", "100")] {
+    tab.type(slider, limit)
+  }
+
+  expect tab.has_text(css(".extent"), "its near end is 40 mm above")
+  expect glints_at(tab, 88.5, 60.0) and glints_at(tab, 84.3, 64.3)
 }
 
 test "a solid hides the line behind it, until the line is brought in front" {
