@@ -14,6 +14,8 @@ const closed_flag = 1
 const solid_flag = 2
 
 pub fn pack(drawing: Drawing) -> Text {
+  claim never panics
+
   var bytes: List<u8> = [version]
   bytes.put_be16(u16(drawing.strokes.size))
   for stroke in drawing.strokes {
@@ -38,6 +40,9 @@ pub fn pack(drawing: Drawing) -> Text {
 
 // Returns none if the text is damaged.
 pub fn unpack(text: Str) -> Drawing? {
+  // Anyone can write a link.
+  claim never panics
+
   var reader = Reader { bytes: try codec.from_base64(text), at: 1 }
   if reader.bytes.first() != version { return none }
   count = try reader.number()

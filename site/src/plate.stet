@@ -13,6 +13,10 @@ pub data Plate {
 }
 
 pub fn etch(drawing: Drawing, detail: Detail) -> Plate {
+  // Any drawing can be etched.
+  claim never panics
+  claim terminates
+
   spec scratched = result.arcs.map(arc => arc.sample)
 
   // Each point that there's room for has exactly one arc, and there are no other arcs.
@@ -86,6 +90,8 @@ fn candidates(drawing: Drawing, detail: Detail) -> List<Sample> {
 pub data Glint { arc: Size, span: Span }
 
 pub fn Plate.glints(self, bearing: F64) -> List<Glint> {
+  claim never panics
+
   // A glint is always on a piece that was scratched.
   claim every glint in result {
     glint.arc < @arcs.size

@@ -5,6 +5,8 @@ import ./geometry { Point, plate_height }
 const band_height = 10
 const band_count = plate_height / band_height + 1
 
+type Band = Int where 0 <= it < band_count
+
 data Edge { from: Point, to: Point }
 
 pub type Region { edges: List<Edge>, bands: List<List<Edge>> }
@@ -32,7 +34,7 @@ pub fn Region.contains(self, place: Point) -> Bool {
   @bands[place.y / band_height].sum(edge => edge.winding(place)) != 0
 }
 
-fn Edge.meets(self, band: Int) -> Bool {
+fn Edge.meets(self, band: Band) -> Bool {
   min(@from.y, @to.y) < (band + 1) * band_height and max(@from.y, @to.y) > band * band_height
 }
 

@@ -16,13 +16,10 @@ pub table Detail | title: Str | spacing: Int {
 // A point's depth is the radius of its arc, so it can't be zero.
 pub type Depth = Int where -max_radius <= it <= max_radius and it != 0
 
-pub data Sample {
-  at: Point,
-  depth: Depth,
-  is_corner: Bool = false,
-  // Plain points of a higher rank are given up later, so that a crowded line thins out evenly.
-  rank: Int = 0,
-}
+// Plain points of a higher rank are given up later, so that a crowded line thins out evenly.
+pub type Rank = Int where 0 <= it <= 2
+
+pub data Sample { at: Point, depth: Depth, is_corner: Bool = false, rank: Rank = 0 }
 
 pub fn sample(stroke: Stroke, detail: Detail) -> List<Sample> {
   // Each of the stroke's corners is sampled as a corner, and no other point is.
@@ -105,7 +102,7 @@ fn on_pane(pane: Pane, at: Point) -> Sample {
 }
 
 // Every fourth point outranks every second one, which outranks the rest.
-fn rank_of(step: Int) -> Int {
+fn rank_of(step: Int) -> Rank {
   if step % 4 == 0 { 2 } else if step % 2 == 0 { 1 } else { 0 }
 }
 

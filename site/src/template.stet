@@ -30,6 +30,8 @@ fn are_apart(a: Arc, b: Arc) -> Bool {
 }
 
 pub fn sheets(plate: Plate) -> List<Sheet> {
+  claim never panics
+
   // Each arc that has any length is printed once, and nothing else is.
   claim every arc: Arc {
     result.sum(sheet => sheet.arcs.count(it => it == arc))
