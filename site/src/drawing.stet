@@ -34,6 +34,15 @@ pub data Drawing is Json { strokes: List<Stroke> = [] } where strokes.size <= ma
 
 // Adds a stroke, with a number after its name. Returns false if there's no room for it.
 pub fn Drawing.add(edit self, take stroke: Stroke) -> Bool {
+  // A stroke is refused only by a full plate, and those that are there already stay as they were.
+  claim result == (old @strokes.size < max_strokes)
+  claim @strokes.size == old @strokes.size + if result { 1 } else { 0 }
+  claim @strokes[..old @strokes.size] == old @strokes
+  claim if result {
+    spec added = @strokes[@strokes.size - 1]
+    added == Stroke { ..old stroke, name: added.name }
+  }
+
   if @strokes.size == max_strokes { return false }
   var number = 1
   while @strokes.any(other => other.name == "{stroke.name} {number}") { number += 1 }
@@ -42,6 +51,12 @@ pub fn Drawing.add(edit self, take stroke: Stroke) -> Bool {
 }
 
 pub fn Drawing.replacing(self, index: Int, stroke: Stroke) -> Drawing {
+  // Editing one stroke leaves every other alone.
+  claim result.strokes.size == @strokes.size
+  claim every i, now in result.strokes {
+    now == if i == index { stroke } else { @strokes[i] }
+  }
+
   Drawing {
     strokes: List.filled_by(@strokes.size, i => if i == index { stroke } else { @strokes[i] }),
   }
@@ -61,6 +76,13 @@ pub fn Stroke.path(self) -> List<Point> {
 
 // Moves the stroke as far as it can go without leaving the plate, so that it keeps its shape.
 pub fn Stroke.shift(edit self, right: Int, down: Int) {
+  claim never panics
+  claim self == Stroke { ..old self, points: @points } and @points.size == old @points.size
+  claim every i, point in @points {
+    point.x - @points[0].x == (old @points)[i].x - (old @points)[0].x
+      and point.y - @points[0].y == (old @points)[i].y - (old @points)[0].y
+  }
+
   bounds = Bounds.around(@points)
   dx = right.clamp(-bounds.left, plate_width - bounds.right)
   dy = down.clamp(-bounds.top, plate_height - bounds.bottom)

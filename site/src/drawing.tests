@@ -1,4 +1,4 @@
-import ./helpers { box, line, point, solid }
+import ./helpers { box, line, point, scribbles, solid }
 
 test "a flat stroke is all at one depth" {
   expect box(100, 100, 500, 300, depth: -120).depth_range() == (-120, -120)
@@ -21,6 +21,21 @@ test "no stroke reaches beyond the largest radius" (stroke: Stroke) {
   (farthest, nearest) = stroke.depth_range()
   expect -400 <= farthest <= nearest <= 400
 }
+
+test "a long stroke leans as it was asked to, or else until it reaches 40 mm" (seed: u64) {
+  stroke = scribbles(seed, 1, 400)[0]
+  (xs, ys) = (stroke.points.map(it => F64(it.x)), stroke.points.map(it => F64(it.y)))
+  pane = stroke.pane()
+  expect pane.depth_at(Vector { x: middle_of(xs), y: middle_of(ys) }) == F64(stroke.depth)
+
+  asked = Vector { x: F64(stroke.lean_across), y: F64(stroke.lean_down) } / 100.0
+  reach = stroke.points.map(it => pane.depth_at(it.vector()).abs()).max() else 0.0
+  expect reach < 400.001 and (pane.slope == asked or reach > 399.999)
+  expect pane.slope.dot(asked).is_near(pane.slope.length() * asked.length(), 1e-9)
+  expect pane.slope.length() <= asked.length()
+}
+
+fn middle_of(numbers: [F64]) -> F64 { ((numbers.min() else 0.0) + (numbers.max() else 0.0)) / 2.0 }
 
 test "making a stroke solid closes it, unless it has no inside" {
   bend = Stroke { name: "Bend", points: [point(0, 0), point(90, 0), point(90, 90)] }

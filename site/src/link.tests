@@ -1,9 +1,16 @@
 import ./examples { Example }
-import ./helpers { box }
+import ./helpers { box, scribbles }
 import ./plate
 
 test "a drawing comes back from its link" (drawing: Drawing) {
   expect unpack(pack(drawing)) == drawing
+}
+
+test "the largest drawing comes back from its link" {
+  points = List.filled_by(400, i => Point { x: 1600 - i, y: 1200 - 3 * i })
+  name = "é".repeat(20)
+  largest = Drawing { strokes: scribbles(1, 100, 1).map(it => Stroke { ..it, name, points }) }
+  expect unpack(pack(largest)) == largest
 }
 
 test "a link that's been cut short is refused" {
