@@ -41,6 +41,14 @@ test "a plain point gives way to a corner in the same place, but not to one at a
   expect thin([plain, Sample { ..corner, at: point(40, 33) }], :medium).size == 2
 }
 
+test "a point is right beside another if it's within a third of the spacing" {
+  first = Sample { at: point(10, 10), depth: 100 }
+  for (detail, reach) in [(Detail.fine, 4), (:medium, 6), (:by_hand, 13)] {
+    expect thin([first, Sample { ..first, at: point(10 + reach, 10) }], detail).size == 1
+    expect thin([first, Sample { ..first, at: point(11 + reach, 10) }], detail).size == 2
+  }
+}
+
 test "corners that are a hair apart are both kept, and identical ones are kept once" {
   corner = Sample { at: point(40, 40), depth: 100, is_corner: true }
   beside = Sample { ..corner, at: point(41, 40) }

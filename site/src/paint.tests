@@ -1,6 +1,7 @@
 import test_tabs { css }
 
-import ./helpers { dot, dot_behind_two_posts, grid, point }
+import ./drawing { Stroke }
+import ./helpers { box, dot, dot_behind_two_posts, grid, point, solid }
 import ./page_helpers { glints_at, is_core_at, is_dark_at, is_scratched_at, open_with, set_candle }
 
 with test_tabs
@@ -15,6 +16,37 @@ test "each of an arc's three pieces is painted, and neither gap is" {
   for (bearing, x, y) in [(-14, 75.16, 60.59), (14, 84.84, 60.59)] {
     set_candle(tab, bearing)
     expect not is_scratched_at(tab, x, y) and not glints_at(tab, x, y)
+  }
+}
+
+// Where a dot that's 30 mm below (80, 60) glints, in millimeters.
+fn deep_glint(degrees: F64) -> (F64, F64) {
+  (80.0 + 30.0 * degrees.to_radians().sin(), 90.0 - 30.0 * degrees.to_radians().cos())
+}
+
+test "a glint follows the candle to each end of its travel" {
+  tab = open_with([dot(point(800, 600), depth: -300)])
+  for degrees in [-40, 40] {
+    set_candle(tab, degrees)
+    (x, y) = deep_glint(F64(degrees))
+    expect is_core_at(tab, x, y)
+  }
+}
+
+// A post at the surface that covers that dot for these degrees.
+fn post(first: Int, last: Int) -> Stroke {
+  sides = [F64(first) - 0.5, F64(last) + 0.5].map(it => (deep_glint(it).0 * 10.0).round())
+  solid(box(sides[0].to_int_clamped(), 500, sides[1].to_int_clamped(), 800, depth: 0))
+}
+
+test "an arc behind a fence is painted at just the degrees where it shows" {
+  // Five degrees show and three are covered, ten times over.
+  fence = List.filled_by(10, i => post(8 * i - 35, 8 * i - 33))
+  tab = open_with(fence + [dot(point(800, 600), depth: -300)])
+  tab.resize(1280, 800, pixel_ratio: 3.0)
+  for degrees in -41..=41 {
+    (x, y) = deep_glint(F64(degrees))
+    expect is_scratched_at(tab, x, y) == (degrees.abs() <= 40 and (degrees + 40) % 8 < 5)
   }
 }
 
@@ -51,5 +83,6 @@ test "the scratches keep up with the glints when the drawing or the window chang
     expect is_scratched_at(tab, 70.0, 57.32) and glints_at(tab, 70.0, 57.32)
     expect not is_scratched_at(tab, 90.0, 62.68) and is_dark_at(tab, 90.0, 62.68)
     expect tab.bounding_box(css("#scratches")) == tab.bounding_box(css("#glints"))
+    expect tab.attribute(css("#scratches"), "width") == tab.attribute(css("#glints"), "width")
   }
 }

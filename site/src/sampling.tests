@@ -127,6 +127,19 @@ test "a curve with the most points and no bend is sampled from end to end" {
   expect sample(stroke, :fine).map(it => it.at.x) == List.filled_by(134, i => 12 * i)
 }
 
+test "a spiral that's meters long, with no corner on the way, is evenly sampled" {
+  middle = Vector { x: 800.0, y: 600.0 }
+  points = List.filled_by(400, i => {
+    shapes.around(middle, F64(190 + i), F64(190 + i), F64(i) / 20.0).nearest_point()
+  })
+
+  places = sample(Stroke { name: "Spiral", points }, :fine).map(it => it.at.vector())
+  expect places.size > 4000 and places.last() == points[399].vector()
+  for i in 1..places.size {
+    expect (places[i] - places[i - 1]).length().is_near(12.0, 1.6)
+  }
+}
+
 test "a ring that leans as far as it can still has no radius over 40 mm" {
   for size in 100..=400 {
     for depth in [-300, 300] {

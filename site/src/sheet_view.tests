@@ -7,9 +7,15 @@ import ./plate
 
 with test_tabs
 
-test "each of an arc's three pieces is printed, with a spoke to its middle" {
-  tab = open_with(dot_behind_two_posts())
+fn print_template(take strokes: List<Stroke>) -> BrowserTab {
+  tab = open_with(strokes)
   tab.click("Compass template")
+  tab.set_printing(true)
+  tab
+}
+
+test "each of an arc's three pieces is printed, with a spoke to its middle" {
+  tab = print_template(dot_behind_two_posts())
 
   // The pieces end at 8.5°, 20.5° and 40.5° to either side, on a circle of 200 round (800, 800).
   pieces = [
@@ -35,9 +41,9 @@ fn is_at(numbers: [F64], place: Vector) -> Bool {
 // Reads every sheet back, and compares it with the arcs that were shared out to it.
 fn expect_printed_in_full(take strokes: List<Stroke>) {
   pile = template.sheets(plate.etch(Drawing { strokes }, :medium))
-  tab = open_with(strokes)
-  tab.click("Compass template")
-  expect tab.count(css(".sheet")) == pile.size
+  tab = print_template(strokes)
+  widths_in_mm = tab.bounding_boxes(css(".sheet rect")).map(it => it.width * 25.4 / 96.0)
+  expect widths_in_mm.size == pile.size and widths_in_mm.all(it => it.is_near(160.0, 0.4))
   for i, sheet in pile {
     own = ".sheet:nth-child({i + 1})"
     expect tab.texts(css("{own} .radius")) == sheet.arcs.map(arc => in_mm(arc.sample.depth.abs()))
@@ -52,7 +58,7 @@ fn expect_printed_in_full(take strokes: List<Stroke>) {
       expect is_at(needles[j], arc.center())
       for span in arc.spans {
         piece = printed[next]
-        expect piece[2] == F64(arc.radius()) and piece[3] == F64(arc.radius())
+        expect piece[2..7] == [F64(arc.radius()), F64(arc.radius()), 0.0, 0.0, 1.0]
         expect is_at(piece, arc.place_at(span.start()))
           and is_at(piece[7..], arc.place_at(span.end()))
         next += 1
@@ -77,13 +83,6 @@ test "an arc behind a fence is printed in all its pieces" {
   expect plate.etch(Drawing { strokes: fence + [behind] }, :medium).arcs
     .any(arc => arc.spans.size == 13)
   expect_printed_in_full(fence + [behind])
-}
-
-fn print_template(take strokes: List<Stroke>) -> BrowserTab {
-  tab = open_with(strokes)
-  tab.click("Compass template")
-  tab.set_printing(true)
-  tab
 }
 
 // Where a sheet's crosses and their labels are in the window.

@@ -2,7 +2,7 @@ import test_tabs { BrowserTab, css, open_tab, wait }
 
 import ./drawing { Stroke }
 import ./examples
-import ./helpers { box, line, point }
+import ./helpers { box, dot, grid, line, point }
 import ./page_helpers { draw, glints_at, open_with, saved_strokes, set_candle }
 
 with test_tabs
@@ -28,6 +28,14 @@ test "the list gives each stroke's depth, and a new stroke is selected" {
   expect tab.texts(css(".strokes li"))
     == ["Box 10 mm above", "Line 10 mm below", "Curve 1 15 mm above"]
   expect tab.texts(css(".editor h2")) == ["Curve 1"]
+}
+
+test "every stroke of a full plate is listed, and the last can be given a depth" {
+  tab = open_with(grid().map(at => dot(at)))
+  expect tab.count(css(".strokes li")) == 100
+  tab.click(css(".strokes li:last-child button"))
+  tab.type("Depth", "-70")
+  expect saved_strokes(tab).map(it => it.depth) == List.filled(99, 100) + [-70]
 }
 
 test "the depth sets the radius, and sliding it is one step" {
