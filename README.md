@@ -23,41 +23,70 @@ It's written in Stet, whose pages are experimental. It has only been tried in Ch
 
 ## The rules
 
-**Each sampled point has exactly one arc.** It's proved that every point that survives crowding gets
-one arc, and that there are no others. Trimming may leave an arc in pieces, or leave nothing of it,
-and the line under the plate counts that point as "always hidden". Choosing the points along a
-stroke, and deciding which are corners, are only tested. (`plate.stet`)
+**Each sampled point has exactly one arc.** (`plate.stet`, `sampling.stet`)
 
-**A glint appears only on a scratch.** It's proved that an arc has one glint when the candle's
-bearing falls on a piece of it that's scratched, and otherwise has none. That the glint lies on the
-circle, where that runs square to the light, is only tested, and so is the painting. A glint's glow
-does spread beyond its scratch. (`plate.stet`, `arcs.stet`)
+- *Proved:* every point that's sampled from any stroke has one arc, unless it's crowded out, and
+  those that are crowded out are counted. There are no other arcs. Every stroke is sampled, with all
+  its corners, and an open one at both its ends. Trimming may leave an arc in pieces, or leave
+  nothing of it, and the line under the plate counts that point as "always hidden".
+- *Only tested:* that the plain points lie on their stroke and are evenly spaced, which turns are
+  sharp enough to be corners, and the depth that a stroke has at each place.
 
-**Arcs are trimmed for the angles at which a nearer solid should hide them.** It's proved that, for
-each whole degree of the candle's travel, an arc is cut away exactly when a solid is found to be
-nearer and to cover the glint, or the glint would be at the plate's edge. The geometry that finds
-those things is only tested, against a model that works another way. Its fast test for the inside of
-a shape is proved to agree with a plain one. (`arcs.stet`, `solids.stet`, `region.stet`)
+**A glint appears only on a scratch.** (`plate.stet`, `arcs.stet`, `paint.stet`)
 
-**Crowded areas lose plain points before they lose corners.** The plate is divided into patches,
-each with room for ten points. It's proved that no patch is overfull, that a point is lost only to a
-full patch or to another point right beside it, and that a patch that has lost a corner has no plain
-point left. Which patch a point is in, what counts as right beside it, and that lines thin out
-evenly are only tested. (`crowding.stet`)
+- *Proved:* an arc has one glint when the candle's bearing falls on a piece of it that's scratched,
+  and otherwise has none. The painter traces every piece of every arc from end to end, and no other
+  part of it. It traces a bright core for each glint, which stays within one piece.
+- *Only tested:* those proofs stop at the two bearings that are handed to `follow`. Turning them
+  into pixels, keeping the canvases up to date, and placing the glow are tested by reading pixels
+  back. That a glint lies on its circle, where that runs square to the light, is tested too.
+- A glint's glow does spread beyond its scratch, and so does the rounded tip of its core, by 0.15 mm.
 
-**The template has every scratch once.** It's proved that each arc that has any length is on exactly
-one sheet, and that each pair of needle marks on a sheet has passed a check for room. That check,
-and drawing the sheets at true size, are only tested. (`template.stet`)
+**Arcs are trimmed for the angles at which a nearer solid should hide them.** (`plate.stet`,
+`arcs.stet`, `solids.stet`, `region.stet`)
 
-The proofs are about calls that return, and don't rule out a panic. Gestures, Undo, saving, links
-and the layout are only tested.
+- *Proved:* for each whole degree of the candle's travel, an arc is cut away exactly when some solid
+  stroke of the drawing is found to be nearer and to cover the glint, or the glint is found to be at
+  the plate's edge. The fast test for the inside of an outline agrees with a plain one over all its
+  sides.
+- *Only tested:* the geometry that finds those things, against models that work another way.
+
+**Crowded areas lose plain points before they lose corners.** (`crowding.stet`, `plate.stet`)
+
+- *Proved:* the plate is divided into patches, each with room for ten points, and none is overfull.
+  A point is lost only to a full patch, or to another that's less than half the spacing away across,
+  down and in depth. A corner is lost only to the very same corner or to a patch full of corners.
+  Points share a patch only if they're less than four times the spacing apart, across and down.
+- *Only tested:* just where a patch ends, just how near is too near, and that lines thin out evenly.
+
+**The template has every scratch once, and its needle marks have room.** (`template.stet`,
+`sheet_view.stet`)
+
+- *Proved:* each arc that has any length is on exactly one sheet, and no sheet is blank. Any two
+  needles on a sheet are at least 6.6 mm apart across or 2.8 mm apart down. The path that's written
+  for an arc includes each of its pieces.
+- *Only tested:* the numbers in that path, that the page prints every sheet with all its arcs, and
+  their true size. It's measured in Chromium that the longest label fits in that room, and that marks
+  stay on the paper and clear of the captions. A wider font than the test machine's could need more.
+- The color and weight of the ink on paper aren't checked.
+
+**No drawing can stop the etching.** It's proved that turning a drawing into arcs always ends, and
+that neither that, finding the glints, sharing arcs among sheets, nor writing or reading a link can
+panic. Elsewhere a panic isn't ruled out, and indexes and ranges are checked as the page runs.
+
+**An edit changes only its own stroke.** It's proved that adding or replacing a stroke leaves the
+others as they were, that only a full plate refuses one, and that a moved stroke keeps its shape.
+(`drawing.stet`) That the controls pick the right stroke and pass it on is only tested, and so are
+deleting, gestures, Undo, saving, a link giving back its drawing, and the layout.
 
 ## What the brief left open
 
 - The candle is treated as far away, so it has one bearing from the whole plate, up to 40° to either
   side. On a real plate, how deep the figure looks also depends on how steeply the light falls.
 - A solid hides a point only if it's more than half a millimeter nearer.
-- A corner is a turn of more than 35°, or the end of an open stroke.
+- Arcs stop 0.4 mm short of the plate's edge, to the nearest degree.
+- A corner is a turn of more than 35°, or the end of an open stroke. A point that's repeated doesn't
+  hide one.
 - Crowding comes before trimming, so a hidden point takes up room in its patch.
 - A stroke leans less than its sliders say if it would otherwise reach more than 40 mm from the
   plate. A point that's exactly at the surface gets a radius of 0.1 mm.
