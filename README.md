@@ -40,7 +40,7 @@ It's written in Stet, whose pages are experimental. It has only been tried in Ch
 - *Only tested:* those proofs stop at the two bearings that are handed to `follow`. Turning them
   into pixels, keeping the canvases up to date, and placing the glow are tested by reading pixels
   back. That a glint lies on its circle, where that runs square to the light, is tested too.
-- A glint's glow does spread beyond its scratch, and so does the rounded tip of its core, by 0.15 mm.
+- A glint's glow does spread beyond its scratch, and its core's rounded tip does by 0.15 mm.
 
 **Arcs are trimmed for the angles at which a nearer solid should hide them.** (`plate.stet`,
 `arcs.stet`, `solids.stet`, `region.stet`)
@@ -66,8 +66,8 @@ It's written in Stet, whose pages are experimental. It has only been tried in Ch
   needles on a sheet are at least 6.6 mm apart across or 2.8 mm apart down. The path that's written
   for an arc includes each of its pieces.
 - *Only tested:* the numbers in that path, that the page prints every sheet with all its arcs, and
-  their true size. It's measured in Chromium that the longest label fits in that room, and that marks
-  stay on the paper and clear of the captions. A wider font than the test machine's could need more.
+  their true size. It's measured in Chromium that the longest label fits in that room, and that
+  marks stay on the paper and clear of the captions. A wider font could need more room.
 - The color and weight of the ink on paper aren't checked.
 
 **No drawing can stop the etching.** It's proved that turning a drawing into arcs always ends, and
@@ -85,7 +85,7 @@ deleting, gestures, Undo, saving, a link giving back its drawing, and the layout
   side. On a real plate, how deep the figure looks also depends on how steeply the light falls.
 - A solid hides a point only if it's more than half a millimeter nearer.
 - Arcs stop 0.4 mm short of the plate's edge, to the nearest degree.
-- A corner is a turn of more than 35°, or the end of an open stroke. A point that's repeated doesn't
+- A corner is a turn of more than 35°, or the end of an open stroke. Repeating a point doesn't
   hide one.
 - Crowding comes before trimming, so a hidden point takes up room in its patch.
 - A stroke leans less than its sliders say if it would otherwise reach more than 40 mm from the
