@@ -3,6 +3,7 @@ import math { pi }
 import ./drawing { Lean, Stroke, StrokeDepth }
 import ./geometry { Point, Vector }
 import ./helpers { box, dot, grid, line, point, scribbles, solid }
+import ./shapes
 
 test "a blank drawing has no scratches and no glints" {
   expect etch(Drawing {}, :fine) == Plate {} and Plate {}.glints(0.0).is_empty()
@@ -147,4 +148,17 @@ test "a crowd of farther lines doesn't squeeze out the nearest" {
   strokes = List.filled_by(30, i => line(point(400, 600), point(1200, 600), depth: 10 + 10 * i))
   nearest = etch(Drawing { strokes }, :medium).arcs.filter(arc => arc.sample.depth == 300)
   expect nearest.size == 11
+}
+
+test "stars that a solid always hides cut no hole in a line that's in front of it" {
+  wall = solid(box(200, 200, 1400, 1000, depth: 100))
+  wire = line(point(300, 560), point(1300, 560), depth: 150)
+  stars = List.filled_by(4, i => {
+    places = shapes.star(point(560 + 160 * i, 560).vector(), 70.0, 70.0)
+    Stroke { name: "Star", points: shapes.outline(places), is_closed: true }
+  })
+
+  plate = etch(Drawing { strokes: stars + [wall, wire] }, :by_hand)
+  expect plate.arcs.filter(arc => arc.sample.depth == 150).map(arc => arc.sample.at.x).sorted()
+    == List.filled_by(26, i => 300 + 40 * i)
 }
