@@ -45,6 +45,19 @@ pub fn etch(drawing: Drawing, detail: Detail) -> Plate {
     }
   }
 
+  // A point that would glint is lost only to points that are really scratched.
+  claim every stroke in drawing.strokes {
+    every sample in sampling.sample(stroke, detail) {
+      if any notch: Notch { arcs.should_show(sample, solids.solids_in(drawing), notch) } {
+        crowding.is_accounted_for(
+          sample,
+          result.arcs.filter(arc => not arc.spans.is_empty()).map(arc => arc.sample),
+          detail,
+        )
+      }
+    }
+  }
+
   // Every point that has no arc is counted.
   claim result.arcs.size + result.crowded_out
     == drawing.strokes.sum(stroke => sampling.sample(stroke, detail).size)

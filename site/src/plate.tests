@@ -162,3 +162,22 @@ test "stars that a solid always hides cut no hole in a line that's in front of i
   expect plate.arcs.filter(arc => arc.sample.depth == 150).map(arc => arc.sample.at.x).sorted()
     == List.filled_by(26, i => 300 + 40 * i)
 }
+
+test "strokes that can never be seen make no difference to the scratches" (
+  seed: u64,
+  detail: Detail,
+) {
+  // These fill the middle of the plate, so they can't slide out from behind the wall.
+  strokes = scribbles(seed, 12, 8).map(it => Stroke {
+    name: it.name,
+    points: it.points.map(at => point(600 + at.x / 4, 450 + at.y / 4)),
+    depth: it.depth,
+  })
+
+  wall = solid(box(200, 200, 1400, 1000, depth: 0))
+  in_front = [wall] + strokes.filter(it => it.depth > 0)
+  behind = strokes.filter(it => it.depth < -5)
+  expect etch(Drawing { strokes: behind + in_front }, detail).arcs
+      .filter(it => not it.spans.is_empty())
+    == etch(Drawing { strokes: in_front }, detail).arcs
+}
