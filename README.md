@@ -25,10 +25,9 @@ It's written in Stet, whose pages are experimental. It has only been tried in Ch
 
 **Each sampled point has exactly one arc.** (`plate.stet`, `sampling.stet`)
 
-- *Proved:* every point that's sampled from any stroke has one arc, unless it's crowded out, and
-  those that are crowded out are counted. There are no other arcs. Every stroke is sampled, with all
-  its corners, and an open one at both its ends. Trimming may leave an arc in pieces, or leave
-  nothing of it, and the line under the plate counts that point as "always hidden".
+- *Proved:* every point that's sampled from any stroke has one arc, unless it's always hidden or is
+  crowded out, and both of those are counted. There are no other arcs. Every stroke is sampled, with
+  all its corners, and an open one at both its ends. Trimming may leave an arc in pieces.
 - *Only tested:* that the plain points lie on their stroke and are evenly spaced, which turns are
   sharp enough to be corners, and the depth that a stroke has at each place.
 
@@ -56,7 +55,8 @@ It's written in Stet, whose pages are experimental. It has only been tried in Ch
 - *Proved:* the plate is divided into patches, each with room for ten points, and none is overfull.
   A point is lost only to a full patch, or to another that's less than half the spacing away across,
   down and in depth. A corner is lost only to the very same corner or to a patch full of corners.
-  Points share a patch only if they're less than four times the spacing apart, across and down.
+  Points share a patch only if they're less than four times the spacing apart, across and down. A
+  point that's always hidden takes up no room, and never stands in for another.
 - *Only tested:* just where a patch ends, just how near is too near, and that lines thin out evenly.
 
 **The template has every scratch once, and its needle marks have room.** (`template.stet`,
@@ -87,7 +87,7 @@ deleting, gestures, Undo, saving, a link giving back its drawing, and the layout
 - Arcs stop 0.4 mm short of the plate's edge, to the nearest degree.
 - A corner is a turn of more than 35°, or the end of an open stroke. Repeating a point doesn't
   hide one.
-- Crowding comes before trimming, so a hidden point takes up room in its patch.
+- A point that shows for even one degree takes up as much room in its patch as any other.
 - A stroke leans less than its sliders say if it would otherwise reach more than 40 mm from the
   plate. A point that's exactly at the surface gets a radius of 0.1 mm.
 - A plate holds 100 strokes. With that many large solids, an edit takes most of a second.

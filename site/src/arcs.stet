@@ -49,6 +49,31 @@ pub spec fn should_show(sample: Sample, solids: [Solid], notch: Notch) -> Bool {
     and not solids.any(solid => solid.is_nearer_than(sample) and solid.covers(sample, notch))
 }
 
+// Whether trimming would leave anything of the point's arc.
+pub fn can_show(sample: Sample, solids: [Solid]) -> Bool {
+  claim result == any notch: Notch { should_show(sample, solids, notch) }
+
+  // The solid that covered the point at one notch is likely to at the next, so it's asked first.
+  var cover: Int? = none
+  nearer = nearer_than(sample, solids)
+  for notch in -max_bearing..=max_bearing {
+    invariant if cover is some(i) { nearer.has(i) }
+    invariant every earlier: Notch { earlier >= notch or not should_show(sample, solids, earlier) }
+
+    if not is_within_rim(sample, notch) { continue }
+    if cover is some(i) and solids[i].covers(sample, notch) { continue }
+    cover = nearer.first_where(i => solids[i].covers(sample, notch))
+    if cover is none { return true }
+  }
+
+  false
+}
+
+// Which solids are nearer is the same at every notch, so their positions are found once.
+fn nearer_than(sample: Sample, solids: [Solid]) -> List<Int> {
+  List.filled_by(solids.size, i => i).filter(i => solids[i].is_nearer_than(sample))
+}
+
 pub fn Arc.new(sample: Sample, solids: [Solid]) -> Arc {
   claim result.sample == sample
   claim every notch: Notch {
@@ -58,8 +83,7 @@ pub fn Arc.new(sample: Sample, solids: [Solid]) -> Arc {
   // No part of the arc is scratched twice.
   claim every i in 1..result.spans.size { result.spans[i - 1].last + 1 < result.spans[i].first }
 
-  // Which solids are nearer is the same at every notch, so their positions are found once.
-  nearer = List.filled_by(solids.size, i => i).filter(i => solids[i].is_nearer_than(sample))
+  nearer = nearer_than(sample, solids)
   var spans = List<Span>()
   for notch in -max_bearing..=max_bearing {
     shows = is_within_rim(sample, notch) and not nearer.any(i => solids[i].covers(sample, notch))

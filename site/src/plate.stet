@@ -8,7 +8,9 @@ import ./solids
 
 pub data Plate {
   arcs: List<Arc> = [],
-  // How many samples there was no room for.
+  // How many samples would never glint, wherever the candle was.
+  hidden: Int = 0,
+  // How many of the others there was no room for.
   crowded_out: Int = 0,
 }
 
@@ -18,55 +20,47 @@ pub fn etch(drawing: Drawing, detail: Detail) -> Plate {
   claim terminates
 
   spec scratched = result.arcs.map(arc => arc.sample)
+  spec blockers = solids.solids_in(drawing)
 
-  // Each point that there's room for has exactly one arc, and there are no other arcs.
-  claim scratched == crowding.thin(candidates(drawing, detail), detail)
+  // Each point that can show and has room has exactly one arc, and there are no other arcs.
+  claim scratched
+    == crowding.thin(candidates(drawing, detail).filter(it => arcs.can_show(it, blockers)), detail)
   claim every i in 0..result.arcs.size {
     every j in 0..i { result.arcs[i].sample != result.arcs[j].sample }
   }
 
-  // Every arc is for a point of some stroke, and no point of any stroke is lost without a reason.
+  // Every arc is for a point of some stroke, and leaves a mark.
   claim every sample in scratched {
     any stroke in drawing.strokes { sampling.sample(stroke, detail).has(sample) }
   }
 
+  claim every arc in result.arcs { not arc.spans.is_empty() }
+
+  // A point that would glint is lost only to points that are really scratched.
   claim every stroke in drawing.strokes {
     every sample in sampling.sample(stroke, detail) {
-      crowding.is_accounted_for(sample, scratched, detail)
+      if arcs.can_show(sample, blockers) { crowding.is_accounted_for(sample, scratched, detail) }
     }
   }
 
   // A plain point is never the reason that a stroke loses a corner.
   claim every stroke in drawing.strokes {
     every sample in sampling.sample(stroke, detail) {
-      if sample.is_corner {
+      if sample.is_corner and arcs.can_show(sample, blockers) {
         crowding.is_accounted_for(sample, scratched.filter(it => it.is_corner), detail)
       }
     }
   }
 
-  // A point that would glint is lost only to points that are really scratched.
-  claim every stroke in drawing.strokes {
-    every sample in sampling.sample(stroke, detail) {
-      if any notch: Notch { arcs.should_show(sample, solids.solids_in(drawing), notch) } {
-        crowding.is_accounted_for(
-          sample,
-          result.arcs.filter(arc => not arc.spans.is_empty()).map(arc => arc.sample),
-          detail,
-        )
-      }
-    }
-  }
-
-  // Every point that has no arc is counted.
-  claim result.arcs.size + result.crowded_out
+  // Every point that has no arc is counted, under the right reason.
+  claim result.hidden == candidates(drawing, detail).count(it => not arcs.can_show(it, blockers))
+  claim result.arcs.size + result.hidden + result.crowded_out
     == drawing.strokes.sum(stroke => sampling.sample(stroke, detail).size)
 
   // An arc is cut away just where it would leave the plate, or a nearer solid would hide its glint.
   claim every arc in result.arcs {
     every notch: Notch {
-      arcs.is_scratched(arc.spans, notch)
-        == arcs.should_show(arc.sample, solids.solids_in(drawing), notch)
+      arcs.is_scratched(arc.spans, notch) == arcs.should_show(arc.sample, blockers, notch)
     }
   }
 
@@ -80,12 +74,19 @@ pub fn etch(drawing: Drawing, detail: Detail) -> Plate {
   }
 
   samples = candidates(drawing, detail)
-  kept = crowding.thin(samples, detail)
   in_the_way = solids.solids_in(drawing)
-  Plate { arcs: kept.map(sample => Arc(sample, in_the_way)), crowded_out: samples.size - kept.size }
+
+  // A point that's always hidden leaves no scratch, so it mustn't take up room.
+  visible = samples.filter(it => arcs.can_show(it, in_the_way))
+  kept = crowding.thin(visible, detail)
+  Plate {
+    arcs: kept.map(sample => Arc(sample, in_the_way)),
+    hidden: samples.size - visible.size,
+    crowded_out: visible.size - kept.size,
+  }
 }
 
-// Among points of one rank, the nearer ones come first, since the farther ones may be hidden
+// Among points of one rank, the nearer ones come first, since the farther ones may be partly hidden
 // anyway.
 fn candidates(drawing: Drawing, detail: Detail) -> List<Sample> {
   claim every stroke in drawing.strokes {
@@ -125,10 +126,8 @@ pub fn Plate.glints(self, bearing: F64) -> List<Glint> {
   glints
 }
 
-// The arcs that have lost some of their length, but not all.
+// The arcs that have lost some of their length.
 pub fn Plate.trimmed_count(self) -> Int {
   whole = Span { first: -light.max_bearing, last: light.max_bearing }
-  @arcs.count(arc => not arc.spans.is_empty() and arc.spans[0] != whole)
+  @arcs.count(arc => not arc.spans.has(whole))
 }
-
-pub fn Plate.scratched_count(self) -> Int { @arcs.count(arc => not arc.spans.is_empty()) }

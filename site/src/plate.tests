@@ -29,7 +29,7 @@ test "the last solid on a full plate hides as well as the first" {
   }
 
   plate = etch(Drawing { strokes: [dot(grid()[99], depth: 90)] + tiles }, :by_hand)
-  expect plate.arcs.filter(arc => arc.spans.is_empty()).map(arc => arc.sample.at) == [grid()[99]]
+  expect plate.hidden == 1 and not plate.arcs.any(arc => arc.sample.at == grid()[99])
 }
 
 test "a solid hides a line behind it, but not one in front, whichever was drawn first" {
@@ -51,6 +51,13 @@ test "a pile of lines thins out evenly, and keeps all their ends" {
     own = samples.filter(it => it.depth == stroke.depth).map(it => it.at.x).sorted()
     expect own == List.filled_by(21, i => 400 + 40 * i)
   }
+}
+
+// A point that's always hidden has no arc, so this gives it an empty one for a model to judge.
+fn with_hidden(plate: Plate, drawing: Drawing, detail: Detail) -> List<Arc> {
+  in_the_way = solids.solids_in(drawing)
+  hidden = candidates(drawing, detail).filter(it => not arcs.can_show(it, in_the_way))
+  plate.arcs + hidden.map(sample => Arc { sample, spans: [] })
 }
 
 // The model works the other way from the code. It moves each corner of the solid to where its own
@@ -78,7 +85,8 @@ test "trimming agrees with a picture of the solid from each bearing" (
   sail = Stroke { name: "Sail", points, depth, lean_across, lean_down, is_solid: true }
   wire = line(inner(places[6], places[7]), inner(places[8], places[9]), wire_depth)
   pane = sail.pane()
-  for arc in etch(Drawing { strokes: [sail, wire] }, :by_hand).arcs {
+  drawing = Drawing { strokes: [sail, wire] }
+  for arc in with_hidden(etch(drawing, :by_hand), drawing, :by_hand) {
     (at, own_depth) = (arc.sample.at.vector(), F64(arc.sample.depth))
     for bearing in -40..=40 by 4 {
       glint = seen_at(at, own_depth, bearing)
@@ -128,7 +136,7 @@ fn should_glint(strokes: [Stroke], sample: Sample, bearing: Int) -> Bool? {
 fn expect_glints_as_pictured(take strokes: List<Stroke>, bearing: Notch) {
   plate = etch(Drawing { strokes }, :by_hand)
   lit = Set.of(plate.glints(F64(bearing)).map(glint => Int(glint.arc)))
-  for i, arc in plate.arcs {
+  for i, arc in with_hidden(plate, Drawing { strokes }, :by_hand) {
     if should_glint(strokes, arc.sample, bearing) is some(is_seen) { expect lit.has(i) == is_seen }
   }
 }

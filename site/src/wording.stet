@@ -28,11 +28,11 @@ pub fn extent(farthest: Int, nearest: Int) -> Text {
 
 // What became of the drawing's points, leaving out whatever didn't happen to any.
 pub fn tally(plate: Plate) -> Text {
-  (trimmed, hidden) = (plate.trimmed_count(), plate.arcs.size - plate.scratched_count())
-  var parts: List<Text> = [plate.scratched_count().with_noun("arc", "arcs")]
+  trimmed = plate.trimmed_count()
+  var parts: List<Text> = [plate.arcs.size.with_noun("arc", "arcs")]
   if trimmed > 0 { parts.push("{trimmed.with_commas()} trimmed") }
-  if hidden > 0 {
-    parts.push("{hidden.with_noun("point", "points")} always hidden")
+  if plate.hidden > 0 {
+    parts.push("{plate.hidden.with_noun("point", "points")} always hidden")
   }
 
   if plate.crowded_out > 0 { parts.push("{plate.crowded_out.with_commas()} crowded out") }
