@@ -37,3 +37,12 @@ test "a saved drawing that's damaged gives way to the first example" {
   tab.reload()
   expect tally(tab) == tally(open_tab("/", browser: "new")) and tally(tab) != "0 arcs"
 }
+
+test "looking at an example and then leaving doesn't lose someone's own drawing" {
+  mine = box(100, 100, 200, 160)
+  tab = open_with([mine])
+  tab.click("Examples")
+  tab.click("Night sail")
+  tab.reload()
+  expect saved_strokes(tab) == [mine]
+}
