@@ -9,8 +9,12 @@ import ./help { HelpDialog }
 import ./printing { TemplateDialog }
 import ./stage { Stage }
 import ./strokes { Strokes }
+import ./studio
 import ./toolbar { Toolbar }
 import ./tools { Tools }
+
+// Nothing replaces the drawing without leave, whichever control it comes from.
+claim before studio.open(other) { studio.may_open(other, _, _) returned true }
 
 view Page() {
   <div class="app dark" on.keydown={commands.hear(event)}>

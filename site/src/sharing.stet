@@ -2,7 +2,6 @@
 // fragment, so it's never sent to a server.
 import browser
 import router
-import widgets/dialog
 import widgets/toasts
 
 import ./link
@@ -24,22 +23,11 @@ task open_link {
 
   if router.fragment().is_empty() { return }
   if link.unpack(router.fragment()) is some(shared) {
-    if not studio.has_own_work or shared == studio.artwork or await may_replace() {
-      studio.open(shared)
-    }
+    if await studio.may_open(shared, "Open the shared drawing?") { studio.open(shared) }
   } else {
     toasts.show("That link is damaged, or has been cut short.", kind: :error)
   }
 
   // Otherwise a reload would open the link again, over any changes.
   router.replace("/")
-}
-
-fn may_replace() -> Bool {
-  await dialog.confirm(
-    "Open the shared drawing?",
-    detail: "It will replace the one on your plate. Undo brings yours back, until you leave the page.",
-    accept: "Open it",
-    decline: "Keep mine",
-  )
 }

@@ -1,6 +1,7 @@
 // The drawing that's being worked on, its history, and the plate that's made from it.
 import storage
 import extra/undo
+import widgets/dialog
 
 import ./drawing { Drawing, Stroke }
 import ./examples { Example }
@@ -27,7 +28,7 @@ pub live artwork: Drawing = match (@selected, @trial) {
 pub live selected_stroke: Stroke? = @artwork.strokes.get(try @selected)
 pub live etched: Plate = plate.etch(@artwork, @detail)
 
-pub live has_own_work =
+live has_own_work =
   not @artwork.strokes.is_empty() and not Example.all.any(example => example.drawing() == @artwork)
 
 pub live can_undo = @history.can_undo() or @artwork != @saved.value
@@ -61,6 +62,17 @@ pub fn delete_selected() {
   var changed = copy @saved.value
   _ = changed.strokes.remove(index)
   save(changed)
+}
+
+// Only one drawing is saved, so this asks before another takes the place of someone's own.
+pub fn may_open(other: Drawing, question: Str, accept: Str = "Open it") -> Bool {
+  if not @has_own_work or other == @artwork { return true }
+  await dialog.confirm(
+    question,
+    detail: "It will replace the one on your plate. Undo brings yours back, until you leave the page.",
+    accept: accept,
+    decline: "Keep mine",
+  )
 }
 
 // Puts another drawing on the plate, as a step that can be undone.
