@@ -19,7 +19,8 @@ It's written in Stet, whose pages are experimental. It has only been tried in Ch
 - **Compass template** prints the arcs at true size, for a plate of 160 by 120 mm. Choose *By hand*
   for fewer of them. Nobody has yet scratched a real plate from it.
 - The drawing is saved in your browser, and **Copy link** puts it in an address to send to someone.
-  **How it works** explains the illusion, and lists the keys.
+  Only one is saved, so the page asks before a link, an example or a blank plate replaces your own.
+- **How it works** explains the illusion, and lists the keys.
 
 ## The rules
 

@@ -23,7 +23,7 @@ task open_link {
 
   if router.fragment().is_empty() { return }
   if link.unpack(router.fragment()) is some(shared) {
-    if await studio.may_open(shared, "Open the shared drawing?") { studio.open(shared) }
+    if await studio.may_open(shared, "Open the shared drawing?", "Open it") { studio.open(shared) }
   } else {
     toasts.show("That link is damaged, or has been cut short.", kind: :error)
   }

@@ -109,6 +109,7 @@ test "a half-made change is dropped when another tab replaces the drawing" {
   other = open_tab("/")
   other.click("Examples")
   other.click("Caged star")
+  other.click("Open it")
   wait(200ms)
   tab.pointer_up()
   choose(tab, "Star")

@@ -65,7 +65,7 @@ pub fn delete_selected() {
 }
 
 // Only one drawing is saved, so this asks before another takes the place of someone's own.
-pub fn may_open(other: Drawing, question: Str, accept: Str = "Open it") -> Bool {
+pub fn may_open(other: Drawing, question: Str, accept: Str) -> Bool {
   if not @has_own_work or other == @artwork { return true }
   await dialog.confirm(
     question,

@@ -8,18 +8,26 @@ import ./examples { Example }
 import ./sharing
 import ./studio
 
+action offer(other: Drawing, question: Text, accept: Text) {
+  skip if running
+
+  if await studio.may_open(other, question, accept) { studio.open(other) }
+}
+
 pub view Toolbar() {
   <header>
     <h1>"Glints Scratched in Gold"</h1>
     <div class="actions">
       <History/>
-      <button class="ghost" on.click={studio.open(Drawing {})}>
+      <button class="ghost" on.click={offer(Drawing {}, "Start a blank plate?", "Start afresh")}>
         <Icon name={icons.file}/><span>"Blank plate"</span>
       </button>
       <menus.Menu class="ghost">
         view label() { <Icon name={icons.sparkles}/><span>"Examples"</span> }
         for example in Example.all {
-          <menus.MenuItem on.click={studio.open(example.drawing())}>{example.title}</menus.MenuItem>
+          <menus.MenuItem on.click={offer(example.drawing(), "Open “{example.title}”?", "Open it")}>
+            {example.title}
+          </menus.MenuItem>
         }
       </menus.Menu>
       <button class="ghost" on.click={sharing.copy_link()}>
