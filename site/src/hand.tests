@@ -1,5 +1,6 @@
 import test_tabs { css, wait }
 
+import ./drawing { Stroke }
 import ./helpers { box, solid }
 import ./page_helpers {
   drag_through, draw, glints_at, is_near, open_with, saved_strokes, set_candle,
@@ -132,4 +133,17 @@ test "Erase takes a line before a solid, and the nearer of two solids first" {
   expect saved_strokes(tab) == [near, far]
   draw(tab, [(500, 600)])
   expect saved_strokes(tab) == [far]
+}
+
+test "Erase takes the solid that's in front at the place that's clicked" {
+  // The ramp's middle is behind the wall, but at 110 mm across it's 16 mm in front.
+  ramp = Stroke { ..solid(box(400, 300, 1200, 900, depth: 0)), lean_across: 70 }
+  wall = solid(box(300, 200, 1300, 1000, depth: 50))
+  tab = open_with([ramp, wall])
+  tab.click("Erase")
+  draw(tab, [(1100, 600)])
+  expect saved_strokes(tab) == [wall]
+  tab.click("Undo")
+  draw(tab, [(500, 600)])
+  expect saved_strokes(tab) == [ramp]
 }
