@@ -22,15 +22,16 @@ pub fn point_behind(place: Vector, depth: Int, bearing: F64) -> Point {
 // that covers it.
 pub fn stroke_at(drawing: Drawing, place: Vector, bearing: F64) -> Int? {
   var nearest: Int? = none, distance = reach
-  var cover: Int? = none
+  var cover: (Int, F64)? = none
   for i, stroke in drawing.strokes {
     path = seen_path(stroke, bearing)
     if distance_to(path, place) <= distance { (nearest, distance) = (i, distance_to(path, place)) }
-    if cover is some(other) and drawing.strokes[other].depth > stroke.depth { continue }
-    if stroke.hides_things() and encloses(path, place) { cover = i }
+    depth = solid_depth_at(stroke, place, bearing) else continue
+    if cover is some((_, nearer)) and nearer > depth { continue }
+    cover = (i, depth)
   }
 
-  if nearest is none { cover } else { nearest }
+  if nearest is none { cover.map(it => it.0) } else { nearest }
 }
 
 fn distance_to(path: [Vector], place: Vector) -> F64 {
@@ -42,6 +43,14 @@ fn distance_to(path: [Vector], place: Vector) -> F64 {
   distance
 }
 
-fn encloses(path: [Vector], place: Vector) -> Bool {
-  Region(path.map(it => it.nearest_point())).contains(place.nearest_point())
+// The depth of the part of a solid that appears at a place, or none if no part does.
+fn solid_depth_at(stroke: Stroke, place: Vector, bearing: F64) -> F64? {
+  if not stroke.hides_things() { return none }
+
+  // This follows the line of sight to where it meets the pane.
+  (pane, slide) = (stroke.pane(), light.slide(bearing))
+  depth = pane.depth_at(place) / (1.0 + pane.slope.dot(slide))
+  meeting = place - slide * depth
+  if not meeting.is_on_plate() { return none }
+  if Region(stroke.path()).contains(meeting.nearest_point()) { depth } else { none }
 }
