@@ -136,3 +136,17 @@ test "a needle mark is on the paper and clear of the captions, however far off t
     }
   }
 }
+
+// Whether the topmost ink at a place on the first sheet is of one of these kinds. A test can't read
+// an SVG's pixels, but the pointer finds a line only where it's painted and has some width.
+fn is_on_top(tab: BrowserTab, kinds: Str, place: Vector) -> Bool {
+  tab.point_at(css(".sheet:first-child"), place.x, place.y)
+  tab.count(css(".sheet :is({kinds}):hover")) == 1
+}
+
+test "an arc runs on unbroken through another's label" {
+  // The second dot's needle is at (780, 600), so its label lies across the top of the first's arc.
+  tab = print_template([dot(point(800, 600), depth: -300), dot(point(780, 900), depth: 300)])
+  expect is_on_top(tab, ".radius", Vector { x: 800.0, y: 594.0 })
+  expect is_on_top(tab, ".arcs", Vector { x: 800.0, y: 600.0 })
+}
