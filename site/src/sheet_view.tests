@@ -1,7 +1,7 @@
 import test_tabs { BoundingBox, BrowserTab, css }
 
 import ./drawing { Drawing, Stroke }
-import ./helpers { box, dot, dot_behind_two_posts, grid, line, point, solid }
+import ./helpers { box, dot, dot_behind_two_posts, grid, line, point, scribbles, solid }
 import ./page_helpers { open_with }
 import ./plate
 
@@ -149,4 +149,25 @@ test "an arc runs on unbroken through another's label" {
   tab = print_template([dot(point(800, 600), depth: -300), dot(point(780, 900), depth: 300)])
   expect is_on_top(tab, ".radius", Vector { x: 800.0, y: 594.0 })
   expect is_on_top(tab, ".arcs", Vector { x: 800.0, y: 600.0 })
+}
+
+test "all that's to be scratched on a busy sheet is inked, with nothing printed over it" {
+  set_time_limit(120s)
+  strokes = scribbles(7, 6, 4).map(it => Stroke {
+    ..it,
+    points: it.points.map(at => point(600 + at.x / 4, 450 + at.y / 4)),
+    depth: it.depth / 4,
+  })
+
+  sheet = template.sheets(plate.etch(Drawing { strokes }, :medium))[0]
+  tab = print_template(strokes)
+  expect sheet.arcs.size > 15
+  for arc in sheet.arcs {
+    expect is_on_top(tab, ".needles", arc.center())
+    for span in arc.spans {
+      for notch in [span.first, (span.first + span.last) / 2, span.last] {
+        expect is_on_top(tab, ".arcs, .needles", arc.place_at(F64(notch)))
+      }
+    }
+  }
 }
