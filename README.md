@@ -69,7 +69,7 @@ It's written in Stet, whose pages are experimental. It has only been tried in Ch
 - *Only tested:* the numbers in that path, that the page prints every sheet with all its arcs, and
   their true size. It's measured in Chromium that the longest label fits in that room, and that
   marks stay on the paper and clear of the captions. A wider font could need more room.
-- The color and weight of the ink on paper aren't checked.
+- It's tested that arcs and needles are inked, with no label over them. Their color isn't checked.
 
 **No drawing can stop the etching.** It's proved that turning a drawing into arcs always ends, and
 that neither that, finding the glints, sharing arcs among sheets, nor writing or reading a link can

@@ -19,13 +19,14 @@ pub view SheetView(sheet: Sheet, number: Int, total: Int) {
     // A needle may be anywhere above the plate, so this runs up the margin beside it.
     <text class="note" y="-30" text-anchor="end" transform="rotate(-90)">"Top of the plate →"</text>
     <path class="spokes" d={sheet.arcs.map(spokes).join(" ")}/>
-    <path class="arcs" d={sheet.arcs.map(curves).join(" ")}/>
-    <path class="needles" d={sheet.arcs.map(cross).join(" ")}/>
     for i, arc in sheet.arcs key i {
       <text class="radius" x={arc.sample.at.x + 11} y={arc.center_y() + 8}>
         {in_mm(arc.radius())}
       </text>
     }
+    // These go over the labels, whose white edges would look like gaps to leave unscratched.
+    <path class="arcs" d={sheet.arcs.map(curves).join(" ")}/>
+    <path class="needles" d={sheet.arcs.map(cross).join(" ")}/>
     <path class="ruler" d="M 0 1660 v 24 h 1000 v -24"/>
     <text class="note" x="1030" y="1684">"This bar should measure 100 mm."</text>
   </svg>
