@@ -86,3 +86,12 @@ test "the scratches keep up with the glints when the drawing or the window chang
     expect tab.attribute(css("#scratches"), "width") == tab.attribute(css("#glints"), "width")
   }
 }
+
+test "a plate that opens 300 pixels wide is painted to its foot" {
+  // That's the width of a canvas that hasn't been given one.
+  tab = open_with([dot(point(800, 1100))])
+  tab.resize(319, 700)
+  tab.reload()
+  expect tab.bounding_box(css(".plate")).width.round() == 300.0
+  expect glints_at(tab, 80.0, 110.0)
+}
