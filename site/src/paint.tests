@@ -95,3 +95,18 @@ test "a plate that opens 300 pixels wide is painted to its foot" {
   expect tab.bounding_box(css(".plate")).width.round() == 300.0
   expect glints_at(tab, 80.0, 110.0)
 }
+
+test "the canvases have the plate's proportions, whatever size the page opens at" {
+  set_time_limit(120s)
+  tab = open_with([])
+  for (across, pixel_ratio) in List.filled_by(9, i => (315 + i, 1.0))
+      + [(219, 1.5), (390, 3.0), (2560, 2.0)] {
+    tab.resize(across, 1400, pixel_ratio: pixel_ratio)
+    tab.reload()
+    for canvas in ["#metal", "#scratches", "#glints"] {
+      sides = ["width", "height"].map(name => (tab.attribute(css(canvas), name) else "").to_int())
+      [some(wide), some(high)] = sides else panic("{canvas} was never given a size")
+      expect high == wide * 3 / 4
+    }
+  }
+}
