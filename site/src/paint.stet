@@ -15,9 +15,10 @@ const glint_reach = 3.5
 
 // Clears a canvas, gives it this many pixels across, and returns a pen that draws in plate units.
 pub fn fresh_pen(canvas: HTMLCanvasElement, pixels: Int) -> CanvasRenderingContext2D? {
-  if canvas.width != pixels {
+  rows = pixels * plate_height / plate_width
+  if canvas.width != pixels or canvas.height != rows {
     canvas.width = pixels
-    canvas.height = pixels * plate_height / plate_width
+    canvas.height = rows
   }
 
   pen = try canvas.get_context("2d")
