@@ -77,6 +77,9 @@ pub fn may_open(other: Drawing, question: Str, accept: Str) -> Bool {
 
 // Puts another drawing on the plate, as a step that can be undone.
 pub fn open(other: Drawing) {
+  // A drawing that would freeze the page isn't saved, where it would freeze every visit.
+  claim before save(saving) { saving != other or plate.etch(other, :fine) returned _ }
+
   select(none)
   save(other)
 }
