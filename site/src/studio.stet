@@ -77,9 +77,11 @@ pub fn may_open(other: Drawing, question: Str, accept: Str) -> Bool {
 
 // Puts another drawing on the plate, as a step that can be undone.
 pub fn open(other: Drawing) {
-  // A drawing that would freeze the page isn't saved, where it would freeze every visit.
+  // A link can be made to take minutes to etch. Trying it first means that someone who closes the
+  // frozen tab still has the drawing that they had, and not one that freezes every visit.
   claim before save(saving) { saving != other or plate.etch(other, :fine) returned _ }
 
+  _ = plate.etch(other, :fine)
   select(none)
   save(other)
 }
