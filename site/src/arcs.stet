@@ -38,6 +38,11 @@ pub fn Arc.span_at(self, bearing: F64) -> Span? {
   @spans.first_where(span => span.start() <= bearing < span.end())
 }
 
+// Trimming speaks of notches, and glints and painting of bearings, so the two have to agree.
+pub proof fn a_piece_has_just_its_notches(span: Span, notch: Notch) {
+  claim (span.start() <= F64(notch) < span.end()) == (span.first <= notch <= span.last)
+}
+
 pub spec fn is_scratched(spans: [Span], notch: Int) -> Bool {
   spans.any(span => span.first <= notch <= span.last)
 }

@@ -83,6 +83,13 @@ pub fn Stroke.shift(edit self, right: Int, down: Int) {
       and point.y - @points[0].y == (old @points)[i].y - (old @points)[0].y
   }
 
+  // If there's room, it goes just as far as it's asked to.
+  claim if (old @points).all(
+    it => 0 <= it.x + right <= plate_width and 0 <= it.y + down <= plate_height
+  ) {
+    @points[0].x == (old @points)[0].x + right and @points[0].y == (old @points)[0].y + down
+  }
+
   bounds = Bounds.around(@points)
   dx = right.clamp(-bounds.left, plate_width - bounds.right)
   dy = down.clamp(-bounds.top, plate_height - bounds.bottom)

@@ -41,8 +41,21 @@ pub data Bounds { left: Int, top: Int, right: Int, bottom: Int }
 pub fn Bounds.around(points: [Point]) -> Bounds {
   require points.size > 0
 
+  // It touches a point on each side.
+  claim points.any(it => it.x == result.left) and points.any(it => it.x == result.right)
+  claim points.any(it => it.y == result.top) and points.any(it => it.y == result.bottom)
+
   var bounds = Bounds { left: plate_width, top: plate_height, right: 0, bottom: 0 }
-  for point in points {
+  for i, point in points {
+    invariant if i == 0 {
+      bounds == Bounds { left: plate_width, top: plate_height, right: 0, bottom: 0 }
+    } else {
+      points.any(it => it.x == bounds.left)
+        and points.any(it => it.x == bounds.right)
+        and points.any(it => it.y == bounds.top)
+        and points.any(it => it.y == bounds.bottom)
+    }
+
     bounds.left = min(bounds.left, point.x)
     bounds.top = min(bounds.top, point.y)
     bounds.right = max(bounds.right, point.x)
