@@ -10,6 +10,17 @@ It's written in Stet, whose pages are experimental. It has only been tried in Ch
     stet test --thorough --scripts  # the page tests need Chromium
     stet release                    # writes the site to site/dist
 
+## Questions for the owner
+
+- **Should a point that's nearly always hidden count for less in a crowd?** It takes as much room as
+  any other. In *By hand*, a small star that only peeps out from behind a solid can use up its
+  patch, and leave a 16 mm hole in a line in front. Keeping the line would mean losing corners.
+- **Should the keyboard be able to draw a stroke, or move one?** Those two need a pointer.
+- **Should more be saved?** There's one drawing, and Undo ends at a reload, after 100 steps, or when
+  another tab changes the drawing. The choice of detail isn't saved, and isn't in a link.
+- **Should a very heavy link be refused?** One that's made for the purpose can freeze its tab for
+  minutes or longer. Closing the tab leaves your own drawing as it was.
+
 ## Using it
 
 - **Draw** with the pen or a shape, on a blank plate or over an example.
@@ -37,7 +48,7 @@ It's written in Stet, whose pages are experimental. It has only been tried in Ch
 - *Proved:* an arc has one glint when the candle's bearing falls on a piece of it that's scratched,
   and otherwise has none. The painter traces every piece of every arc from end to end, and no other
   part of it. It traces a bright core for each glint, which stays within one piece.
-- *Only tested:* those proofs stop at the two bearings that are handed to `follow`. Turning them
+- *Only tested:* those proofs stop at the angles where a traced piece starts and ends. Turning them
   into pixels, keeping the canvases up to date, and placing the glow are tested by reading pixels
   back. That a glint lies on its circle, where that runs square to the light, is tested too.
 - A glint's glow does spread beyond its scratch, and its core's rounded tip does by 0.15 mm.
@@ -57,28 +68,35 @@ It's written in Stet, whose pages are experimental. It has only been tried in Ch
   A point is lost only to a full patch, or to another that's less than half the spacing away across,
   down and in depth. A corner is lost only to the very same corner or to a patch full of corners.
   Points share a patch only if they're less than four times the spacing apart, across and down. A
-  point that's always hidden takes up no room, and never stands in for another.
+  point that's always hidden never costs another its place.
 - *Only tested:* just where a patch ends, just how near is too near, and that lines thin out evenly.
 
 **The template has every scratch once, and its needle marks have room.** (`template.stet`,
 `sheet_view.stet`)
 
-- *Proved:* each arc that has any length is on exactly one sheet, and no sheet is blank. Any two
-  needles on a sheet are at least 6.6 mm apart across or 2.8 mm apart down. The path that's written
-  for an arc includes each of its pieces.
+- *Proved:* each arc is on exactly one sheet, and no sheet is blank. Any two needles on a sheet are
+  at least 6.6 mm apart across or 2.8 mm apart down. The path that's written for an arc includes
+  each of its pieces.
 - *Only tested:* the numbers in that path, that the page prints every sheet with all its arcs, and
   their true size. It's measured in Chromium that the longest label fits in that room, and that
-  marks stay on the paper and clear of the captions. A wider font could need more room.
+  marks stay on the paper and clear of the captions. In DejaVu Sans, a wide font, it's 0.1 mm over.
 - It's tested that arcs and needles are inked, with no label over them. Their color isn't checked.
 
-**No drawing can stop the etching.** It's proved that turning a drawing into arcs always ends, and
+**No drawing can crash the etching.** It's proved that turning a drawing into arcs always ends, and
 that neither that, finding the glints, sharing arcs among sheets, nor writing or reading a link can
-panic. Elsewhere a panic isn't ruled out, and indexes and ranges are checked as the page runs.
+panic. Nothing is proved about how long etching takes. Elsewhere a panic isn't ruled out, and
+indexes and ranges are checked as the page runs.
+
+**Your own drawing isn't replaced without a question.** It's proved that every way of opening
+another drawing goes through one check, and that the new one is etched before it's saved. That the
+check asks you whenever the plate has your own work on it is only tested. (`app.stet`,
+`studio.stet`)
 
 **An edit changes only its own stroke.** It's proved that adding or replacing a stroke leaves the
-others as they were, that only a full plate refuses one, and that a moved stroke keeps its shape.
-(`drawing.stet`) That the controls pick the right stroke and pass it on is only tested, and so are
-deleting, gestures, Undo, saving, a link giving back its drawing, and the layout.
+others as they were, that only a full plate refuses one, and that a moved stroke keeps its shape and
+goes as far as it's asked to, if there's room. (`drawing.stet`) That the controls pick the right
+stroke and pass it on is only tested, and so are deleting, gestures, Undo, saving, a link giving
+back its drawing, and the layout.
 
 ## What the brief left open
 
@@ -88,10 +106,11 @@ deleting, gestures, Undo, saving, a link giving back its drawing, and the layout
 - Arcs stop 0.4 mm short of the plate's edge, to the nearest degree.
 - A corner is a turn of more than 35°, or the end of an open stroke. Repeating a point doesn't
   hide one.
-- A point that shows for even one degree takes up as much room in its patch as any other.
+- A click picks the nearest line within 3.5 mm, even a hidden one, or else the solid in front there.
 - A stroke leans less than its sliders say if it would otherwise reach more than 40 mm from the
   plate. A point that's exactly at the surface gets a radius of 0.1 mm.
-- A plate holds 100 strokes. With that many large solids, an edit takes most of a second.
+- A plate holds 100 strokes. With that many large solid stars, an edit takes about half a second,
+  and with that many solid scribbles, about five seconds.
 
 ## The code
 
