@@ -22,6 +22,17 @@ pub fn saved_strokes(tab: BrowserTab) -> List<Stroke> {
 
 pub fn tally(tab: BrowserTab) -> Text { tab.texts(css(".tally")).join("") }
 
+pub fn chosen_detail(tab: BrowserTab) -> Text {
+  tab.texts(css(".tools [aria-label=Detail] [aria-pressed=true]")).join(" ")
+}
+
+// Presses Copy link, and returns an address that a tab can visit.
+pub fn copied_link(tab: BrowserTab) -> Text {
+  tab.click("Copy link")
+  (_, fragment) = (tab.copied() else "").cut('#')
+  "/#{fragment else panic("no link was copied")}"
+}
+
 // Puts the candle at a bearing, and waits for it to get there.
 pub fn set_candle(tab: BrowserTab, degrees: Int) {
   tab.type("Candle", "{degrees}")

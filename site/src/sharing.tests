@@ -1,17 +1,25 @@
 import test_tabs { open_tab }
 
 import ./drawing { Drawing }
-import ./helpers { box }
-import ./page_helpers { open_with, saved_strokes }
+import ./helpers { box, line, point }
+import ./page_helpers { chosen_detail, copied_link, open_with, saved_strokes, tally }
 
 with test_tabs
 
 test "a copied link shows a friend the same drawing" {
   tab = open_with([box(100, 100, 200, 160, depth: -70)])
-  tab.click("Copy link")
-  (_, fragment) = (tab.copied() else "").cut('#')
-  friend = open_tab("/#{fragment else ""}", browser: "friend")
+  friend = open_tab(copied_link(tab), browser: "friend")
   expect saved_strokes(friend) == saved_strokes(tab) and friend.address() == "/"
+}
+
+test "a link brings its detail, which then outlasts a reload" {
+  tab = open_with([line(point(400, 600), point(1200, 600))])
+  tab.click("By hand")
+  expect tally(tab) == "21 arcs"
+  friend = open_tab(copied_link(tab), browser: "friend")
+  expect chosen_detail(friend) == "By hand" and tally(friend) == "21 arcs"
+  friend.reload()
+  expect chosen_detail(friend) == "By hand" and tally(friend) == "21 arcs"
 }
 
 test "a link asks before it replaces someone's own drawing" {
