@@ -17,7 +17,7 @@ It's written in Stet, whose pages are experimental. It has only been tried in Ch
   patch, and leave a 16 mm hole in a line in front. Keeping the line would mean losing corners.
 - **Should the keyboard be able to draw a stroke, or move one?** Those two need a pointer.
 - **Should more be saved?** There's one drawing, and Undo ends at a reload, after 100 steps, or when
-  another tab changes the drawing. The choice of detail isn't saved, and isn't in a link.
+  another tab changes the drawing.
 - **Should a very heavy link be refused?** One that's made for the purpose can freeze its tab for
   minutes or longer. Closing the tab leaves your own drawing as it was.
 
@@ -29,8 +29,9 @@ It's written in Stet, whose pages are experimental. It has only been tried in Ch
 - **Drag the candle,** or let it sway. It waits while you draw.
 - **Compass template** prints the arcs at true size, for a plate of 160 by 120 mm. Choose *By hand*
   for fewer of them. Nobody has yet scratched a real plate from it.
-- The drawing is saved in your browser, and **Copy link** puts it in an address to send to someone.
-  Only one is saved, so the page asks before a link, an example or a blank plate replaces your own.
+- The drawing and the detail are saved in your browser, and **Copy link** puts both in an address to
+  send to someone. Only one drawing is saved, so the page asks before a link, an example or a blank
+  plate replaces your own.
 - **How it works** explains the illusion, and lists the keys.
 
 ## The rules
@@ -88,15 +89,21 @@ panic. Nothing is proved about how long etching takes. Elsewhere a panic isn't r
 indexes and ranges are checked as the page runs.
 
 **Your own drawing isn't replaced without a question.** It's proved that every way of opening
-another drawing goes through one check, and that the new one is etched before it's saved. That the
-check asks you whenever the plate has your own work on it is only tested. (`app.stet`,
-`studio.stet`)
+another drawing goes through one check, and that the new one is etched before it, or a link's
+detail, is saved. That the check asks you whenever the plate has your own work on it is only tested.
+(`app.stet`, `studio.stet`)
+
+**A reload or a link gives the same arcs and sheets.** This is only tested, and so is the rest of
+this paragraph. Opening a link sets its detail along with its drawing, and *Keep mine* or a damaged
+link changes neither. An older link has no detail, and leaves it as it is, as an example or a blank
+plate does. If no detail is saved, or it can't be read, it's *Fine*. All tabs share the detail.
+Changing it is no Undo step, even when a link does it, and doesn't end Undo in another tab.
+(`studio.stet`, `link.stet`)
 
 **An edit changes only its own stroke.** It's proved that adding or replacing a stroke leaves the
 others as they were, that only a full plate refuses one, and that a moved stroke keeps its shape and
 goes as far as it's asked to, if there's room. (`drawing.stet`) That the controls pick the right
-stroke and pass it on is only tested, and so are deleting, gestures, Undo, saving, a link giving
-back its drawing, and the layout.
+stroke and pass it on is only tested, and so are deleting, gestures, Undo and the layout.
 
 ## What the brief left open
 

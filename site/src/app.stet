@@ -14,7 +14,7 @@ import ./toolbar { Toolbar }
 import ./tools { Tools }
 
 // Nothing replaces the drawing without leave, whichever control it comes from.
-claim before studio.open(other) { studio.may_open(other, _, _) returned true }
+claim before studio.open(other, _) { studio.may_open(other, _, _) returned true }
 
 view Page() {
   <div class="app dark" on.keydown={commands.hear(event)}>

@@ -1,22 +1,26 @@
-// Packs a drawing into text that's short enough to go in a link.
+// Packs a drawing and its detail into text that's short enough to go in a link.
 //
-// The text is base64 of a version byte, the number of strokes, and then each in turn. A stroke is
-// its name's size, its name, its depth, its two leans, its flags, its number of points, and then
-// each x and y. Every number takes two bytes, and those that may be negative have `offset` added.
+// The text is base64 of a version byte, the detail's position in its table, the number of strokes,
+// and then each in turn. A stroke is its name's size, its name, its depth, its two leans, its
+// flags, its number of points, and then each x and y. Every number takes two bytes, and those that
+// may be negative have `offset` added.
 import codec
 
 import ./drawing { Drawing, Lean, Name, Outline, Stroke, StrokeDepth, max_strokes }
 import ./geometry { Point, plate_height, plate_width }
+import ./sampling { Detail }
 
-const version: u8 = 1
+const version: u8 = 2
+const version_without_detail: u8 = 1
 const offset = 1000
 const closed_flag = 1
 const solid_flag = 2
 
-pub fn pack(drawing: Drawing) -> Text {
+pub fn pack(drawing: Drawing, detail: Detail) -> Text {
   claim never panics
 
   var bytes: List<u8> = [version]
+  bytes.put_be16(u16(Int(detail)))
   bytes.put_be16(u16(drawing.strokes.size))
   for stroke in drawing.strokes {
     bytes.put_be16(u16(stroke.name.size))
@@ -38,18 +42,24 @@ pub fn pack(drawing: Drawing) -> Text {
   codec.base64_url(bytes)
 }
 
-// Returns none if the text is damaged.
-pub fn unpack(text: Str) -> Drawing? {
+// Returns none if the text is damaged. An older link has no detail.
+pub fn unpack(text: Str) -> (Drawing, Detail?)? {
   // Anyone can write a link.
   claim never panics
 
   var reader = Reader { bytes: try codec.from_base64(text), at: 1 }
-  if reader.bytes.first() != version { return none }
+  var detail: Detail? = none
+  if reader.bytes.first() == version {
+    detail = try Detail.all.get(try reader.number())
+  } else if reader.bytes.first() != version_without_detail {
+    return none
+  }
+
   count = try reader.number()
   if count > max_strokes { return none }
   var strokes = List<Stroke>()
   for _ in 0..count { strokes.push(try reader.stroke()) }
-  Drawing { strokes }
+  (Drawing { strokes }, detail)
 }
 
 type Reader { bytes: List<u8>, at: Int }

@@ -1,5 +1,7 @@
 // Picks the points of a stroke that may each become a scratch: its corners, and plain points that
 // are evenly spaced between them.
+import json { Json }
+
 import ./drawing { Pane, Stroke, max_radius }
 import ./geometry { Point, Vector }
 
@@ -12,6 +14,8 @@ pub table Detail | title: Str | spacing: Int {
   medium         | "Medium"   | 20
   by_hand        | "By hand"  | 40
 }
+
+pub Detail is Json
 
 // A point's depth is the radius of its arc, so it can't be zero.
 pub type Depth = Int where -max_radius <= it <= max_radius and it != 0

@@ -1,5 +1,5 @@
-// Copies a link to the drawing, and opens one that someone has sent. The drawing is in the link's
-// fragment, so it's never sent to a server.
+// Copies a link to the drawing and its detail, and opens one that someone has sent. They're in the
+// link's fragment, so they're never sent to a server.
 import browser
 import router
 import widgets/toasts
@@ -10,7 +10,8 @@ import ./studio
 pub action copy_link() {
   skip if running
 
-  address = "{window.location.origin}{window.location.pathname}#{link.pack(studio.artwork)}"
+  fragment = link.pack(studio.artwork, studio.detail)
+  address = "{window.location.origin}{window.location.pathname}#{fragment}"
   if await Clipboard.write(address) {
     toasts.show("A link to this drawing has been copied.", kind: :success)
   } else {
@@ -22,8 +23,10 @@ task open_link {
   restart on router.url
 
   if router.fragment().is_empty() { return }
-  if link.unpack(router.fragment()) is some(shared) {
-    if await studio.may_open(shared, "Open the shared drawing?", "Open it") { studio.open(shared) }
+  if link.unpack(router.fragment()) is some((shared, detail)) {
+    if await studio.may_open(shared, "Open the shared drawing?", "Open it") {
+      studio.open(shared, its_detail: detail)
+    }
   } else {
     toasts.show("That link is damaged, or has been cut short.", kind: :error)
   }

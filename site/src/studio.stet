@@ -12,7 +12,9 @@ live saved = storage.slot("drawing", Example.planet.drawing(), on.outside_change
 
 var history = undo.History<Drawing>.new(max_steps: 100)
 
-pub var detail = Detail.fine
+// This has a slot of its own, so that changing it doesn't end Undo in another tab.
+live saved_detail = storage.slot("detail", Detail.fine)
+pub live detail: Detail = @saved_detail.value
 
 // The position of the stroke that's being edited.
 pub var selected: Int? = none
@@ -34,7 +36,7 @@ live has_own_work =
 pub live can_undo = @history.can_undo() or @artwork != @saved.value
 pub live can_redo = @history.can_redo()
 
-pub fn set_detail(chosen: Detail) { @detail = chosen }
+pub fn set_detail(chosen: Detail) { @saved_detail.set(chosen) }
 
 pub fn select(index: Int?) {
   settle()
@@ -75,15 +77,21 @@ pub fn may_open(other: Drawing, question: Str, accept: Str) -> Bool {
   )
 }
 
-// Puts another drawing on the plate, as a step that can be undone.
-pub fn open(other: Drawing) {
+// Puts another drawing on the plate, as a step that can be undone. If it comes with a detail,
+// that's chosen too, and Undo leaves it so.
+pub fn open(other: Drawing, its_detail: Detail? = none) {
   // A link can be made to take minutes to etch. Trying it first means that someone who closes the
   // frozen tab still has the drawing that they had, and not one that freezes every visit.
   claim before save(saving) { saving != other or plate.etch(other, :fine) returned _ }
+  claim before set_detail(chosen) { plate.etch(other, chosen) returned _ }
 
+  // Later visits will etch it at this detail, or at Fine as soon as someone chooses that.
+  shown_at = its_detail else @detail
   _ = plate.etch(other, :fine)
+  if shown_at != :fine { _ = plate.etch(other, shown_at) }
   select(none)
   save(other)
+  if its_detail is some(chosen) { set_detail(chosen) }
 }
 
 // Adds a stroke and selects it. Returns false if the plate is full.

@@ -1,11 +1,12 @@
+import random
 import test_tabs { BrowserTab, css, open_blank_tab, open_tab, wait }
 
 import ./helpers { box, line, point, solid }
-import ./page_helpers { chosen_detail, copied_link, draw, open_with }
+import ./page_helpers { chosen_detail, copied_link, draw, open_with, tally }
 
 with test_tabs
 
-test "the detail outlasts a reload and a blank plate" {
+test "the detail outlasts a reload, a blank plate and an example" {
   tab = open_tab("/")
   tab.click("By hand")
   tab.reload()
@@ -15,22 +16,52 @@ test "the detail outlasts a reload and a blank plate" {
   tab.click("Close")
   tab.click("Blank plate")
   expect chosen_detail(tab) == "By hand"
+  tab.click("Examples")
+  tab.click("Caged star")
+  expect chosen_detail(tab) == "By hand"
+}
+
+test "a detail that's missing or can't be read is Fine, and the drawing still opens" {
+  tab = open_with([line(point(400, 600), point(1200, 600))])
+  for text in [none, some(`"coarse"`), some(`{`)] {
+    tab.click("Medium")
+    tab.store(:local, "detail", text, is_heard: false)
+    tab.reload()
+    expect chosen_detail(tab) == "Fine" and tally(tab) == "68 arcs"
+  }
+}
+
+test "changing the detail is no Undo step, and doesn't end Undo in another tab" {
+  tab = open_with([])
+  expect tab.is_disabled("Undo")
+  draw(tab, [(400, 400), (600, 400)])
+  open_tab("/").click("By hand")
+  wait(200ms)
+  expect chosen_detail(tab) == "By hand"
+  tab.click("Undo")
+  expect tally(tab) == "0 arcs" and chosen_detail(tab) == "By hand" and tab.is_disabled("Undo")
+}
+
+test "the detail can still be changed when the browser's storage is full" {
+  tab = open_with([line(point(400, 600), point(1200, 600))])
+  tab.set_storage_full(true)
+  tab.click("By hand")
+  expect tally(tab) == "21 arcs"
 }
 
 // Something that a person can do, in their first tab or in a second one.
-type Step = choose(Detail) | choose_elsewhere(Detail) | draw(u8) | make_solid | raise | undo
-type Steps = List<Step> where it.size <= 5
+type Step = choose | choose_elsewhere | draw | make_solid | raise | undo
 
-fn take_step(tab: BrowserTab, step: Step) {
+fn take_step(tab: BrowserTab, step: Step, detail: Detail) {
   match step {
-    :choose(detail) => tab.click(detail.title)
-    :choose_elsewhere(detail) => {
+    :choose => tab.click(detail.title)
+    :choose_elsewhere => {
       other = open_tab("/")
       other.click(detail.title)
       wait(200ms)
       other.close()
     }
-    :draw(n) => draw(tab, [(300, 300), (500 + Int(n), 320), (400, 500), (300, 300)])
+    :draw => draw(tab, [(300, 300), (600, 320), (400, 500), (300, 300)])
     :make_solid => tab.click("Make loops solid")
     :raise => tab.press("]")
     :undo => tab.press("ctrl+z")
@@ -48,10 +79,15 @@ fn template_of(tab: BrowserTab) -> List<List<Text?>> {
   sheets
 }
 
-test "whatever was done, a reload or a link gives the same sheets" (steps: Steps, theirs: Detail) {
+// A run takes seconds, so there are only a few. Each takes every step, in an order of its own.
+test "whatever was done, a reload or a link gives the same sheets" {
   set_time_limit(120s)
+  run = each(0..6)
+  (mine, theirs) = (Detail.all[run % 3], Detail.all[(run + 1 + run / 3) % 3])
+  var steps: List<Step> = Step.all, dice = random.new(u64(run))
+  dice.shuffle(edit steps)
   tab = open_with([solid(box(400, 400, 600, 600)), line(point(300, 500), point(700, 500), -100)])
-  for step in steps { take_step(tab, step) }
+  for step in steps { take_step(tab, step, mine) }
   had = template_of(tab)
   expect not had.is_empty()
 

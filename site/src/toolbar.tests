@@ -37,7 +37,9 @@ test "a saved drawing that's damaged gives way to the first example" {
   tab = open_with([])
   tab.store(:local, "drawing", `{"strokes":[{"name":"Lost","points":[{"x":-5,"y":0}]}]}`)
   tab.reload()
-  expect tally(tab) == tally(open_tab("/", browser: "new")) and tally(tab) != "0 arcs"
+  newcomer = open_tab("/", browser: "new")
+  newcomer.click("Medium")
+  expect tally(tab) == tally(newcomer) and tally(tab) != "0 arcs"
 }
 
 test "looking at an example and then leaving doesn't lose someone's own drawing" {
