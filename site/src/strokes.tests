@@ -66,6 +66,30 @@ test "Turn and Tip lean a stroke the way that they say" {
   expect glints_at(tab, 107.5, 35.31)
 }
 
+fn lean_readings(tab: BrowserTab) -> List<Text> { tab.texts(css(".editor .reading"))[1..] }
+
+test "Turn gives the lean that the limit leaves, and keeps its setting" {
+  tab = open_with([line(point(200, 600), point(1400, 600), depth: 150)])
+  choose(tab, "Line")
+  tab.type("Turn", "40")
+  expect lean_readings(tab) == ["right nearer, 40%", "flat"]
+  tab.type("Turn", "100")
+  expect lean_readings(tab) == ["right nearer, 42% (limit)", "flat"]
+  tab.type("Depth", "0")
+  expect lean_readings(tab) == ["right nearer, 67% (limit)", "flat"]
+  expect tab.value("Turn") == "100"
+  expect tab.attribute(css("input[aria-label=Turn]"), "aria-valuetext")
+    == "right nearer, 67% (limit)"
+}
+
+test "the limit holds back Turn and Tip together" {
+  tab = open_with([box(200, 200, 1400, 1000, depth: 0)])
+  choose(tab, "Box")
+  tab.type("Turn", "100")
+  tab.type("Tip", "50")
+  expect lean_readings(tab) == ["right nearer, 50% (limit)", "bottom nearer, 25% (limit)"]
+}
+
 test "a stroke with all its sliders at their limits still glints" {
   // Its near side is 40 mm up, and some places along that are rounded to just beyond it.
   wedge = Stroke { name: "Wedge", points: [point(700, 500), point(885, 600), point(800, 685)] }
