@@ -75,7 +75,7 @@ view Editor(stroke: Stroke) {
   />
   <Slider
     label="Turn"
-    reading={wording.lean(stroke.lean_across, "left", "right")}
+    reading={wording.turn(stroke)}
     limit={100}
     step={2}
     setting={stroke.lean_across}
@@ -84,7 +84,7 @@ view Editor(stroke: Stroke) {
   />
   <Slider
     label="Tip"
-    reading={wording.lean(stroke.lean_down, "top", "bottom")}
+    reading={wording.tip(stroke)}
     limit={100}
     step={2}
     setting={stroke.lean_down}

@@ -1,4 +1,5 @@
 // How the page puts numbers into words.
+import ./drawing { Stroke }
 import ./geometry { in_mm }
 import ./plate { Plate }
 
@@ -12,7 +13,10 @@ pub fn depth(tenths: Int) -> Text {
   "{in_mm(tenths.abs())} mm {if tenths > 0 { "above" } else { "below" }}"
 }
 
-pub fn lean(percent: Int, negative: Str, positive: Str) -> Text {
+pub fn turn(stroke: Stroke) -> Text { lean(stroke.lean_across, "left", "right") }
+pub fn tip(stroke: Stroke) -> Text { lean(stroke.lean_down, "top", "bottom") }
+
+fn lean(percent: Int, negative: Str, positive: Str) -> Text {
   if percent == 0 { return "flat" }
   "{if percent < 0 { negative } else { positive }} nearer, {percent.abs()}%"
 }
