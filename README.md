@@ -100,6 +100,11 @@ plate does. If no detail is saved, or it can't be read, it's *Fine*. All tabs sh
 Changing it is no Undo step, even when a link does it, and doesn't end Undo in another tab.
 (`studio.stet`, `link.stet`)
 
+**Turn and Tip show the lean that a stroke really has.** This is only tested. Each gives it to the
+nearest percent, with "(limit)" whenever the limit of 40 mm holds it back. A slider at zero reads
+"flat", and so does one that has nothing to lean: *Tip* on a level line, *Turn* on an upright one,
+and both on a dot. On a slanting line the two leans add up, and may cancel. (`wording.stet`)
+
 **An edit changes only its own stroke.** It's proved that adding or replacing a stroke leaves the
 others as they were, that only a full plate refuses one, and that a moved stroke keeps its shape and
 goes as far as it's asked to, if there's room. (`drawing.stet`) That the controls pick the right
@@ -114,8 +119,9 @@ stroke and pass it on is only tested, and so are deleting, gestures, Undo and th
 - A corner is a turn of more than 35°, or the end of an open stroke. Repeating a point doesn't
   hide one.
 - A click picks the nearest line within 3.5 mm, even a hidden one, or else the solid in front there.
-- A stroke leans less than its sliders say if it would otherwise reach more than 40 mm from the
-  plate. A point that's exactly at the surface gets a radius of 0.1 mm.
+- A stroke leans less than its sliders ask if it would otherwise reach more than 40 mm from the
+  plate. They keep their settings, so the lean comes back when there's room for it.
+- A point that's exactly at the surface gets a radius of 0.1 mm.
 - A plate holds 100 strokes. With that many large solid stars, an edit takes about half a second,
   and with that many solid scribbles, about five seconds.
 

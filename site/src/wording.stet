@@ -1,7 +1,10 @@
 // How the page puts numbers into words.
 import ./drawing { Stroke }
-import ./geometry { in_mm }
+import ./geometry { Bounds, in_mm }
 import ./plate { Plate }
+
+// This is more than arithmetic can take from a lean in percent, and less than the limit ever does.
+const rounding_error = 1e-9
 
 pub fn bearing(degrees: Int) -> Text {
   if degrees == 0 { return "In the middle" }
@@ -13,12 +16,26 @@ pub fn depth(tenths: Int) -> Text {
   "{in_mm(tenths.abs())} mm {if tenths > 0 { "above" } else { "below" }}"
 }
 
-pub fn turn(stroke: Stroke) -> Text { lean(stroke.lean_across, "left", "right") }
-pub fn tip(stroke: Stroke) -> Text { lean(stroke.lean_down, "top", "bottom") }
+pub fn turn(stroke: Stroke) -> Text {
+  bounds = Bounds.around(stroke.points)
+  lean(stroke.lean_across, stroke.pane().slope.x, bounds.right - bounds.left, "left", "right")
+}
 
-fn lean(percent: Int, negative: Str, positive: Str) -> Text {
-  if percent == 0 { return "flat" }
-  "{if percent < 0 { negative } else { positive }} nearer, {percent.abs()}%"
+pub fn tip(stroke: Stroke) -> Text {
+  bounds = Bounds.around(stroke.points)
+  lean(stroke.lean_down, stroke.pane().slope.y, bounds.bottom - bounds.top, "top", "bottom")
+}
+
+// Describes the slope that a slider's setting has led to, over a stroke's width or its height. If
+// that's zero, there's no side to be nearer.
+fn lean(setting: Int, slope: F64, size: Int, negative: Str, positive: Str) -> Text {
+  if setting == 0 or size == 0 { return "flat" }
+
+  // Unless the error is made up, a stroke that just fits may seem held back, and a half round down.
+  percent = 100.0 * slope.abs() + rounding_error
+  side = if setting < 0 { negative } else { positive }
+  limit = if percent < F64(setting.abs()) { " (limit)" } else { "" }
+  "{side} nearer, {percent.round().to_int_clamped()}%{limit}"
 }
 
 // Describes a stroke by the depths of its farthest and nearest points.

@@ -30,10 +30,8 @@ fn expect_true_readings(stroke: Stroke) {
     side = sides[if percent < 0.0 { 0 } else { 1 }]
     limit = if asks_too_much(stroke) { " (limit)" } else { "" }
 
-    // At exactly a half, either whole number is the nearest.
-    expect [-1e-6, 1e-6].any(
-      hair => reading == "{side} nearer, {(percent.abs() + hair).round().to_int_clamped()}%{limit}"
-    )
+    // A half rounds up.
+    expect reading == "{side} nearer, {(percent.abs() + 1e-8).round().to_int_clamped()}%{limit}"
   }
 }
 
@@ -78,4 +76,12 @@ test "a level line can't be tipped, and a dot can't lean at all" {
   expect (turn(level), tip(level)) == ("right nearer, 42% (limit)", "flat")
   speck = Stroke { ..dot(point(800, 600)), lean_across: 100, lean_down: 50 }
   expect (turn(speck), tip(speck)) == ("flat", "flat")
+}
+
+test "a reading that's at the limit stays the same as the slider goes on" {
+  // There's room for it to lean exactly 62.5%.
+  for lean_across in 63..=100 {
+    expect turn(Stroke { ..line(point(0, 0), point(800, 0), depth: 150), lean_across })
+      == "right nearer, 63% (limit)"
+  }
 }
