@@ -1,7 +1,8 @@
 import test_tabs { css, wait }
 
 import ./drawing { Stroke }
-import ./helpers { box, solid }
+import ./geometry { Point }
+import ./helpers { box, circling, length_of, point, solid }
 import ./page_helpers {
   drag_through, draw, glints_at, is_near, open_with, saved_strokes, set_candle,
 }
@@ -47,6 +48,28 @@ test "only loops are made solid, and a click with a shape makes nothing" {
 
   expect saved_strokes(tab).map(it => "{it.name} {it.is_solid}")
     == ["Curve 1 false", "Line 1 false", "Box 1 true", "Ring 1 true", "Star 1 true"]
+}
+
+// Draws with the pen and "Make loops solid" on, and returns the stroke that's saved.
+fn drawn_solid(trail: [Point]) -> Stroke {
+  tab = open_with([])
+  tab.click("Make loops solid")
+  draw(tab, trail.map(it => (it.x, it.y)))
+  saved_strokes(tab)[0]
+}
+
+test "a circle that runs 10 mm past its start is a solid loop that goes round once" {
+  stroke = drawn_solid(circling(1257 + 100))
+  expect stroke.is_closed and stroke.is_solid
+  expect length_of(stroke.path()).is_near(1257.0, 15.0)
+}
+
+test "a circle with a tail, or one that runs 40 mm past its start, stays open and whole" {
+  for (trail, length) in [(circling(1257) + [point(800, 200)], 1457.0), (circling(1657), 1657.0)] {
+    stroke = drawn_solid(trail)
+    expect not stroke.is_closed and not stroke.is_solid
+    expect length_of(stroke.path()).is_near(length, 15.0)
+  }
 }
 
 test "a stroke that leaves the plate stops at its edge" {

@@ -1,7 +1,7 @@
 import random
 
 import ./drawing { Stroke, StrokeDepth }
-import ./geometry { Point }
+import ./geometry { Point, Vector }
 
 pub fn point(x: Int, y: Int) -> Point { Point { x, y } }
 
@@ -23,6 +23,21 @@ pub fn box(left: Int, top: Int, right: Int, bottom: Int, depth: StrokeDepth = 10
 }
 
 pub fn solid(take stroke: Stroke) -> Stroke { Stroke { ..stroke, is_solid: true } }
+
+// A pen's trail of some length, clockwise from the top of a circle that's 1,257 round, with its
+// middle at (800, 600). It has a point every `step` along the way.
+pub fn circling(length: Int, step: Int = 30) -> List<Point> {
+  List.filled_by(length.ceil_div(step) + 1, i => {
+    angle = F64(min(i * step, length)) / 200.0
+    Vector { x: 800.0 + 200.0 * angle.sin(), y: 600.0 - 200.0 * angle.cos() }.nearest_point()
+  })
+}
+
+pub fn length_of(path: [Point]) -> F64 {
+  var length = 0.0
+  for i in 1..path.size { length += (path[i].vector() - path[i - 1].vector()).length() }
+  length
+}
 
 // The posts cover the dot from 9° to 20° on each side, which leaves its arc in three pieces.
 pub fn dot_behind_two_posts() -> List<Stroke> {
