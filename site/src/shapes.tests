@@ -1,4 +1,6 @@
-import ./helpers { point }
+import random
+
+import ./helpers { circling, length_of, point }
 import ./geometry
 import ./sampling
 
@@ -49,5 +51,92 @@ test "a curve passes near everywhere that the pointer went" (first: Point, rest:
     }
 
     expect nearest <= 2.5
+  }
+}
+
+test "a circle closes if it runs up to 24 mm past its start, however fast it's drawn" {
+  for step in [3, 30, 110] {
+    for past in 0..=400 by 5 {
+      trail = circling(1257 + past, step: step)
+      stroke = drawn(:curve, trail)
+      if past < 240 { expect stroke.is_closed }
+      if 45 < past < 240 { expect length_of(stroke.path()).is_near(1257.0, 20.0) }
+      if past > 245 {
+        expect not stroke.is_closed and stroke.points.last() == trail.last()
+      }
+    }
+  }
+}
+
+// A place that the pen passed, on its way to `trail[next]`.
+data Passing { place: Vector, next: Int }
+
+// A slow model of the rule, which follows the pen a tenth of a millimeter at a time. It gives each
+// place where the pen is back within `gap` of its start, and stays that near its first 20 mm.
+fn returns(trail: [Point], gap: F64) -> List<Passing> {
+  start = trail[0].vector()
+  var passed = List<Passing>(), beginning = List<Vector>()
+  for next in 1..trail.size {
+    (from, to, before) = (trail[next - 1].vector(), trail[next].vector(), length_of(trail[..next]))
+    parts = (to - from).length().ceil().to_int_clamped(low: 1)
+    for part in 0..=parts {
+      place = from + (to - from) * (F64(part) / F64(parts))
+      passed.push(Passing { place, next })
+      if before + (place - from).length() <= 200.0 { beginning.push(place) }
+    }
+  }
+
+  left = passed.find_where(it => (it.place - start).length() > 80.0) else return []
+  strayed = passed.find_last_where(it => beginning.all(early => (it.place - early).length() > gap))
+  passed[max(left, strayed else 0)..].filter(it => (it.place - start).length() <= gap)
+}
+
+// A few long, quick moves, many of which end near the start or near the first of them.
+fn wandering(seed: u64) -> List<Point> {
+  var dice = random.new(seed), trail: List<Point> = [point(800, 600)]
+  for _ in 0..3 + dice.below(6) {
+    (near, reach) = match dice.below(3) {
+      0 => (trail[0], 50)
+      1 => (trail[min(1, trail.size - 1)], 50)
+      else => (trail[0], 170)
+    }
+
+    next = point(near.x - reach + dice.below(2 * reach), near.y - reach + dice.below(2 * reach))
+
+    // The model measures every move, and doesn't allow for a hand that shakes.
+    if length_of([trail[trail.size - 1], next]) >= 10.0 { trail.push(next) }
+  }
+
+  trail
+}
+
+// Whether a stroke is made from this much of a trail, allowing for smoothing, and from no more.
+fn follows(stroke: Stroke, kept: [Vector]) -> Bool {
+  path = stroke.path().map(it => it.vector())
+  path.all(at => kept.any(place => (place - at).length() <= 1.5)) and kept.all(place => {
+    List
+      .filled_by(path.size, i => i)
+      .any(i => place.distance_to_segment(path[max(i - 1, 0)], path[i]) <= 4.0)
+  })
+}
+
+test "a curve closes just when the model says, and at its closest return" (seed: u64) {
+  trail = wandering(seed)
+  (stroke, places) = (drawn(:curve, trail), trail.map(it => it.vector()))
+  gaps = places.map(place => (place - places[0]).length())
+
+  // The model is only good to a step or so, so it's asked with a little less room and a little
+  // more.
+  (surely, perhaps) = (returns(trail, 39.0), returns(trail, 41.0))
+  if gaps[gaps.size - 1] <= 40.0 {
+    expect stroke.is_closed == gaps.any(gap => gap > 80.0) and follows(stroke, places)
+  } else if stroke.is_closed {
+    closest = surely.map(it => (it.place - places[0]).length()).min() else 40.0
+    expect perhaps.any(
+      it => (it.place - places[0]).length() <= closest + 0.5
+        and follows(stroke, places[..it.next] + [it.place])
+    )
+  } else {
+    expect surely.is_empty() and follows(stroke, places)
   }
 }
