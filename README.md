@@ -105,6 +105,13 @@ nearest percent, with "(limit)" whenever the limit of 40 mm holds it back. A sli
 "flat", and so does one that has nothing to lean: *Tip* on a level line, *Turn* on an upright one,
 and both on a dot. On a slanting line the two leans add up, and may cancel. (`wording.stet`)
 
+**A pen stroke that comes back to its start is a loop.** This is only tested. It has to have been
+more than 8 mm from its start. If it then ends within 4 mm of the start, it's a loop just as it was
+drawn. Otherwise it's a loop if it comes back to within 4 mm of the start, and from there on stays
+within 4 mm of its own first 20 mm. Whatever follows the closest point of that return is dropped, so
+a figure of eight that crossed its start earlier keeps both halves. The 20 mm are measured in moves
+of at least 1 mm, so that a shaky hand doesn't use them up. (`shapes.stet`)
+
 **An edit changes only its own stroke.** It's proved that adding or replacing a stroke leaves the
 others as they were, that only a full plate refuses one, and that a moved stroke keeps its shape and
 goes as far as it's asked to, if there's room. (`drawing.stet`) That the controls pick the right

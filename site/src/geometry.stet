@@ -28,11 +28,23 @@ pub fn Vector.nearest_point(self) -> Point {
   }
 }
 
-pub fn Vector.distance_to_segment(self, from: Vector, to: Vector) -> F64 {
+pub fn Vector.nearest_on_segment(self, from: Vector, to: Vector) -> Vector {
   along = to - from
-  if along.length() == 0.0 { return (self - from).length() }
-  share = ((self - from).dot(along) / along.dot(along)).clamp(0.0, 1.0)
-  (self - (from + along * share)).length()
+  if along.length() == 0.0 { return from }
+  from + along * ((self - from).dot(along) / along.dot(along)).clamp(0.0, 1.0)
+}
+
+pub fn Vector.distance_to_segment(self, from: Vector, to: Vector) -> F64 {
+  (self - @nearest_on_segment(from, to)).length()
+}
+
+pub fn Vector.distance_to_path(self, path: [Vector]) -> F64 {
+  var distance = (self - path[0]).length()
+  for i in 1..path.size {
+    distance = min(distance, @distance_to_segment(path[i - 1], path[i]))
+  }
+
+  distance
 }
 
 // The smallest upright rectangle that holds some points.

@@ -43,8 +43,19 @@ test "a very long scribble is smoothed until it fits, and still ends where it di
 
 test "a curve passes near everywhere that the pointer went" (first: Point, rest: List<Point>) {
   trail = [first] + rest
-  path = drawn(:curve, trail).path().map(it => it.vector())
-  for visited in trail {
+  stroke = drawn(:curve, trail)
+  path = stroke.path().map(it => it.vector())
+
+  // A loop's overshoot is dropped, and all of that is within 24 mm of its start.
+  gaps = trail.map(it => (it.vector() - first.vector()).length())
+  has_overshot = stroke.is_closed and gaps[gaps.size - 1] > 40.0
+  kept = if has_overshot {
+    (gaps.find_last_where(gap => gap > 240.0) else 0) + 1
+  } else {
+    trail.size
+  }
+
+  for visited in trail[..kept] {
     var nearest = (visited.vector() - path[0]).length()
     for i in 1..path.size {
       nearest = min(nearest, visited.vector().distance_to_segment(path[i - 1], path[i]))
@@ -65,6 +76,38 @@ test "a circle closes if it runs up to 24 mm past its start, however fast it's d
         expect not stroke.is_closed and stroke.points.last() == trail.last()
       }
     }
+  }
+}
+
+test "a pen that trembles before it sets off can still overshoot" {
+  resting = List.filled_by(300, i => point(800 + 2 * (i % 2), 400 + 3 * (i % 3)))
+  expect drawn(:curve, resting + circling(1257 + 200)).is_closed
+}
+
+test "a figure of eight keeps both its halves, though it came closest to its start between them" {
+  left = [point(800, 600), point(500, 300), point(500, 900), point(800, 600)]
+  right = [point(1100, 300), point(1100, 880), point(720, 500)]
+  expect drawn(:curve, left[..] + right).points
+    == [left[0], left[1], left[2], right[0], right[1], point(810, 590)]
+}
+
+test "a curve that ends near its start keeps its end, even if it's just past it" {
+  trail = circling(1257 + 30)
+  expect drawn(:curve, trail).is_closed and drawn(:curve, trail).points.last() == trail.last()
+}
+
+test "the limits of an overshoot are 8, 4 and 20 mm" {
+  // Each has gone 8.1 or 8 mm from its start.
+  for (reach, closes) in [(81, true), (80, false)] {
+    expect drawn(:curve, [point(0, 0), point(reach, 0), point(0, 0), point(60, 0)]).is_closed
+      == closes
+  }
+
+  // Each comes back beside its start, and runs on along its first side.
+  square = [point(100, 100), point(500, 100), point(500, 500), point(100, 500)]
+  for (beside, on, closes) in [(40, 200, true), (41, 200, false), (0, 240, true), (0, 241, false)] {
+    trail = square[..] + [point(100, 100 + beside), point(100 + on, 100 + beside)]
+    expect drawn(:curve, trail).is_closed == closes
   }
 }
 

@@ -24,23 +24,14 @@ pub fn stroke_at(drawing: Drawing, place: Vector, bearing: F64) -> Int? {
   var nearest: Int? = none, distance = reach
   var cover: (Int, F64)? = none
   for i, stroke in drawing.strokes {
-    path = seen_path(stroke, bearing)
-    if distance_to(path, place) <= distance { (nearest, distance) = (i, distance_to(path, place)) }
+    off_line = place.distance_to_path(seen_path(stroke, bearing))
+    if off_line <= distance { (nearest, distance) = (i, off_line) }
     depth = solid_depth_at(stroke, place, bearing) else continue
     if cover is some((_, nearer)) and nearer > depth { continue }
     cover = (i, depth)
   }
 
   if nearest is none { cover.map(it => it.0) } else { nearest }
-}
-
-fn distance_to(path: [Vector], place: Vector) -> F64 {
-  var distance = (place - path[0]).length()
-  for i in 1..path.size {
-    distance = min(distance, place.distance_to_segment(path[i - 1], path[i]))
-  }
-
-  distance
 }
 
 // The depth of the part of a solid that appears at a place, or none if no part does.

@@ -31,7 +31,10 @@ test "a click on a solid picks it wherever trimming says that it can be seen" (
       if not place.is_on_plate() or not Region(stroke.path()).contains(at) { continue }
 
       // A line that's within reach is picked first, and where two solids meet, either will do.
-      if drawing.strokes.any(it => distance_to(seen_path(it, bearing), place) <= reach) { continue }
+      if drawing.strokes.any(it => place.distance_to_path(seen_path(it, bearing)) <= reach) {
+        continue
+      }
+
       if drawing.strokes.count(it => (it.pane().depth_at(at.vector()) - F64(depth)).abs() <= 6.0)
           > 1 {
         continue
