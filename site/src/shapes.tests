@@ -35,6 +35,14 @@ test "a curve closes if it comes back to its start, unless it never left" {
   expect not drawn(:curve, [point(0, 0), point(30, 0), point(30, 30)]).is_closed
 }
 
+test "a small open curve that ends just where it began keeps its last side" {
+  speck = [point(0, 2), point(2, 5), point(5, 0), point(2, 0), point(0, 2)]
+  triangle = [point(100, 100), point(170, 100), point(135, 160), point(100, 100)]
+  for trail in [speck[..], triangle[..]] {
+    expect not drawn(:curve, trail).is_closed and drawn(:curve, trail).points.last() == trail.last()
+  }
+}
+
 test "a very long scribble is smoothed until it fits, and still ends where it did" {
   trail = List.filled_by(1500, i => point(i, 600 + (i % 2) * (i % 97)))
   stroke = drawn(:curve, trail)
