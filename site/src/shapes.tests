@@ -50,12 +50,20 @@ test "a very long scribble is smoothed until it fits, and still ends where it di
 }
 
 test "a curve passes near everywhere that the pointer went" (first: Point, rest: List<Point>) {
-  trail = [first] + rest
+  expect_kept([first] + rest)
+}
+
+test "so does a small one that ends where it began" (places: List<(u8, u8)>) {
+  between = places.map(((x, y)) => point(Int(x) % 80, Int(y) % 80))
+  expect_kept([point(40, 40)] + between + [point(40, 40)])
+}
+
+fn expect_kept(trail: [Point]) {
   stroke = drawn(:curve, trail)
   path = stroke.path().map(it => it.vector())
 
   // A loop's overshoot is dropped, and all of that is within 24 mm of its start.
-  gaps = trail.map(it => (it.vector() - first.vector()).length())
+  gaps = trail.map(it => (it.vector() - trail[0].vector()).length())
   has_overshot = stroke.is_closed and gaps[gaps.size - 1] > 40.0
   kept = if has_overshot {
     (gaps.find_last_where(gap => gap > 240.0) else 0) + 1
