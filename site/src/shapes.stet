@@ -51,7 +51,8 @@ fn curve(trail: [Point]) -> Stroke {
 
   var tolerance = smoothing
   while simplified(places, tolerance).size > max_stroke_points { tolerance *= 1.5 }
-  Stroke { name: Shape.curve.title, points: outline(simplified(places, tolerance)), is_closed }
+  points = outline(simplified(places, tolerance), is_closed: is_closed)
+  Stroke { name: Shape.curve.title, points, is_closed }
 }
 
 // The part of a curve that makes a loop, or none if it stays open.
@@ -126,14 +127,15 @@ fn simplified(places: [Vector], tolerance: F64) -> List<Vector> {
   kept
 }
 
-// Rounds places to points. A point that's repeated adds nothing, so it's left out.
-pub fn outline(places: [Vector]) -> Outline {
+// Rounds places to points. A point that's repeated adds nothing, so it's left out. A closed
+// outline gets back to its first point by itself.
+pub fn outline(places: [Vector], is_closed: Bool = true) -> Outline {
   var points = List<Point>()
   for place in places {
     if points.last() != place.nearest_point() { points.push(place.nearest_point()) }
   }
 
-  if points.size > 3 and points.first() == points.last() { _ = points.pop() }
+  if is_closed and points.size > 3 and points.first() == points.last() { _ = points.pop() }
   points
 }
 
