@@ -7,7 +7,7 @@ It's written in Stet, whose pages are experimental. It has only been tried in Ch
 
     stet run --watch                # serves it at http://127.0.0.1:8080
     stet prove --thorough
-    stet test --thorough --scripts  # the page tests need Chromium
+    stet test --thorough --scripts  # the page tests need Chromium, and the script needs Python
     stet release                    # writes the site to site/dist
 
 ## Questions for the owner
@@ -81,7 +81,8 @@ It's written in Stet, whose pages are experimental. It has only been tried in Ch
 - *Only tested:* the numbers in that path, that the page prints every sheet with all its arcs, and
   their true size. It's measured in Chromium that the longest label fits in that room, and that
   marks stay on the paper and clear of the captions. In DejaVu Sans, a wide font, it's 0.1 mm over.
-- It's tested that arcs and needles are inked, with no label over them. Their color isn't checked.
+- It's tested that arcs and needles are inked, with no label over them. In a picture of Planet's
+  first sheet with its print styles, every arc, cross and radius is checked to be dark on white.
 
 **No drawing can crash the etching.** It's proved that turning a drawing into arcs always ends, and
 that neither that, finding the glints, sharing arcs among sheets, nor writing or reading a link can
@@ -134,7 +135,8 @@ stroke and pass it on is only tested, and so are deleting, gestures, Undo and th
 
 ## The code
 
-It's all in `site/src`, with each file's tests and styles beside it.
+It's all in `site/src`, with each file's tests and styles beside it. The one script,
+`test/printed_ink.py`, reads the ink's color from a picture, which a page test can't do.
 
 | Part | Files |
 |-|-|
