@@ -10,17 +10,6 @@ It's written in Stet, whose pages are experimental. It has only been tried in Ch
     stet test --thorough --scripts  # the page tests need Chromium, and the script needs Python
     stet release                    # writes the site to site/dist
 
-## Questions for the owner
-
-- **Should a point that's nearly always hidden count for less in a crowd?** It takes as much room as
-  any other. In *By hand*, a small star that only peeps out from behind a solid can use up its
-  patch, and leave a 16 mm hole in a line in front. Keeping the line would mean losing corners.
-- **Should the keyboard be able to draw a stroke, or move one?** Those two need a pointer.
-- **Should more be saved?** There's one drawing, and Undo ends at a reload, after 100 steps, or when
-  another tab changes the drawing.
-- **Should a very heavy link be refused?** One that's made for the purpose can freeze its tab for
-  minutes or longer. Closing the tab leaves your own drawing as it was.
-
 ## Using it
 
 - **Draw** with the pen or a shape, on a blank plate or over an example.
@@ -52,7 +41,6 @@ It's written in Stet, whose pages are experimental. It has only been tried in Ch
 - *Only tested:* those proofs stop at the angles where a traced piece starts and ends. Turning them
   into pixels, keeping the canvases up to date, and placing the glow are tested by reading pixels
   back. That a glint lies on its circle, where that runs square to the light, is tested too.
-- A glint's glow does spread beyond its scratch, and its core's rounded tip does by 0.15 mm.
 
 **Arcs are trimmed for the angles at which a nearer solid should hide them.** (`plate.stet`,
 `arcs.stet`, `solids.stet`, `region.stet`)
@@ -117,6 +105,18 @@ of at least 1 mm, so that a shaky hand doesn't use them up. (`shapes.stet`)
 others as they were, that only a full plate refuses one, and that a moved stroke keeps its shape and
 goes as far as it's asked to, if there's room. (`drawing.stet`) That the controls pick the right
 stroke and pass it on is only tested, and so are deleting, gestures, Undo and the layout.
+
+## Limits
+
+- A point that only peeps out from behind a solid takes as much room as any other, since corners
+  come first. In *By hand*, one such small star can leave a 16 mm hole in a line in front.
+- Drawing and moving a stroke need a pointer.
+- One drawing is saved. Undo ends at a reload, after 100 steps, or when another tab changes the
+  drawing.
+- A heavy link isn't refused, and one that's made for the purpose can freeze its tab for minutes or
+  longer. It's never saved before it has been etched, so closing the tab leaves your own drawing and
+  detail as they were.
+- A glint's glow spreads beyond its scratch, and its core's rounded tip does by 0.15 mm.
 
 ## What the brief left open
 
