@@ -78,9 +78,9 @@ panic. Nothing is proved about how long etching takes. Elsewhere a panic isn't r
 indexes and ranges are checked as the page runs.
 
 **Your own drawing isn't replaced without a question.** It's proved that every way of opening
-another drawing goes through one check, and that the new one is etched before it, or a link's
-detail, is saved. That the check asks you whenever the plate has your own work on it is only tested.
-(`app.stet`, `studio.stet`)
+another drawing goes through one check, and that the step that opens it saves neither it nor its
+detail until it's been etched. That the check asks you whenever the plate has your own work on it,
+and that a link's detail waits for your answer, are only tested. (`app.stet`, `studio.stet`)
 
 **A reload or a link gives the same arcs and sheets.** This is only tested, and so is the rest of
 this paragraph. Opening a link sets its detail along with its drawing, and *Keep mine* or a damaged
