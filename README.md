@@ -18,10 +18,35 @@ It's written in Stet, whose pages are experimental. It has only been tried in Ch
 - **Drag the candle,** or let it sway. It waits while you draw.
 - **Compass template** prints the arcs at true size, for a plate of 160 by 120 mm. Choose *By hand*
   for fewer of them. Nobody has yet scratched a real plate from it.
-- The drawing and the detail are saved in your browser, and **Copy link** puts both in an address to
-  send to someone. Only one drawing is saved, so the page asks before a link, an example or a blank
-  plate replaces your own.
+- **Depth steps** rounds every depth to 2 mm or 5 mm, so that the compass is set only a dozen or so
+  times. The plate on screen shows what that does to the figure, and *Exact* takes it back.
+- The drawing, the detail and the depth step are saved in your browser, and **Copy link** puts them
+  in an address to send to someone. Only one drawing is saved, so the page asks before a link, an
+  example or a blank plate replaces your own.
 - **How it works** explains the illusion, and lists the keys.
+
+## Depth steps
+
+At *Exact* nothing is rounded, and a sheet mixes radii, each written beside its cross. At 2 mm or
+5 mm:
+
+- **Arcs.** Each point's depth goes to the nearest multiple of the step, and a half goes away from
+  the plate. A point that goes to zero is a *nick*, with a radius of 0.1 mm. The plate, the glints,
+  the tally and the template all use these arcs.
+- **The drawing doesn't change.** The sliders, their readings, the list of strokes, picking and the
+  side view go by the depths as drawn.
+- **Hiding.** Whether a solid is nearer than a point goes by the depths as drawn. Where an arc is
+  cut goes by where its stepped glint is. A solid whose whole outline goes to one step covers what
+  it would from that depth, and any other covers what it does at *Exact*.
+- **Crowding** compares stepped depths, so two points that come to the same arc get it once. Between
+  corners, the one that's drawn nearer keeps it.
+- **Sheets.** Each has one radius, above and below the plate together. Nicks come first, and then
+  the radii from smallest to largest. A sheet's heading gives its radius, with a gauge to set the
+  compass on. Its crosses have no labels, and are at least 2 mm apart, across or down. Nicks have no
+  gauge, and don't count as a compass setting.
+- **Keeping it.** The step is saved, shared by tabs and carried in links, as the detail is, and is no
+  Undo step. If none is saved, or it can't be read, it's *Exact*. An older link that has a detail
+  sets *Exact*, and one with no detail leaves the step as it is.
 
 ## The rules
 
