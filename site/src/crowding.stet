@@ -33,6 +33,8 @@ fn stands_in_for(kept: Sample, sample: Sample, detail: Detail) -> Bool {
     and (kept.depth - sample.depth).abs() <= reach
 }
 
+pub spec fn is_same_arc(a: Sample, b: Sample) -> Bool { a.at == b.at and a.depth == b.depth }
+
 spec fn in_patch(samples: [Sample], patch: Patch, detail: Detail) -> [Sample] {
   samples.filter(sample => patch_of(sample, detail) == patch)
 }
@@ -53,10 +55,10 @@ pub proof fn patches_are_small(a: Sample, b: Sample, detail: Detail) {
 // Returns the samples that there's room for. Corners have the first claim on it, and then the
 // samples that come earlier.
 pub fn thin(samples: [Sample], detail: Detail) -> List<Sample> {
-  // Nothing is made up or repeated, and no patch is overfull.
+  // Nothing is made up, no arc is repeated, and no patch is overfull.
   claim every kept in result { samples.has(kept) }
   claim every i in 0..result.size {
-    every j in 0..i { result[i] != result[j] }
+    every j in 0..i { not is_same_arc(result[i], result[j]) }
   }
 
   claim every patch: Patch { in_patch(result, patch, detail).size <= patch_room }
@@ -110,7 +112,7 @@ type Crowd { detail: Detail, kept: List<Sample> = [], patches: Map<Patch, List<S
   }
   claim every patch: Patch { in_patch(@kept, patch, @detail).size <= patch_room }
   claim every i in 0..@kept.size {
-    every j in 0..i { @kept[i] != @kept[j] }
+    every j in 0..i { not is_same_arc(@kept[i], @kept[j]) }
   }
 
 fn Crowd.admit(edit self, sample: Sample) {

@@ -1,7 +1,8 @@
 // Turns a drawing into scratches, and finds the glints that a candle makes on them.
 import ./arcs { Arc, Span }
 import ./crowding
-import ./drawing { Drawing }
+import ./depth_steps { DepthStep }
+import ./drawing { Drawing, Stroke }
 import ./light { Notch }
 import ./sampling { Detail, Sample }
 import ./solids
@@ -14,38 +15,40 @@ pub data Plate {
   crowded_out: Int = 0,
 }
 
-pub fn etch(drawing: Drawing, detail: Detail) -> Plate {
+pub fn etch(drawing: Drawing, detail: Detail, step: DepthStep = :exact) -> Plate {
   // Any drawing can be etched.
   claim never panics
   claim terminates
 
   spec scratched = result.arcs.map(arc => arc.sample)
   spec blockers = solids.solids_in(drawing)
+  spec points = candidates(drawing, detail, step)
 
   // Each point that can show and has room has exactly one arc, and there are no other arcs.
-  claim scratched
-    == crowding.thin(candidates(drawing, detail).filter(it => arcs.can_show(it, blockers)), detail)
+  claim scratched == crowding.thin(points.filter(it => arcs.can_show(it, blockers)), detail)
   claim every i in 0..result.arcs.size {
-    every j in 0..i { result.arcs[i].sample != result.arcs[j].sample }
+    every j in 0..i {
+      not crowding.is_same_arc(result.arcs[i].sample, result.arcs[j].sample)
+    }
   }
 
-  // Every arc is for a point of some stroke, and leaves a mark.
+  // Every arc is for a point of some stroke, at its stepped depth, and leaves a mark.
   claim every sample in scratched {
-    any stroke in drawing.strokes { sampling.sample(stroke, detail).has(sample) }
+    any stroke in drawing.strokes { points_of(stroke, detail, step).has(sample) }
   }
 
   claim every arc in result.arcs { not arc.spans.is_empty() }
 
   // A point that would glint is lost only to points that are really scratched.
   claim every stroke in drawing.strokes {
-    every sample in sampling.sample(stroke, detail) {
+    every sample in points_of(stroke, detail, step) {
       if arcs.can_show(sample, blockers) { crowding.is_accounted_for(sample, scratched, detail) }
     }
   }
 
   // A plain point is never the reason that a stroke loses a corner.
   claim every stroke in drawing.strokes {
-    every sample in sampling.sample(stroke, detail) {
+    every sample in points_of(stroke, detail, step) {
       if sample.is_corner and arcs.can_show(sample, blockers) {
         crowding.is_accounted_for(sample, scratched.filter(it => it.is_corner), detail)
       }
@@ -53,7 +56,7 @@ pub fn etch(drawing: Drawing, detail: Detail) -> Plate {
   }
 
   // Every point that has no arc is counted, under the right reason.
-  claim result.hidden == candidates(drawing, detail).count(it => not arcs.can_show(it, blockers))
+  claim result.hidden == points.count(it => not arcs.can_show(it, blockers))
   claim result.arcs.size + result.hidden + result.crowded_out
     == drawing.strokes.sum(stroke => sampling.sample(stroke, detail).size)
 
@@ -73,7 +76,7 @@ pub fn etch(drawing: Drawing, detail: Detail) -> Plate {
     }
   }
 
-  samples = candidates(drawing, detail)
+  samples = candidates(drawing, detail, step)
   in_the_way = solids.solids_in(drawing)
 
   // A point that's always hidden leaves no scratch, so it mustn't take up room.
@@ -86,18 +89,22 @@ pub fn etch(drawing: Drawing, detail: Detail) -> Plate {
   }
 }
 
-// Among points of one rank, the nearer ones come first, since the farther ones may be partly hidden
-// anyway.
-fn candidates(drawing: Drawing, detail: Detail) -> List<Sample> {
+fn points_of(stroke: Stroke, detail: Detail, step: DepthStep) -> List<Sample> {
+  sampling.sample(stroke, detail).map(it => it.stepped(step))
+}
+
+// Among points of one rank, those that were drawn nearer come first, since the farther ones may be
+// partly hidden anyway.
+fn candidates(drawing: Drawing, detail: Detail, step: DepthStep) -> List<Sample> {
   claim every stroke in drawing.strokes {
-    every sample in sampling.sample(stroke, detail) { result.has(sample) }
+    every sample in points_of(stroke, detail, step) { result.has(sample) }
   }
 
   claim result.size == drawing.strokes.sum(stroke => sampling.sample(stroke, detail).size)
 
   drawing.strokes
-    .flat_map(stroke => sampling.sample(stroke, detail))
-    .sorted_by(it => (-it.rank, -it.depth))
+    .flat_map(stroke => points_of(stroke, detail, step))
+    .sorted_by(it => (-it.rank, -it.drawn_depth()))
 }
 
 // A glint is known by its arc's position in the plate, and the piece of that arc that it's on.

@@ -56,7 +56,7 @@ test "a pile of lines thins out evenly, and keeps all their ends" {
 // A point that's always hidden has no arc, so this gives it an empty one for a model to judge.
 fn with_hidden(plate: Plate, drawing: Drawing, detail: Detail) -> List<Arc> {
   in_the_way = solids.solids_in(drawing)
-  hidden = candidates(drawing, detail).filter(it => not arcs.can_show(it, in_the_way))
+  hidden = candidates(drawing, detail, :exact).filter(it => not arcs.can_show(it, in_the_way))
   plate.arcs + hidden.map(sample => Arc { sample, spans: [] })
 }
 
@@ -188,4 +188,53 @@ test "strokes that can never be seen make no difference to the scratches" (
   expect etch(Drawing { strokes: behind + in_front }, detail).arcs
       .filter(it => not it.spans.is_empty())
     == etch(Drawing { strokes: in_front }, detail).arcs
+}
+
+fn depths(plate: Plate) -> List<Int> { plate.arcs.map(arc => Int(arc.sample.depth)).sorted() }
+
+test "a line's arcs take the nearest step as their radius, and still pass through its points" {
+  for (depth, step, stepped) in [
+    (130, DepthStep.exact, 130),
+    (130, :two_mm, 140),
+    (-130, :two_mm, -140),
+    (130, :five_mm, 150),
+    (-24, :five_mm, 1),
+  ] {
+    wire = line(point(400, 600), point(1200, 600), depth)
+    plate = etch(Drawing { strokes: [wire] }, :by_hand, step)
+    expect depths(plate) == List.filled(21, stepped)
+    expect plate.arcs.map(arc => arc.place_at(0.0)).sorted_by(it => it.nearest_point().x)
+      == List.filled_by(21, i => point(400 + 40 * i, 600).vector())
+  }
+}
+
+test "a leaning line becomes a staircase, with nicks where it meets the surface" {
+  ramp = Stroke { ..line(point(200, 600), point(1400, 600), depth: 0), lean_across: 20 }
+  expect depths(etch(Drawing { strokes: [ramp] }, :by_hand, :five_mm))
+    == [(-100, 6), (-50, 6), (1, 7), (50, 6), (100, 6)].flat_map(it => List.filled(it.1, it.0))
+}
+
+test "two corners that come to the same arc get it once, and the one drawn nearer keeps it" {
+  (far, near) = (dot(point(800, 600), depth: 90), dot(point(800, 600), depth: 110))
+  for drawing in [Drawing { strokes: [far, near] }, Drawing { strokes: [near, far] }] {
+    expect depths(etch(drawing, :by_hand, :exact)) == [90, 110]
+    expect depths(etch(drawing, :by_hand, :two_mm)) == [100, 120]
+    plate = etch(drawing, :by_hand, :five_mm)
+    expect plate.arcs.map(arc => arc.sample.drawn_depth()) == [110] and plate.crowded_out == 1
+  }
+}
+
+test "lines that go to the same step are scratched once" {
+  strokes = [80, 120].map(depth => line(point(400, 600), point(600, 600), depth))
+  expect etch(Drawing { strokes }, :medium).arcs.size == 22
+  plate = etch(Drawing { strokes }, :medium, :five_mm)
+  expect plate.arcs.size == 11 and plate.crowded_out == 11
+}
+
+test "the plate's edge cuts an arc where its stepped glint is" {
+  // The glint has 10.1 mm to slide, which takes it 35° on a radius of 17.6 mm, and 30° on one
+  // of 20.
+  drawing = Drawing { strokes: [dot(point(105, 600), depth: 176)] }
+  expect etch(drawing, :by_hand, :exact).arcs[0].spans == [Span { first: -40, last: 35 }]
+  expect etch(drawing, :by_hand, :five_mm).arcs[0].spans == [Span { first: -40, last: 30 }]
 }

@@ -2,6 +2,7 @@
 // are evenly spaced between them.
 import json { Json }
 
+import ./depth_steps { DepthStep }
 import ./drawing { Pane, Stroke, max_radius }
 import ./geometry { Point, Vector }
 
@@ -20,10 +21,40 @@ pub Detail is Json
 // A point's depth is the radius of its arc, so it can't be zero.
 pub type Depth = Int where -max_radius <= it <= max_radius and it != 0
 
+// A point that's at the surface has this depth instead, which makes its arc a mere nick.
+pub const nick_radius = 1
+
 // Plain points of a higher rank are given up later, so that a crowded line thins out evenly.
 pub type Rank = Int where 0 <= it <= 2
 
-pub data Sample { at: Point, depth: Depth, is_corner: Bool = false, rank: Rank = 0 }
+pub data Sample {
+  at: Point,
+  depth: Depth,
+  is_corner: Bool = false,
+  rank: Rank = 0,
+  // The depth that the point had before it went to a step.
+  stepped_from: Depth? = none,
+}
+
+pub fn Sample.drawn_depth(self) -> Depth { @stepped_from else @depth }
+
+pub fn Sample.stepped(self, step: DepthStep) -> Sample {
+  claim result.at == @at and result.is_corner == @is_corner and result.drawn_depth() == @depth
+  claim result.depth == if step.nearest(@depth) == 0 { 1 } else { step.nearest(@depth) }
+
+  // No point moves by more than half a step, even a nick. So at Exact, none moves at all.
+  claim match step {
+    :exact => result.depth == @depth
+    :two_mm => (result.depth - @depth).abs() <= 10
+    :five_mm => (result.depth - @depth).abs() <= 25
+  }
+
+  Sample { ..self, depth: off_surface(step.nearest(@depth)), stepped_from: @depth }
+}
+
+fn off_surface(depth: Int) -> Depth {
+  if depth == 0 { nick_radius } else { depth }
+}
 
 pub fn sample(stroke: Stroke, detail: Detail) -> List<Sample> {
   // Each of the stroke's corners is sampled as a corner, and no other point is.
@@ -102,7 +133,7 @@ fn on_pane(pane: Pane, at: Point) -> Sample {
   // A stroke's own points are within `max_radius`, but a place between two of them has been
   // rounded, and on a steep pane that can put it a tenth of a millimeter beyond.
   depth = pane.depth_at(at.vector()).round().to_int_clamped(-max_radius, max_radius)
-  Sample { at, depth: if depth == 0 { 1 } else { depth } }
+  Sample { at, depth: off_surface(depth) }
 }
 
 // Every fourth point outranks every second one, which outranks the rest.
