@@ -21,7 +21,7 @@ pub fn etch(drawing: Drawing, detail: Detail, step: DepthStep = :exact) -> Plate
   claim terminates
 
   spec scratched = result.arcs.map(arc => arc.sample)
-  spec blockers = solids.solids_in(drawing)
+  spec blockers = solids.solids_in(drawing, step)
   spec points = candidates(drawing, detail, step)
 
   // Each point that can show and has room has exactly one arc, and there are no other arcs.
@@ -72,12 +72,12 @@ pub fn etch(drawing: Drawing, detail: Detail, step: DepthStep = :exact) -> Plate
     every notch: Notch {
       arcs.is_scratched(arc.spans, notch)
         == (arcs.is_within_rim(arc.sample, notch)
-          and not drawing.strokes.any(stroke => solids.hides(stroke, arc.sample, notch)))
+          and not drawing.strokes.any(stroke => solids.hides(stroke, step, arc.sample, notch)))
     }
   }
 
   samples = candidates(drawing, detail, step)
-  in_the_way = solids.solids_in(drawing)
+  in_the_way = solids.solids_in(drawing, step)
 
   // A point that's always hidden leaves no scratch, so it mustn't take up room.
   visible = samples.filter(it => arcs.can_show(it, in_the_way))

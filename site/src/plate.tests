@@ -54,9 +54,9 @@ test "a pile of lines thins out evenly, and keeps all their ends" {
 }
 
 // A point that's always hidden has no arc, so this gives it an empty one for a model to judge.
-fn with_hidden(plate: Plate, drawing: Drawing, detail: Detail) -> List<Arc> {
-  in_the_way = solids.solids_in(drawing)
-  hidden = candidates(drawing, detail, :exact).filter(it => not arcs.can_show(it, in_the_way))
+fn with_hidden(plate: Plate, drawing: Drawing, detail: Detail, step: DepthStep) -> List<Arc> {
+  in_the_way = solids.solids_in(drawing, step)
+  hidden = candidates(drawing, detail, step).filter(it => not arcs.can_show(it, in_the_way))
   plate.arcs + hidden.map(sample => Arc { sample, spans: [] })
 }
 
@@ -86,7 +86,7 @@ test "trimming agrees with a picture of the solid from each bearing" (
   wire = line(inner(places[6], places[7]), inner(places[8], places[9]), wire_depth)
   pane = sail.pane()
   drawing = Drawing { strokes: [sail, wire] }
-  for arc in with_hidden(etch(drawing, :by_hand), drawing, :by_hand) {
+  for arc in with_hidden(etch(drawing, :by_hand), drawing, :by_hand, :exact) {
     (at, own_depth) = (arc.sample.at.vector(), F64(arc.sample.depth))
     for bearing in -40..=40 by 4 {
       glint = seen_at(at, own_depth, bearing)
@@ -114,15 +114,31 @@ fn surrounds(corners: [Vector], place: Vector) -> Bool {
   turned.abs() > pi
 }
 
+// The depth at which each point of a solid's outline appears.
+fn outline_depths(stroke: Stroke, step: DepthStep) -> List<F64> {
+  pane = stroke.pane()
+  drawn = stroke.points.map(it => pane.depth_at(it.vector()))
+  size = match step {
+    :exact => return drawn
+    :two_mm => 20.0
+    :five_mm => 50.0
+  }
+
+  stepped = drawn.map(depth => (depth.round() / size).round() * size)
+  if stepped.all(depth => depth == stepped[0]) { stepped } else { drawn }
+}
+
 // Whether a point should glint, or none if it's so close to a solid's edge that either would do.
-fn should_glint(strokes: [Stroke], sample: Sample, bearing: Int) -> Bool? {
+fn should_glint(strokes: [Stroke], step: DepthStep, sample: Sample, bearing: Int) -> Bool? {
   glint = seen_at(sample.at.vector(), F64(sample.depth), bearing)
   var is_seen = 4.0 <= glint.x <= 1596.0 and 4.0 <= glint.y <= 1196.0
   for stroke in strokes {
     pane = stroke.pane()
     if not stroke.is_solid or stroke.points.size < 3 { continue }
-    if pane.depth_at(sample.at.vector()) <= F64(sample.depth) + 5.0 { continue }
-    corners = stroke.points.map(it => seen_at(it.vector(), pane.depth_at(it.vector()), bearing))
+    if pane.depth_at(sample.at.vector()) <= F64(sample.drawn_depth()) + 5.0 { continue }
+    outline = outline_depths(stroke, step)
+    corners =
+      List.filled_by(outline.size, i => seen_at(stroke.points[i].vector(), outline[i], bearing))
     for i, corner in corners {
       if glint.distance_to_segment(corner, corners[(i + 1) % corners.size]) < 1.5 { return none }
     }
@@ -133,16 +149,29 @@ fn should_glint(strokes: [Stroke], sample: Sample, bearing: Int) -> Bool? {
   is_seen
 }
 
-fn expect_glints_as_pictured(take strokes: List<Stroke>, bearing: Notch) {
-  plate = etch(Drawing { strokes }, :by_hand)
+fn expect_glints_as_pictured(take strokes: List<Stroke>, bearing: Notch, step: DepthStep = :exact) {
+  plate = etch(Drawing { strokes }, :by_hand, step)
   lit = Set.of(plate.glints(F64(bearing)).map(glint => Int(glint.arc)))
-  for i, arc in with_hidden(plate, Drawing { strokes }, :by_hand) {
-    if should_glint(strokes, arc.sample, bearing) is some(is_seen) { expect lit.has(i) == is_seen }
+  for i, arc in with_hidden(plate, Drawing { strokes }, :by_hand, step) {
+    if should_glint(strokes, step, arc.sample, bearing) is some(is_seen) {
+      expect lit.has(i) == is_seen
+    }
   }
 }
 
 test "several solids of any shape hide what a picture of them does" (seed: u64, bearing: Notch) {
   expect_glints_as_pictured(scribbles(seed, 4, 6), bearing)
+}
+
+test "stepped solids hide what a picture of them does" (seed: u64, bearing: Notch) {
+  // Few scribbles would go to one step, so every other one is made to lean only slightly.
+  var strokes = scribbles(seed, 4, 6)
+  for i in [0, 2] {
+    strokes[i].lean_across /= 50
+    strokes[i].lean_down /= 50
+  }
+
+  expect_glints_as_pictured(strokes, bearing, step: each(DepthStep.two_mm, DepthStep.five_mm))
 }
 
 test "a solid with the most points that a stroke can have hides with all its teeth" {
@@ -237,4 +266,44 @@ test "the plate's edge cuts an arc where its stepped glint is" {
   drawing = Drawing { strokes: [dot(point(105, 600), depth: 176)] }
   expect etch(drawing, :by_hand, :exact).arcs[0].spans == [Span { first: -40, last: 35 }]
   expect etch(drawing, :by_hand, :five_mm).arcs[0].spans == [Span { first: -40, last: 30 }]
+}
+
+test "a solid still hides what's behind it when both go to the same step" {
+  wall = solid(box(600, 400, 1000, 800, depth: 120))
+  wire = line(point(220, 600), point(1380, 600), depth: 80)
+  plate = etch(Drawing { strokes: [wall, wire] }, :by_hand, :five_mm)
+  expect depths(plate) == List.filled(60, 100)
+  expect (plate.hidden, plate.trimmed_count(), plate.crowded_out) == (10, 0, 0)
+}
+
+test "a solid doesn't hide a line that's in front of it, even if the line steps back behind it" {
+  wall = Stroke { ..solid(box(600, 400, 1000, 800, depth: 110)), lean_down: 40 }
+  wire = line(point(700, 600), point(900, 600), depth: 120)
+  plate = etch(Drawing { strokes: [wall, wire] }, :by_hand, :five_mm)
+  expect (plate.arcs.size, plate.hidden, plate.trimmed_count()) == (46, 0, 0)
+}
+
+test "a leaning solid doesn't hide the steps of its own outline" {
+  wall = Stroke { ..solid(box(600, 400, 1000, 800, depth: 100)), lean_across: 40 }
+  plate = etch(Drawing { strokes: [wall] }, :by_hand, :five_mm)
+  expect (plate.arcs.size, plate.hidden, plate.trimmed_count()) == (40, 0, 0)
+  expect depths(plate).count(depth => depth == 1) == 11
+}
+
+test "a solid that goes to one step covers from there, and any other from where it was drawn" {
+  behind = dot(point(530, 600), depth: -80)
+
+  // The dot is 7 mm from the wall. At 5 mm it goes to 10 below, and the wall to 15 above, unless
+  // it leans so far that its top or bottom goes to 10.
+  for (lean_down, step, last) in [
+    (0, DepthStep.exact, 19),
+    (0, :five_mm, 16),
+    (2, :five_mm, 16),
+    (4, :five_mm, 17),
+  ] {
+    wall = Stroke { ..solid(box(600, 400, 1000, 800, depth: 130)), lean_down }
+    plate = etch(Drawing { strokes: [wall, behind] }, :by_hand, step)
+    expect plate.arcs.filter(arc => arc.sample.depth < 0).flat_map(arc => copy arc.spans)
+      == [Span { first: -40, last }]
+  }
 }

@@ -127,7 +127,7 @@ fn neighbor(stroke: Stroke, index: Int, direction: Int) -> Point? {
   none
 }
 
-fn on_pane(pane: Pane, at: Point) -> Sample {
+pub fn on_pane(pane: Pane, at: Point) -> Sample {
   claim result.at == at and not result.is_corner
 
   // A stroke's own points are within `max_radius`, but a place between two of them has been
