@@ -8,6 +8,7 @@ import ./sampling { Detail, Sample }
 import ./solids
 
 pub data Plate {
+  step: DepthStep = :exact,
   arcs: List<Arc> = [],
   // How many samples would never glint, wherever the candle was.
   hidden: Int = 0,
@@ -19,6 +20,7 @@ pub fn etch(drawing: Drawing, detail: Detail, step: DepthStep = :exact) -> Plate
   // Any drawing can be etched.
   claim never panics
   claim terminates
+  claim result.step == step
 
   spec scratched = result.arcs.map(arc => arc.sample)
   spec blockers = solids.solids_in(drawing, step)
@@ -83,6 +85,7 @@ pub fn etch(drawing: Drawing, detail: Detail, step: DepthStep = :exact) -> Plate
   visible = samples.filter(it => arcs.can_show(it, in_the_way))
   kept = crowding.thin(visible, detail)
   Plate {
+    step,
     arcs: kept.map(sample => Arc(sample, in_the_way)),
     hidden: samples.size - visible.size,
     crowded_out: visible.size - kept.size,
