@@ -9,7 +9,7 @@ test "the page and its dialogs fit a phone, a tablet and a laptop" {
   for (width, height) in [(340, 700), (390, 800), (800, 1100), (1000, 700), (1160, 640)] {
     tab.resize(width, height)
     draw(tab, [(400, 400), (600, 600)])
-    for part in ["html", ".app > header", ".draw", ".editor"] {
+    for part in ["html", ".app > header", ".draw", ".editor", ".step-choice"] {
       expect not tab.overflows_horizontally(css(part))
     }
 

@@ -1,4 +1,6 @@
 // Rounds depths to a few values, so that a compass has to be set only a few times.
+import json { Json }
+
 import ./drawing { max_radius }
 
 // Depths are whole tenths of a millimeter, so Exact's step moves none of them.
@@ -7,6 +9,8 @@ pub table DepthStep | title: Str | size: Int {
   two_mm            | "2 mm"     | 20
   five_mm           | "5 mm"     | 50
 }
+
+pub DepthStep is Json
 
 pub fn DepthStep.nearest(self, depth: Int) -> Int {
   require -max_radius <= depth <= max_radius

@@ -26,6 +26,10 @@ pub fn chosen_detail(tab: BrowserTab) -> Text {
   tab.texts(css(".tools [aria-label=Detail] [aria-pressed=true]")).join(" ")
 }
 
+pub fn chosen_step(tab: BrowserTab) -> Text {
+  tab.texts(css(".tools [aria-label='Depth steps'] [aria-pressed=true]")).join(" ")
+}
+
 // Presses Copy link, and returns an address that a tab can visit.
 pub fn copied_link(tab: BrowserTab) -> Text {
   tab.click("Copy link")

@@ -110,3 +110,16 @@ test "the canvases have the plate's proportions, whatever size the page opens at
     }
   }
 }
+
+test "the glints follow the stepped arcs, and go out where a stepped solid covers them" {
+  tab = open_with([solid(box(600, 400, 1000, 800, depth: 130)), dot(point(530, 600), depth: -80)])
+  for (step, radius, last) in [("Exact", 8.0, 19), ("5 mm", 10.0, 16)] {
+    tab.click(step)
+    for bearing in [-30, last, last + 1] {
+      set_candle(tab, bearing)
+      angle = F64(bearing).to_radians()
+      (x, y) = (53.0 + radius * angle.sin(), 60.0 + radius * (1.0 - angle.cos()))
+      expect glints_at(tab, x, y) == (bearing <= last)
+    }
+  }
+}

@@ -6,7 +6,7 @@ import ./geometry { in_mm, plate_height, plate_width }
 import ./sheet_view { SheetView }
 import ./studio
 import ./template
-import ./tools { DetailChoice }
+import ./tools { DetailChoice, StepChoice }
 
 pub view TemplateDialog(on.close) {
   live sheets = template.sheets(studio.etched)
@@ -25,6 +25,7 @@ pub view TemplateDialog(on.close) {
       </p>
       <div class="controls">
         <DetailChoice/>
+        <StepChoice/>
         <div class="row">
           <button class="primary" disabled={@sheets.is_empty()} on.click={Window.print()}>
             <Icon name={icons.printer}/>"Print"

@@ -3,6 +3,7 @@ import storage
 import extra/undo
 import widgets/dialog
 
+import ./depth_steps { DepthStep }
 import ./drawing { Drawing, Stroke }
 import ./examples { Example }
 import ./plate { Plate }
@@ -12,9 +13,11 @@ live saved = storage.slot("drawing", Example.planet.drawing(), on.outside_change
 
 var history = undo.History<Drawing>.new(max_steps: 100)
 
-// This has a slot of its own, so that changing it doesn't end Undo in another tab.
+// These have slots of their own, so that changing one doesn't end Undo in another tab.
 live saved_detail = storage.slot("detail", Detail.fine)
 pub live detail: Detail = @saved_detail.value
+live saved_step = storage.slot("depth_step", DepthStep.exact)
+pub live depth_step: DepthStep = @saved_step.value
 
 // The position of the stroke that's being edited.
 pub var selected: Int? = none
@@ -28,7 +31,7 @@ pub live artwork: Drawing = match (@selected, @trial) {
 }
 
 pub live selected_stroke: Stroke? = @artwork.strokes.get(try @selected)
-pub live etched: Plate = plate.etch(@artwork, @detail)
+pub live etched: Plate = plate.etch(@artwork, @detail, @depth_step)
 
 live has_own_work =
   not @artwork.strokes.is_empty() and not Example.all.any(example => example.drawing() == @artwork)
@@ -37,6 +40,7 @@ pub live can_undo = @history.can_undo() or @artwork != @saved.value
 pub live can_redo = @history.can_redo()
 
 pub fn set_detail(chosen: Detail) { @saved_detail.set(chosen) }
+pub fn set_depth_step(chosen: DepthStep) { @saved_step.set(chosen) }
 
 pub fn select(index: Int?) {
   settle()
@@ -85,10 +89,10 @@ pub fn open(other: Drawing, its_detail: Detail? = none) {
   claim before save(saving) { saving != other or plate.etch(other, :fine) returned _ }
   claim before set_detail(chosen) { plate.etch(other, chosen) returned _ }
 
-  // Later visits will etch it at this detail, or at Fine as soon as someone chooses that.
+  // Later visits will etch it at this detail and step, or at Fine and Exact once those are chosen.
   shown_at = its_detail else @detail
   _ = plate.etch(other, :fine)
-  if shown_at != :fine { _ = plate.etch(other, shown_at) }
+  if shown_at != :fine or @depth_step != :exact { _ = plate.etch(other, shown_at, @depth_step) }
   select(none)
   save(other)
   if its_detail is some(chosen) { set_detail(chosen) }

@@ -1,8 +1,8 @@
 import random
 import test_tabs { BrowserTab, css, open_blank_tab, open_tab, wait }
 
-import ./helpers { box, line, point, solid }
-import ./page_helpers { chosen_detail, copied_link, draw, open_with, tally }
+import ./helpers { box, dot, line, point, solid }
+import ./page_helpers { chosen_detail, chosen_step, copied_link, draw, open_with, tally }
 
 with test_tabs
 
@@ -47,6 +47,48 @@ test "the detail can still be changed when the browser's storage is full" {
   tab.set_storage_full(true)
   tab.click("By hand")
   expect tally(tab) == "21 arcs"
+}
+
+fn open_with_two_dots() -> BrowserTab {
+  open_with([dot(point(800, 600), depth: 90), dot(point(800, 600), depth: 110)])
+}
+
+test "the depth step outlasts a reload, a blank plate and an example" {
+  tab = open_with_two_dots()
+  expect chosen_step(tab) == "Exact" and tally(tab) == "2 arcs"
+  tab.click("2 mm")
+  expect tally(tab) == "2 arcs"
+  tab.click("5 mm")
+  tab.reload()
+  expect chosen_step(tab) == "5 mm" and tally(tab) == "1 arc · 1 crowded out"
+  tab.click("Blank plate")
+  tab.click("Start afresh")
+  expect chosen_step(tab) == "5 mm"
+  tab.click("Examples")
+  tab.click("Caged star")
+  expect chosen_step(tab) == "5 mm"
+}
+
+test "a depth step that's missing or can't be read is Exact, and the detail stays" {
+  tab = open_with_two_dots()
+  for text in [none, some(`"ten_mm"`), some(`{`)] {
+    tab.click("5 mm")
+    tab.store(:local, "depth_step", text, is_heard: false)
+    tab.reload()
+    expect chosen_step(tab) == "Exact" and chosen_detail(tab) == "Medium" and tally(tab) == "2 arcs"
+  }
+}
+
+test "changing the depth step is no Undo step, and doesn't end Undo in another tab" {
+  tab = open_with([])
+  tab.click("2 mm")
+  expect tab.is_disabled("Undo")
+  draw(tab, [(400, 400), (600, 400)])
+  open_tab("/").click("5 mm")
+  wait(200ms)
+  expect chosen_step(tab) == "5 mm"
+  tab.click("Undo")
+  expect tally(tab) == "0 arcs" and chosen_step(tab) == "5 mm" and tab.is_disabled("Undo")
 }
 
 // Something that a person can do, in their first tab or in a second one.

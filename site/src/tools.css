@@ -15,6 +15,8 @@
 /* This has room for the longest hint, so that choosing a tool moves nothing. */
 .hint { min-height: 2lh; font-size: 0.9rem }
 
+.step-choice { display: grid; gap: 0.3rem }
+
 @media (width < 36rem) {
   .tool-grid { grid-template-columns: repeat(8, 1fr); gap: 0 }
   .tool-grid button { font-size: 0.75rem }

@@ -2,6 +2,7 @@
 import icons { Icon }
 
 import ./candle
+import ./depth_steps { DepthStep }
 import ./drawing { max_stroke_depth }
 import ./geometry { in_mm, per_mm }
 import ./hand { Tool }
@@ -73,6 +74,7 @@ view PlateSettings() {
   <section>
     <h2>"Plate"</h2>
     <DetailChoice/>
+    <StepChoice/>
     <label>
       <input
         type="checkbox"
@@ -96,5 +98,22 @@ pub view DetailChoice() {
         {detail.title}
       </button>
     }
+  </div>
+}
+
+pub view StepChoice() {
+  <div class="step-choice">
+    <span aria-hidden="true">"Depth steps"</span>
+    <div class="segmented" role="group" aria-label="Depth steps">
+      for step in DepthStep.all {
+        <button
+          aria-pressed={step == studio.depth_step}
+          data-tip={if step == :exact { "Every depth as it's drawn" } else { "Depths go to the nearest {step.title}" }}
+          on.click={studio.set_depth_step(step)}
+        >
+          {step.title}
+        </button>
+      }
+    </div>
   </div>
 }
