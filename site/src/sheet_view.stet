@@ -5,24 +5,41 @@ import ./template { Sheet }
 
 // The paper has room for needles that are above or below the plate, a heading and a ruler.
 pub view SheetView(sheet: Sheet, number: Int, total: Int) {
+  // A heading moves up to make room for a gauge, since a needle can be as high as -400.
+  live heading_y = if sheet.radius is none { -470 } else { -502 }
+
   <svg
     class="sheet"
     viewBox="-100 -560 1800 2300"
     role="img"
     aria-label="Sheet {number} of {total}"
   >
-    <text class="title" x="0" y="-470">"Glints Scratched in Gold"</text>
-    <text class="count" x={plate_width} y="-470">
+    <text class="title" x="0" y={@heading_y}>
+      if sheet.setting() is some(radius) {
+        "Set the compass to {in_mm(radius)} mm"
+      } else if sheet.is_nicks() {
+        "Make a tiny nick at each cross"
+      } else {
+        "Glints Scratched in Gold"
+      }
+    </text>
+    if sheet.setting() is some(radius) {
+      <path class="gauge" d="M 0 -474 v 28 m 0 -14 h {radius} m 0 -14 v 28"/>
+      <text class="note" x={radius + 30} y="-450">"Put the points on these two marks."</text>
+    }
+    <text class="count" x={plate_width} y={@heading_y}>
       "Sheet {number} of {total} · {sheet.arcs.size.with_noun("arc", "arcs")}"
     </text>
     <rect width={plate_width} height={plate_height}/>
     // A needle may be anywhere above the plate, so this runs up the margin beside it.
     <text class="note" y="-30" text-anchor="end" transform="rotate(-90)">"Top of the plate →"</text>
     <path class="spokes" d={sheet.arcs.map(spokes).join(" ")}/>
-    for i, arc in sheet.arcs key i {
-      <text class="radius" x={arc.sample.at.x + 11} y={arc.center_y() + 8}>
-        {in_mm(arc.radius())}
-      </text>
+    if sheet.radius is none {
+      for i, arc in sheet.arcs key i {
+        <text class="radius" x={arc.sample.at.x + 11} y={arc.center_y() + 8}>
+          {in_mm(arc.radius())}
+        </text>
+      }
     }
     // These go over the labels, whose white edges would look like gaps to leave unscratched.
     <path class="arcs" d={sheet.arcs.map(curves).join(" ")}/>

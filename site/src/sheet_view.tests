@@ -1,5 +1,6 @@
 import test_tabs { BoundingBox, BrowserTab, css }
 
+import ./depth_steps { DepthStep }
 import ./drawing { Drawing, Stroke }
 import ./helpers { box, dot, dot_behind_two_posts, grid, line, point, scribbles, solid }
 import ./page_helpers { open_with }
@@ -7,8 +8,9 @@ import ./plate
 
 with test_tabs
 
-fn print_template(take strokes: List<Stroke>) -> BrowserTab {
+fn print_template(take strokes: List<Stroke>, step: DepthStep = :exact) -> BrowserTab {
   tab = open_with(strokes)
+  tab.click(step.title)
   tab.click("Compass template")
   tab.set_printing(true)
   tab
@@ -38,15 +40,34 @@ fn is_at(numbers: [F64], place: Vector) -> Bool {
   numbers[0].is_near(place.x, 0.06) and numbers[1].is_near(place.y, 0.06)
 }
 
+fn expect_headed_for(tab: BrowserTab, sheet: Str, radius: Str) {
+  heading = tab.texts(css("{sheet} .title"))
+  gauge = css("{sheet} .gauge")
+  if radius == "0.1" {
+    expect heading == ["Make a tiny nick at each cross"] and tab.count(gauge) == 0
+  } else {
+    expect heading == ["Set the compass to {radius} mm"]
+    expect (tab.bounding_box(gauge).width * 25.4 / 96.0).to_fixed(1) == "{radius}.0"
+  }
+}
+
 // Reads every sheet back, and compares it with the arcs that were shared out to it.
-fn expect_printed_in_full(take strokes: List<Stroke>) {
-  pile = template.sheets(plate.etch(Drawing { strokes }, :medium))
-  tab = print_template(strokes)
+fn expect_printed_in_full(take strokes: List<Stroke>, step: DepthStep = :exact) {
+  pile = template.sheets(plate.etch(Drawing { strokes }, :medium, step))
+  tab = print_template(strokes, step)
   widths_in_mm = tab.bounding_boxes(css(".sheet rect")).map(it => it.width * 25.4 / 96.0)
   expect widths_in_mm.size == pile.size and widths_in_mm.all(it => it.is_near(160.0, 0.4))
   for i, sheet in pile {
     own = ".sheet:nth-child({i + 1})"
-    expect tab.texts(css("{own} .radius")) == sheet.arcs.map(arc => in_mm(arc.sample.depth.abs()))
+    radii = sheet.arcs.map(arc => in_mm(arc.sample.depth.abs()))
+    if step == :exact {
+      expect tab.texts(css("{own} .radius")) == radii
+      expect tab.count(css("{own} .gauge")) == 0
+    } else {
+      expect tab.count(css("{own} .radius")) == 0
+      for radius in Set.of(radii) { expect_headed_for(tab, own, radius) }
+    }
+
     needles = parts_of(tab.attribute(css("{own} .needles"), "d"))
     expect needles.size == sheet.arcs.size
     printed = parts_of(tab.attribute(css("{own} .arcs"), "d"))
@@ -85,6 +106,14 @@ test "an arc behind a fence is printed in all its pieces" {
   expect_printed_in_full(fence + [behind])
 }
 
+test "every stepped sheet has all its arcs, its heading and a true gauge" {
+  set_time_limit(120s)
+
+  // This runs from 40 mm below to 40 mm above, so it has every radius.
+  ramp = Stroke { ..line(point(400, 600), point(1200, 600), depth: 0), lean_across: 100 }
+  expect_printed_in_full([ramp], step: each(DepthStep.two_mm, DepthStep.five_mm))
+}
+
 // Where a sheet's crosses and their labels are in the window.
 fn marks(tab: BrowserTab, number: Int) -> List<BoundingBox> {
   own = ".sheet:nth-child({number})"
@@ -96,7 +125,8 @@ fn marks(tab: BrowserTab, number: Int) -> List<BoundingBox> {
     BoundingBox { x: x - arm, y: y - arm, width: 2.0 * arm, height: 2.0 * arm }
   })
 
-  crosses + tab.bounding_boxes(css("{own} .radius"))
+  labels = css("{own} .radius")
+  if tab.count(labels) == 0 { crosses } else { crosses + tab.bounding_boxes(labels) }
 }
 
 // The least that a dot has to move in some direction to share a sheet with one that stayed behind.
@@ -123,12 +153,26 @@ test "a needle mark is on the paper and clear of the captions, however far off t
   // The lines lean, so that their needles run from the plate's edges to 40 mm beyond them.
   above = Stroke { ..line(point(4, 4), point(404, 4), depth: 200), lean_across: 100 }
   below = Stroke { ..line(point(1196, 1196), point(1596, 1196), depth: -200), lean_across: -100 }
-  tab = print_template([above, below, dot(point(4, 400), depth: 300)])
-  expect tab.count(css(".radius", text: "40")) == 2
+  step = each(DepthStep.exact, DepthStep.five_mm)
+  tab = print_template([above, below, dot(point(4, 400), depth: 300)], step)
+  if step == :exact {
+    expect tab.count(css(".radius", text: "40")) == 2
+  } else {
+    expect tab.texts(css(".title")).last() == "Set the compass to 40 mm"
+  }
+
   for number in 1..=tab.count(css(".sheet")) {
     own = ".sheet:nth-child({number})"
     paper = tab.bounding_box(css(own))
-    captions = tab.bounding_boxes(css("{own} :is(.title, .count, .note, .ruler)"))
+    captions = tab.bounding_boxes(css("{own} :is(.title, .count, .note, .ruler, .gauge)"))
+    for i, caption in captions {
+      expect paper.y < caption.y and not captions[..i].any(other => other.overlaps(caption))
+    }
+
+    // An arc never goes above the plate, where the heading and the gauge are.
+    arcs_top = tab.bounding_box(css("{own} .arcs")).y
+    expect tab.bounding_boxes(css("{own} :is(.title, .gauge)"))
+      .all(it => it.y + it.height < arcs_top)
     for mark in marks(tab, number) {
       expect paper.x < mark.x and mark.x + mark.width < paper.x + paper.width
       expect paper.y < mark.y and mark.y + mark.height < paper.y + paper.height
