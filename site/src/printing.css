@@ -3,7 +3,8 @@
 h2 { font: 1.6rem var(--font-heading) }
 ol { display: grid; gap: 0.5rem; padding-left: 1.25rem }
 li { margin: 0 }
-.summary { font-weight: 600 }
+.foot { display: grid; gap: 0.9rem }
+.summary { margin: 0; font-weight: 600 }
 .controls { display: grid; gap: 0.75rem }
 
 @media screen {
@@ -19,8 +20,14 @@ li { margin: 0 }
 
   h2 { color: #f0cd7b }
   .guide { overflow-y: auto; margin: -4px; padding: 4px }
-  .guide > .summary { margin-top: auto }
+  .guide > .foot { margin-top: auto }
   .sheets { margin: 0; overflow-y: auto }
+}
+
+/* In a low window the instructions scroll behind the buttons, so that Print stays in view. */
+@media screen and (width >= 52rem) {
+  .guide, .foot { background: inherit }
+  .foot { position: sticky; bottom: -4px; padding-block: 0.6rem 4px; border-top: 1px solid #e3b34c2e }
 }
 
 @media screen and (width < 52rem) {

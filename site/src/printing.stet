@@ -5,32 +5,34 @@ import widgets/dialog
 import ./geometry { in_mm, plate_height, plate_width }
 import ./sheet_view { SheetView }
 import ./studio
-import ./template
+import ./template { Sheet }
 import ./tools { DetailChoice, StepChoice }
+import ./wording
 
 pub view TemplateDialog(on.close) {
   live sheets = template.sheets(studio.etched)
-  live arc_count = @sheets.sum(sheet => sheet.arcs.size)
 
   <dialog.Dialog class="template" aria-label="Compass template" on.close={on.close()}>
     <div class="guide">
       <h2>"Scratch it by hand"</h2>
-      <Steps/>
-      <p class="summary" role="status">
-        if @sheets.is_empty() {
-          "There's nothing to scratch yet. Draw on the plate first."
-        } else {
-          "{@arc_count.with_noun("arc", "arcs")} on {@sheets.size.with_noun("sheet", "sheets")}"
-        }
-      </p>
-      <div class="controls">
-        <DetailChoice/>
-        <StepChoice/>
-        <div class="row">
-          <button class="primary" disabled={@sheets.is_empty()} on.click={Window.print()}>
-            <Icon name={icons.printer}/>"Print"
-          </button>
-          <button on.click={on.close()}>"Close"</button>
+      <Instructions sheets={@sheets}/>
+      <div class="foot">
+        <p class="summary" role="status">
+          if @sheets.is_empty() {
+            "There's nothing to scratch yet. Draw on the plate first."
+          } else {
+            {wording.summary(@sheets)}
+          }
+        </p>
+        <div class="controls">
+          <DetailChoice/>
+          <StepChoice/>
+          <div class="row">
+            <button class="primary" disabled={@sheets.is_empty()} on.click={Window.print()}>
+              <Icon name={icons.printer}/>"Print"
+            </button>
+            <button on.click={on.close()}>"Close"</button>
+          </div>
         </div>
       </div>
     </div>
@@ -42,25 +44,56 @@ pub view TemplateDialog(on.close) {
   </dialog.Dialog>
 }
 
-view Steps() {
+view Instructions(sheets: [Sheet]) {
+  live has_nicks = sheets.any(sheet => sheet.is_nicks())
+  live is_all_nicks = @has_nicks and sheets.all(sheet => sheet.is_nicks())
+
   <p>
-    "You need a compass with two steel points, and a piece of clear acrylic or shiny metal that's "
+    if @is_all_nicks {
+      "You need a steel point"
+    } else {
+      "You need a compass with two steel points"
+    }
+    ", and a piece of clear acrylic or shiny metal that's "
     "{in_mm(plate_width)} by {in_mm(plate_height)} mm."
   </p>
   <ol>
     <li>"Print at 100%, and check the bar at the foot of a sheet with a ruler."</li>
     <li>
       "Tape the acrylic over a sheet's rectangle. For metal, lay the sheet on top and prick the "
-      "crosses and the arcs' ends through. If a cross is off the plate, put a scrap under it."
+      if @is_all_nicks {
+        "crosses through."
+      } else {
+        "crosses and the arcs' ends through. If a cross is off the plate, put a scrap under it."
+      }
     </li>
-    <li>
-      "Set one point on a cross, open the compass to the millimeters beside it, and swing lightly "
-      "along its arc. Leave the gaps, which are where a solid shape hides it."
-    </li>
-    <li>"Where the number is under 2, just make a tiny nick. Do every sheet on the same plate."</li>
+    if studio.depth_step == :exact {
+      <li>
+        "Set one point on a cross, open the compass to the millimeters beside it, and swing lightly "
+        "along its arc. Leave the gaps, which are where a solid shape hides it."
+      </li>
+      <li>
+        "Where the number is under 2, just make a tiny nick. Do every sheet on the same plate."
+      </li>
+    } else {
+      <li>
+        "Do every sheet on the same plate, in order."
+        if @has_nicks { " On a sheet of nicks, just make a tiny nick at each cross." }
+      </li>
+      if not @is_all_nicks {
+        <li>
+          "When a heading gives a new radius, set the compass on the gauge under it. Put one point "
+          "on each cross, and swing lightly along its arc. Leave the gaps, which are where a solid "
+          "shape hides it."
+        </li>
+      }
+    }
     <li>
       "Put it on something black, with one small light beyond its top edge, and move the light or "
       "your head from side to side."
     </li>
   </ol>
+  if studio.depth_step == :exact {
+    <p>"Depth steps saves resetting the compass, by giving each sheet just one radius."</p>
+  }
 }

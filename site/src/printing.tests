@@ -1,7 +1,7 @@
-import test_tabs { css, role }
+import test_tabs { BrowserTab, css, open_tab, role }
 
 import ./drawing { Stroke }
-import ./helpers { box, line, point }
+import ./helpers { box, dot, line, point }
 import ./page_helpers { open_with }
 
 with test_tabs
@@ -63,4 +63,90 @@ test "a blank plate has nothing to print" {
   tab.click("Compass template")
   expect tab.is_disabled("Print")
   expect tab.is_visible("There's nothing to scratch yet. Draw on the plate first.")
+}
+
+// Presses one of the dialog's own buttons for the detail or the depth step.
+fn choose(tab: BrowserTab, title: Str) { tab.click(css("dialog button", text: title)) }
+
+fn open_template(take strokes: List<Stroke>) -> BrowserTab {
+  tab = open_with(strokes)
+  tab.click("Compass template")
+  choose(tab, "By hand")
+  tab
+}
+
+fn summary(tab: BrowserTab) -> Text { tab.texts(css(".summary")).join("") }
+
+test "a stepped line takes one sheet and one setting, whether it's above or below" {
+  (depth, needle_y) = each((130, 460), (-130, 740))
+  tab = open_template([line(point(400, 600), point(1200, 600), depth)])
+  expect summary(tab) == "21 arcs on 2 sheets"
+  choose(tab, "2 mm")
+  expect summary(tab) == "21 arcs on 1 sheet, 1 compass setting"
+  expect tab.texts(css(".title")) == ["Set the compass to 14 mm"] and tab.count(css(".radius")) == 0
+  expect tab.attribute(css(".needles"), "d")
+    == List.filled_by(21, i => "M {400 + 40 * i}.0 {needle_y}.0 m -7 0 h 14 m -7 -7 v 14").join(" ")
+  choose(tab, "5 mm")
+  expect tab.texts(css(".title")) == ["Set the compass to 15 mm"]
+  choose(tab, "Fine")
+  expect summary(tab) == "68 arcs on 2 sheets, 1 compass setting"
+}
+
+test "nicks come first, and aren't a compass setting" {
+  level = line(point(200, 600), point(1400, 600), depth: 0)
+  tab = open_template([Stroke { ..level, lean_across: 20 }])
+  choose(tab, "5 mm")
+  expect summary(tab) == "31 arcs on 3 sheets, 2 compass settings"
+  expect tab.texts(css(".title"))
+    == ["Make a tiny nick at each cross", "Set the compass to 5 mm", "Set the compass to 10 mm"]
+  expect tab.texts(css(".count"))
+    == ["Sheet 1 of 3 · 7 arcs", "Sheet 2 of 3 · 12 arcs", "Sheet 3 of 3 · 12 arcs"]
+
+  flat = open_template([level])
+  choose(flat, "5 mm")
+  expect summary(flat) == "31 arcs on 1 sheet"
+  expect flat.texts(css(".title")) == ["Make a tiny nick at each cross"]
+}
+
+test "going back to Exact gives just the sheets that there were" {
+  tab = open_tab("/")
+  tab.click("By hand")
+  tab.click("Compass template")
+  had = List.filled_by(7, i => tab.attribute(css(".sheet:nth-child({i + 1}) .arcs"), "d"))
+  labels = tab.texts(css(".sheet text"))
+  choose(tab, "2 mm")
+  expect summary(tab) == "216 arcs on 17 sheets, 13 compass settings"
+  choose(tab, "Exact")
+  expect summary(tab) == "216 arcs on 7 sheets" and tab.texts(css(".sheet text")) == labels
+  expect List.filled_by(7, i => tab.attribute(css(".sheet:nth-child({i + 1}) .arcs"), "d")) == had
+}
+
+test "the instructions speak only of what's on the sheets" {
+  (nick, deep) = (dot(point(400, 600), depth: 0), dot(point(800, 600)))
+  topics = [
+    "millimeters beside it",
+    "Depth steps saves resetting",
+    "gauge",
+    "sheet of nicks",
+    "compass with",
+  ]
+  for (strokes, step, expected) in [
+    ([nick, deep], "Exact", [true, true, false, false, true]),
+    ([nick, deep], "2 mm", [false, false, true, true, true]),
+    ([deep, deep], "2 mm", [false, false, true, false, true]),
+    ([nick, nick], "2 mm", [false, false, false, true, false]),
+  ] {
+    tab = open_template(strokes.map(it => it))
+    choose(tab, step)
+    words = tab.texts(css(".guide")).join("")
+    expect topics.map(topic => words.contains(topic)) == expected
+  }
+}
+
+test "the depth steps and Print are in view on a small laptop" {
+  tab = open_with([dot(point(800, 600))])
+  tab.resize(1160, 640)
+  tab.click("Compass template")
+  (guide, foot) = (tab.bounding_box(css(".guide")), tab.bounding_box(css(".foot")))
+  expect foot.y + foot.height <= guide.y + guide.height + 0.5
 }

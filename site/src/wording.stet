@@ -2,6 +2,7 @@
 import ./drawing { Stroke }
 import ./geometry { Bounds, in_mm }
 import ./plate { Plate }
+import ./template { Sheet }
 
 // This is more than arithmetic can take from a lean in percent, and less than the limit ever does.
 const rounding_error = 1e-9
@@ -58,4 +59,13 @@ pub fn tally(plate: Plate) -> Text {
 
   if plate.crowded_out > 0 { parts.push("{plate.crowded_out.with_commas()} crowded out") }
   parts.join(" · ")
+}
+
+// How much work the template is.
+pub fn summary(pile: [Sheet]) -> Text {
+  arcs = pile.sum(sheet => sheet.arcs.size).with_noun("arc", "arcs")
+  work = "{arcs} on {pile.size.with_noun("sheet", "sheets")}"
+  settings = template.setting_count(pile)
+  if settings == 0 { return work }
+  "{work}, {settings.with_noun("compass setting", "compass settings")}"
 }
