@@ -1,26 +1,31 @@
-// Packs a drawing and its detail into text that's short enough to go in a link.
+// Packs a drawing and its settings into text that's short enough to go in a link.
 //
-// The text is base64 of a version byte, the detail's position in its table, the number of strokes,
-// and then each in turn. A stroke is its name's size, its name, its depth, its two leans, its
-// flags, its number of points, and then each x and y. Every number takes two bytes, and those that
-// may be negative have `offset` added.
+// The text is base64 of a version byte, the positions of the detail and the depth step in their
+// tables, the number of strokes, and then each in turn. A stroke is its name's size, its name, its
+// depth, its two leans, its flags, its number of points, and then each x and y. Every number takes
+// two bytes, and those that may be negative have `offset` added.
 import codec
 
+import ./depth_steps { DepthStep }
 import ./drawing { Drawing, Lean, Name, Outline, Stroke, StrokeDepth, max_strokes }
 import ./geometry { Point, plate_height, plate_width }
 import ./sampling { Detail }
 
-const version: u8 = 2
+const version: u8 = 3
+const version_without_step: u8 = 2
 const version_without_detail: u8 = 1
 const offset = 1000
 const closed_flag = 1
 const solid_flag = 2
 
-pub fn pack(drawing: Drawing, detail: Detail) -> Text {
+pub data Settings { detail: Detail, step: DepthStep }
+
+pub fn pack(drawing: Drawing, detail: Detail, step: DepthStep) -> Text {
   claim never panics
 
   var bytes: List<u8> = [version]
   bytes.put_be16(u16(Int(detail)))
+  bytes.put_be16(u16(Int(step)))
   bytes.put_be16(u16(drawing.strokes.size))
   for stroke in drawing.strokes {
     bytes.put_be16(u16(stroke.name.size))
@@ -42,16 +47,26 @@ pub fn pack(drawing: Drawing, detail: Detail) -> Text {
   codec.base64_url(bytes)
 }
 
-// Returns none if the text is damaged. An older link has no detail.
-pub fn unpack(text: Str) -> (Drawing, Detail?)? {
+// Returns none if the text is damaged. The oldest links have no settings.
+pub fn unpack(text: Str) -> (Drawing, Settings?)? {
   // Anyone can write a link.
   claim never panics
 
   var reader = Reader { bytes: try codec.from_base64(text), at: 1 }
-  var detail: Detail? = none
-  if reader.bytes.first() == version {
+  var settings: Settings? = none
+  its_version = try reader.bytes.first()
+  if its_version == version or its_version == version_without_step {
     detail = try Detail.all.get(try reader.number())
-  } else if reader.bytes.first() != version_without_detail {
+
+    // A link from before there were steps has to give the plate that it always gave.
+    step = if its_version == version {
+      try DepthStep.all.get(try reader.number())
+    } else {
+      DepthStep.exact
+    }
+
+    settings = Settings { detail, step }
+  } else if its_version != version_without_detail {
     return none
   }
 
@@ -59,7 +74,7 @@ pub fn unpack(text: Str) -> (Drawing, Detail?)? {
   if count > max_strokes { return none }
   var strokes = List<Stroke>()
   for _ in 0..count { strokes.push(try reader.stroke()) }
-  (Drawing { strokes }, detail)
+  (Drawing { strokes }, settings)
 }
 
 type Reader { bytes: List<u8>, at: Int }

@@ -2,30 +2,47 @@ import ./examples { Example }
 import ./helpers { box, line, point, scribbles }
 import ./plate
 
-test "a drawing and its detail come back from their link" (drawing: Drawing, detail: Detail) {
-  expect unpack(pack(drawing, detail)) == some((drawing, some(detail)))
+test "a drawing and its settings come back from their link" (drawing: Drawing, settings: Settings) {
+  expect unpack(pack(drawing, settings.detail, settings.step)) == some((drawing, some(settings)))
 }
 
 // People keep links, so these have to go on meaning the same.
-test "links of each version and each detail still open" {
+test "links of each version, detail and step still open" {
   one_line = Drawing {
     strokes: [Stroke { ..line(point(400, 600), point(1200, 600)), name: "Line 1" }],
   }
 
   expect unpack("AQABAAZMaW5lIDEETAPoA-gAAAACAZACWASwAlg") == some((one_line, none))
   for (head, detail) in [("AgAA", Detail.fine), ("AgAB", :medium), ("AgAC", :by_hand)] {
-    expect unpack("{head}AAEABkxpbmUgMQRMA-gD6AAAAAIBkAJYBLACWA") == some((one_line, some(detail)))
+    expect unpack("{head}AAEABkxpbmUgMQRMA-gD6AAAAAIBkAJYBLACWA")
+      == some((one_line, some(Settings { detail, step: :exact })))
+  }
+
+  for (head, detail, step) in [
+    ("AwACAAAA", Detail.by_hand, DepthStep.exact),
+    ("AwAAAAEA", :fine, :two_mm),
+    ("AwABAAIA", :medium, :five_mm),
+  ] {
+    expect unpack("{head}AQAGTGluZSAxBEwD6APoAAAAAgGQAlgEsAJY")
+      == some((one_line, some(Settings { detail, step })))
   }
 }
 
-test "an older link gives any drawing back, with no detail" (drawing: Drawing) {
-  bytes = codec.from_base64(pack(drawing, :fine)) else panic("a link is base64")
-  expect unpack(codec.base64_url([u8(1)] + bytes[3..])) == some((drawing, none))
+test "an older link gives any drawing back, with no settings or at Exact" (drawing: Drawing) {
+  bytes = codec.from_base64(pack(drawing, :fine, :five_mm)) else panic("a link is base64")
+  expect unpack(codec.base64_url([u8(1)] + bytes[5..])) == some((drawing, none))
+  expect unpack(codec.base64_url([u8(2), 0, 1] + bytes[5..]))
+    == some((drawing, some(Settings { detail: :medium, step: :exact })))
 }
 
-test "a link of an unknown version or detail is refused" {
+test "a link of an unknown version, detail or step is refused" {
   expect unpack(codec.base64_url([2, 0, 2, 0, 0])) is not none
-  for bytes in [[u8(2), 0, 3, 0, 0], [3, 0, 2, 0, 0], [0, 0, 0, 0, 0]] {
+  for bytes in [[u8(2), 0, 3, 0, 0], [3, 0, 2, 0, 0], [4, 0, 2, 0, 0], [0, 0, 0, 0, 0]] {
+    expect unpack(codec.base64_url(bytes)) is none
+  }
+
+  expect unpack(codec.base64_url([3, 0, 2, 0, 2, 0, 0])) is not none
+  for bytes in [[u8(3), 0, 2, 0, 3, 0, 0], [3, 0, 3, 0, 2, 0, 0], [4, 0, 2, 0, 2, 0, 0]] {
     expect unpack(codec.base64_url(bytes)) is none
   }
 }
@@ -34,19 +51,21 @@ test "the largest drawing comes back from its link" {
   points = List.filled_by(400, i => Point { x: 1600 - i, y: 1200 - 3 * i })
   name = "é".repeat(20)
   largest = Drawing { strokes: scribbles(1, 100, 1).map(it => Stroke { ..it, name, points }) }
-  expect unpack(pack(largest, :by_hand)) == some((largest, some(Detail.by_hand)))
+  expect unpack(pack(largest, :by_hand, :two_mm))
+    == some((largest, some(Settings { detail: :by_hand, step: :two_mm })))
 }
 
 test "a link that's been cut short is refused" {
-  text = pack(Drawing { strokes: [box(0, 0, 1600, 1200), box(5, 5, 9, 9)] }, :medium)
+  text = pack(Drawing { strokes: [box(0, 0, 1600, 1200), box(5, 5, 9, 9)] }, :medium, :two_mm)
   for size in 0..text.size { expect unpack(text.first_bytes(size)) is none }
 }
 
 test "a damaged link is refused, or else makes a plate" (at: u8, byte: u8) {
-  text = pack(Drawing { strokes: [Stroke { ..box(0, 0, 300, 200), is_solid: true }] }, :fine)
+  text =
+    pack(Drawing { strokes: [Stroke { ..box(0, 0, 300, 200), is_solid: true }] }, :fine, :exact)
   var bytes = codec.from_base64(text) else panic("a link is base64")
   bytes[Int(at) % bytes.size] = byte
   if unpack(codec.base64_url(bytes)) is some((damaged, _)) { _ = plate.etch(damaged, :by_hand) }
 }
 
-expect Example.all.all(example => pack(example.drawing(), :fine).size < 2500)
+expect Example.all.all(example => pack(example.drawing(), :fine, :exact).size < 2500)

@@ -1,5 +1,5 @@
-// Copies a link to the drawing and its detail, and opens one that someone has sent. They're in the
-// link's fragment, so they're never sent to a server.
+// Copies a link to the drawing and its settings, and opens one that someone has sent. They're in
+// the link's fragment, so they're never sent to a server.
 import browser
 import router
 import widgets/toasts
@@ -10,7 +10,7 @@ import ./studio
 pub action copy_link() {
   skip if running
 
-  fragment = link.pack(studio.artwork, studio.detail)
+  fragment = link.pack(studio.artwork, studio.detail, studio.depth_step)
   address = "{window.location.origin}{window.location.pathname}#{fragment}"
   if await Clipboard.write(address) {
     toasts.show("A link to this drawing has been copied.", kind: :success)
@@ -23,9 +23,9 @@ task open_link {
   restart on router.url
 
   if router.fragment().is_empty() { return }
-  if link.unpack(router.fragment()) is some((shared, detail)) {
+  if link.unpack(router.fragment()) is some((shared, settings)) {
     if await studio.may_open(shared, "Open the shared drawing?", "Open it") {
-      studio.open(shared, its_detail: detail)
+      studio.open(shared, its_settings: settings)
     }
   } else {
     toasts.show("That link is damaged, or has been cut short.", kind: :error)

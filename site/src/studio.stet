@@ -6,6 +6,7 @@ import widgets/dialog
 import ./depth_steps { DepthStep }
 import ./drawing { Drawing, Stroke }
 import ./examples { Example }
+import ./link { Settings }
 import ./plate { Plate }
 import ./sampling { Detail }
 
@@ -81,21 +82,31 @@ pub fn may_open(other: Drawing, question: Str, accept: Str) -> Bool {
   )
 }
 
-// Puts another drawing on the plate, as a step that can be undone. If it comes with a detail,
-// that's chosen too, and Undo leaves it so.
-pub fn open(other: Drawing, its_detail: Detail? = none) {
+// Puts another drawing on the plate, as a step that can be undone. If it comes with a detail and a
+// depth step, those are chosen too, and Undo leaves them so.
+pub fn open(other: Drawing, its_settings: Settings? = none) {
   // A link can be made to take minutes to etch. Trying it first means that someone who closes the
   // frozen tab still has the drawing that they had, and not one that freezes every visit.
-  claim before save(saving) { saving != other or plate.etch(other, :fine) returned _ }
-  claim before set_detail(chosen) { plate.etch(other, chosen) returned _ }
+  claim before save(saving) {
+    saving != other or plate.etch(other, :fine, :exact) returned _
+  }
 
-  // Later visits will etch it at this detail and step, or at Fine and Exact once those are chosen.
-  shown_at = its_detail else @detail
-  _ = plate.etch(other, :fine)
-  if shown_at != :fine or @depth_step != :exact { _ = plate.etch(other, shown_at, @depth_step) }
+  claim before set_detail(chosen) { plate.etch(other, chosen, _) returned _ }
+  claim before set_depth_step(chosen) { plate.etch(other, _, chosen) returned _ }
+
+  // Later visits will etch it with these settings, or at Fine and Exact once those are chosen.
+  shown = its_settings else Settings { detail: @detail, step: @depth_step }
+  _ = plate.etch(other, :fine, :exact)
+  if shown.detail != :fine or shown.step != :exact {
+    _ = plate.etch(other, shown.detail, shown.step)
+  }
+
   select(none)
   save(other)
-  if its_detail is some(chosen) { set_detail(chosen) }
+  if its_settings is some(chosen) {
+    set_detail(chosen.detail)
+    set_depth_step(chosen.step)
+  }
 }
 
 // Adds a stroke and selects it. Returns false if the plate is full.

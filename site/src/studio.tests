@@ -92,9 +92,9 @@ test "changing the depth step is no Undo step, and doesn't end Undo in another t
 }
 
 // Something that a person can do, in their first tab or in a second one.
-type Step = choose | choose_elsewhere | draw | make_solid | raise | undo
+type Step = choose | choose_elsewhere | choose_depth_step | draw | make_solid | raise | undo
 
-fn take_step(tab: BrowserTab, step: Step, detail: Detail) {
+fn take_step(tab: BrowserTab, step: Step, detail: Detail, depth_step: DepthStep) {
   match step {
     :choose => tab.click(detail.title)
     :choose_elsewhere => {
@@ -103,6 +103,7 @@ fn take_step(tab: BrowserTab, step: Step, detail: Detail) {
       wait(200ms)
       other.close()
     }
+    :choose_depth_step => tab.click(depth_step.title)
     :draw => draw(tab, [(300, 300), (600, 320), (400, 500), (300, 300)])
     :make_solid => tab.click("Make loops solid")
     :raise => tab.press("]")
@@ -129,7 +130,7 @@ test "whatever was done, a reload or a link gives the same sheets" {
   var steps: List<Step> = Step.all, dice = random.new(u64(run))
   dice.shuffle(edit steps)
   tab = open_with([solid(box(400, 400, 600, 600)), line(point(300, 500), point(700, 500), -100)])
-  for step in steps { take_step(tab, step, mine) }
+  for step in steps { take_step(tab, step, mine, DepthStep.all[run / 2]) }
   had = template_of(tab)
   expect not had.is_empty()
 
@@ -137,6 +138,7 @@ test "whatever was done, a reload or a link gives the same sheets" {
   friend.set_reduced_motion(true)
   friend.visit("/")
   friend.click(theirs.title)
+  friend.click(DepthStep.all[(run / 2 + 1 + run % 2) % 3].title)
   friend.visit(copied_link(tab))
   expect template_of(friend) == had
   for visitor in [tab, friend] {
