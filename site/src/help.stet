@@ -32,6 +32,12 @@ pub view HelpDialog(on.close) {
       "of the point, that part of its arc is left unscratched. Where there are too many arcs, plain "
       "points are dropped before corners."
     </p>
+    <p>
+      "Depth steps are for scratching by hand. They round each point's depth to the nearest 2 mm or "
+      "5 mm, so that each sheet of the template needs just one setting of the compass. A point that "
+      "goes to zero becomes a tiny nick. The plate shows what that does to the figure. Your drawing "
+      "doesn't change, and nor does what's in front of what, so Exact brings it all back."
+    </p>
     <h3>"Keys"</h3>
     <shortcuts.Sheet class="keys" commands={commands.all}/>
   </dialog.Dialog>

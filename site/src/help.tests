@@ -11,3 +11,9 @@ test "the glints in the figures move as their captions say" with test_tabs {
     expect (x.to_float() else 0.0).is_near(expected, 0.01)
   }
 }
+
+test "depth steps are explained" with test_tabs {
+  tab = open_with([])
+  tab.click("How it works")
+  expect tab.texts(css(".help p")).any(it => it.starts_with("Depth steps") and it.contains("nick"))
+}

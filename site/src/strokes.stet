@@ -91,7 +91,7 @@ view Editor(stroke: Stroke) {
     on.slide={studio.try_out(it => it.lean_down = value)}
     on.settle={studio.settle()}
   />
-  <p class="extent muted">{wording.extent(@range.0, @range.1)}</p>
+  <p class="extent muted">{wording.extent(@range.0, @range.1, studio.depth_step)}</p>
   <div class="row">
     <label data-tip="A solid shape hides what's behind it">
       <input

@@ -146,3 +146,27 @@ test "a new stroke's row is scrolled into view" {
   expect tab.bounding_box(css(".name", text: "Curve 1"))
     .overlaps(tab.bounding_box(css("#stroke-list")))
 }
+
+test "with a depth step, the readings, the list and the side view still go by the drawing" {
+  wire = line(point(400, 600), point(1200, 600), depth: 130)
+  tab = open_with([wire])
+  tab.click("2 mm")
+  choose(tab, "Line")
+  expect tab.attribute("Depth", "aria-valuetext") == "13 mm above"
+  expect tab.texts(css(".strokes li small")) == ["13 mm above"]
+  expect tab.attribute(css(".side-view path"), "d") == "M 400 -130 L 400 -130 1200 -130"
+  expect saved_strokes(tab) == [wire]
+  for (depth, words) in [
+    ("-130", "Its arcs have a radius of 13 mm. Depth steps make it 14 mm."),
+    ("120", "Its arcs have a radius of 12 mm."),
+    ("0", "Its arcs have a radius of 0.1 mm."),
+  ] {
+    tab.type("Depth", depth)
+    expect tab.texts(css(".extent")) == [words]
+  }
+
+  tab.click("5 mm")
+  tab.type("Depth", "20")
+  expect tab.texts(css(".extent"))
+    == ["Its arcs have a radius of 2 mm. Depth steps make them nicks."]
+}

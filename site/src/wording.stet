@@ -1,4 +1,5 @@
 // How the page puts numbers into words.
+import ./depth_steps { DepthStep }
 import ./drawing { Stroke }
 import ./geometry { Bounds, in_mm }
 import ./plate { Plate }
@@ -39,10 +40,15 @@ fn lean(setting: Int, slope: F64, size: Int, negative: Str, positive: Str) -> Te
   "{side} nearer, {percent.round().to_int_clamped()}%{limit}"
 }
 
-// Describes a stroke by the depths of its farthest and nearest points.
-pub fn extent(farthest: Int, nearest: Int) -> Text {
+// Describes a stroke by the depths of its farthest and nearest points, as they were drawn. A radius
+// that a step changes would mislead by itself, so then this gives both.
+pub fn extent(farthest: Int, nearest: Int, step: DepthStep) -> Text {
   if farthest == nearest {
-    return "Its arcs have a radius of {in_mm(max(nearest.abs(), 1))} mm."
+    drawn = "Its arcs have a radius of {in_mm(max(nearest.abs(), 1))} mm."
+    stepped = step.nearest(nearest)
+    if stepped == nearest { return drawn }
+    if stepped == 0 { return "{drawn} Depth steps make them nicks." }
+    return "{drawn} Depth steps make it {in_mm(stepped.abs())} mm."
   }
 
   "Its far end is {depth(farthest)}, and its near end is {depth(nearest)}."
