@@ -41,6 +41,14 @@ pub fn etch(drawing: Drawing, detail: Detail, step: DepthStep = :exact) -> Plate
 
   claim every arc in result.arcs { not arc.spans.is_empty() }
 
+  // No arc's depth is more than half a step from that of a point that was drawn in its place.
+  claim every sample in scratched {
+    any stroke in drawing.strokes {
+      sampling.sample(stroke, detail)
+        .any(drawn => drawn.at == sample.at and 2 * (drawn.depth - sample.depth).abs() <= step.size)
+    }
+  }
+
   // A point that would glint is lost only to points that are really scratched.
   claim every stroke in drawing.strokes {
     every sample in points_of(stroke, detail, step) {
@@ -93,6 +101,11 @@ pub fn etch(drawing: Drawing, detail: Detail, step: DepthStep = :exact) -> Plate
 }
 
 fn points_of(stroke: Stroke, detail: Detail, step: DepthStep) -> List<Sample> {
+  // Every point that's sampled goes to its step, and there are no others.
+  spec drawn = sampling.sample(stroke, detail)
+  claim result.size == drawn.size
+  claim every i, point in result { point == drawn[i].stepped(step) }
+
   sampling.sample(stroke, detail).map(it => it.stepped(step))
 }
 

@@ -91,6 +91,12 @@ pub fn open(other: Drawing, its_settings: Settings? = none) {
     saving != other or plate.etch(other, :fine, :exact) returned _
   }
 
+  claim before save(saving) {
+    if saving == other and its_settings is some(its) {
+      plate.etch(other, its.detail, its.step) returned _
+    }
+  }
+
   claim before set_detail(chosen) { plate.etch(other, chosen, _) returned _ }
   claim before set_depth_step(chosen) { plate.etch(other, _, chosen) returned _ }
 

@@ -90,6 +90,17 @@ pub fn sheets(plate: Plate) -> List<Sheet> {
         == if other.spans.is_empty() { 0 } else { in_order[..i].count(it => it == other) }
     }
 
+    invariant every sheet in pile { (sheet.radius is none) == not is_stepped }
+    invariant if is_stepped {
+      every later in 0..pile.size {
+        every earlier in 0..later { (pile[earlier].radius else 0) <= (pile[later].radius else 0) }
+      }
+    }
+
+    invariant if is_stepped and i < in_order.size {
+      every sheet in pile { (sheet.radius else 0) <= in_order[i].radius() }
+    }
+
     if arc.spans.is_empty() { continue }
     if pile.find_where(sheet => sheet.has_room_for(arc)) is some(index) {
       pile[index].arcs.push(arc)

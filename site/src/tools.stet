@@ -108,7 +108,13 @@ pub view StepChoice() {
       for step in DepthStep.all {
         <button
           aria-pressed={step == studio.depth_step}
-          data-tip={if step == :exact { "Every depth as it's drawn" } else { "Depths go to the nearest {step.title}" }}
+          data-tip={
+            if step == :exact {
+              "Every depth as it's drawn"
+            } else {
+              "Depths go to the nearest {step.title}"
+            }
+          }
           on.click={studio.set_depth_step(step)}
         >
           {step.title}
