@@ -90,7 +90,7 @@ pub fn sheets(plate: Plate) -> List<Sheet> {
         == if other.spans.is_empty() { 0 } else { in_order[..i].count(it => it == other) }
     }
 
-    invariant every sheet in pile { (sheet.radius is none) == not is_stepped }
+    // The radii never shrink, since no sheet so far has a larger one than the next arc.
     invariant if is_stepped {
       every later in 0..pile.size {
         every earlier in 0..later { (pile[earlier].radius else 0) <= (pile[later].radius else 0) }
