@@ -34,10 +34,12 @@ At *Exact* nothing is rounded, and a sheet mixes radii, each written beside its 
   the plate. A point that goes to zero is a *nick*, with a radius of 0.1 mm. The plate, the glints,
   the tally and the template all use these arcs.
 - **The drawing doesn't change.** The sliders, their readings, the list of strokes, picking and the
-  side view go by the depths as drawn.
+  side view go by the depths as drawn. Where a flat stroke's editor gives its radius, it adds what
+  the step makes of that.
 - **Hiding.** Whether a solid is nearer than a point goes by the depths as drawn. Where an arc is
   cut goes by where its stepped glint is. A solid whose whole outline goes to one step covers what
-  it would from that depth, and any other covers what it does at *Exact*.
+  it would from that depth, which for nicks is the surface itself. Any other covers what it does at
+  *Exact*.
 - **Crowding** compares stepped depths, so two points that come to the same arc get it once. Between
   corners, the one that's drawn nearer keeps it.
 - **Sheets.** Each has one radius, above and below the plate together. Nicks come first, and then
@@ -53,10 +55,20 @@ At *Exact* nothing is rounded, and a sheet mixes radii, each written beside its 
 **Each sampled point has exactly one arc.** (`plate.stet`, `sampling.stet`)
 
 - *Proved:* every point that's sampled from any stroke has one arc, unless it's always hidden or is
-  crowded out, and both of those are counted. There are no other arcs. Every stroke is sampled, with
-  all its corners, and an open one at both its ends. Trimming may leave an arc in pieces.
+  crowded out, and both of those are counted. There are no other arcs, and no two have the same
+  place and depth. Every stroke is sampled, with all its corners, and an open one at both its ends.
+  Trimming may leave an arc in pieces.
 - *Only tested:* that the plain points lie on their stroke and are evenly spaced, which turns are
   sharp enough to be corners, and the depth that a stroke has at each place.
+
+**No point's depth moves by more than half a step.** (`depth_steps.stet`, `sampling.stet`,
+`plate.stet`)
+
+- *Proved:* each arc has the depth of a sampled point, which is a whole tenth of a millimeter, taken
+  to the nearest multiple of the step. A half goes away from the plate, and zero becomes a nick. That
+  moves it by at most half a step, and at *Exact* not at all. The point stays in its place.
+- *Only tested:* that the drawing and its readings don't change, and that going back to *Exact* gives
+  the arcs and sheets that you had.
 
 **A glint appears only on a scratch.** (`plate.stet`, `arcs.stet`, `paint.stet`)
 
@@ -73,29 +85,40 @@ At *Exact* nothing is rounded, and a sheet mixes radii, each written beside its 
 - *Proved:* for each whole degree of the candle's travel, an arc is cut away exactly when some solid
   stroke of the drawing is found to be nearer and to cover the glint, or the glint is found to be at
   the plate's edge. The fast test for the inside of an outline agrees with a plain one over all its
-  sides.
-- *Only tested:* the geometry that finds those things, against models that work another way.
+  sides. A depth step never changes whether a solid is found to be nearer than a point.
+- *Only tested:* the geometry that finds those things, against models that work another way. That
+  includes the depth that a stepped solid covers from, and that no solid hides its own outline.
 
 **Crowded areas lose plain points before they lose corners.** (`crowding.stet`, `plate.stet`)
 
 - *Proved:* the plate is divided into patches, each with room for ten points, and none is overfull.
   A point is lost only to a full patch, or to another that's less than half the spacing away across,
-  down and in depth. A corner is lost only to the very same corner or to a patch full of corners.
-  Points share a patch only if they're less than four times the spacing apart, across and down. A
-  point that's always hidden never costs another its place.
-- *Only tested:* just where a patch ends, just how near is too near, and that lines thin out evenly.
+  down and in stepped depth. A corner is lost only to a corner with the very same arc, or to a patch
+  full of corners. Points share a patch only if they're less than four times the spacing apart,
+  across and down. A point that's always hidden never costs another its place.
+- *Only tested:* just where a patch ends, just how near is too near, that lines thin out evenly, and
+  which of two corners keeps their arc.
 
 **The template has every scratch once, and its needle marks have room.** (`template.stet`,
 `sheet_view.stet`)
 
 - *Proved:* each arc is on exactly one sheet, and no sheet is blank. Any two needles on a sheet are
-  at least 6.6 mm apart across or 2.8 mm apart down. The path that's written for an arc includes
-  each of its pieces.
+  at least 6.6 mm apart across or 2.8 mm apart down, or with a depth step, 2 mm apart across or down.
+  The path that's written for an arc includes each of its pieces.
 - *Only tested:* the numbers in that path, that the page prints every sheet with all its arcs, and
   their true size. It's measured in Chromium that the longest label fits in that room, and that
   marks stay on the paper and clear of the captions. In DejaVu Sans, a wide font, it's 0.1 mm over.
 - It's tested that arcs and needles are inked, with no label over them. In a picture of Planet's
   first sheet with its print styles, every arc, cross and radius is checked to be dark on white.
+
+**With a depth step, you never return to an earlier compass setting.** (`template.stet`,
+`sheet_view.stet`)
+
+- *Proved:* all the arcs on a sheet have one radius, and no arc is smaller than one on an earlier
+  sheet.
+- *Only tested:* that each arc goes on the first sheet where it fits, that the page shows the sheets
+  in that order, and the summary and instructions. It's measured in Chromium that each heading and
+  gauge gives its sheet's radius, and stays clear of the crosses and arcs.
 
 **No drawing can crash the etching.** It's proved that turning a drawing into arcs always ends, and
 that neither that, finding the glints, sharing arcs among sheets, nor writing or reading a link can
@@ -103,16 +126,17 @@ panic. Nothing is proved about how long etching takes. Elsewhere a panic isn't r
 indexes and ranges are checked as the page runs.
 
 **Your own drawing isn't replaced without a question.** It's proved that every way of opening
-another drawing goes through one check, and that the step that opens it saves neither it nor its
-detail until it's been etched. That the check asks you whenever the plate has your own work on it,
-and that a link's detail waits for your answer, are only tested. (`app.stet`, `studio.stet`)
+another drawing goes through one check, and that the step that opens it saves neither it, its
+detail nor its depth step until it's been etched. That the check asks you whenever the plate has
+your own work on it, and that a link's detail and step wait for your answer, are only tested.
+(`app.stet`, `studio.stet`)
 
 **A reload or a link gives the same arcs and sheets.** This is only tested, and so is the rest of
-this paragraph. Opening a link sets its detail along with its drawing, and *Keep mine* or a damaged
-link changes neither. An older link has no detail, and leaves it as it is, as an example or a blank
-plate does. If no detail is saved, or it can't be read, it's *Fine*. All tabs share the detail.
-Changing it is no Undo step, even when a link does it, and doesn't end Undo in another tab.
-(`studio.stet`, `link.stet`)
+this paragraph. Opening a link sets its detail and depth step along with its drawing, and *Keep
+mine* or a damaged link changes none of them. The oldest links have no detail, and leave both as
+they are, as an example or a blank plate does. If no detail is saved, or it can't be read, it's
+*Fine*. All tabs share the detail and the step. Changing either is no Undo step, even when a link
+does it, and doesn't end Undo in another tab. (`studio.stet`, `link.stet`)
 
 **Turn and Tip show the lean that a stroke really has.** This is only tested. Each gives it to the
 nearest percent, with "(limit)" whenever the limit of 40 mm holds it back. A slider at zero reads
@@ -139,8 +163,10 @@ stroke and pass it on is only tested, and so are deleting, gestures, Undo and th
 - One drawing is saved. Undo ends at a reload, after 100 steps, or when another tab changes the
   drawing.
 - A heavy link isn't refused, and one that's made for the purpose can freeze its tab for minutes or
-  longer. It's never saved before it has been etched, so closing the tab leaves your own drawing and
-  detail as they were.
+  longer. It's never saved before it has been etched, so closing the tab leaves your own drawing,
+  detail and depth step as they were.
+- A nick that a solid hides for only some of the candle's travel is printed like any other, since
+  it's too small to leave a gap in.
 - A glint's glow spreads beyond its scratch, and its core's rounded tip does by 0.15 mm.
 
 ## What the brief left open
@@ -165,7 +191,7 @@ It's all in `site/src`, with each file's tests and styles beside it. The one scr
 
 | Part | Files |
 |-|-|
-| From strokes to glints | `geometry`, `drawing`, `sampling`, `crowding`, `light`, `region`, `solids`, `arcs`, `plate` |
+| From strokes to glints | `geometry`, `drawing`, `depth_steps`, `sampling`, `crowding`, `light`, `region`, `solids`, `arcs`, `plate` |
 | Other plain functions | `shapes`, `sight`, `template`, `link`, `examples`, `wording` |
 | State | `studio`, `hand`, `candle`, `commands`, `sharing` |
 | What's shown | `app`, `stage`, `paint`, `overlay`, `toolbar`, `tools`, `strokes`, `side_view`, `slider`, `printing`, `sheet_view`, `help` |
