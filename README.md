@@ -15,6 +15,7 @@ It's written in Stet, whose pages are experimental. It has only been tried in Ch
 - **Draw** with the pen or a shape, on a blank plate or over an example.
 - **Give each stroke a depth,** from 30 mm below the plate to 30 mm above. That's the radius of its
   arcs. *Turn* and *Tip* lean a stroke, and *Solid* makes it hide what's behind it.
+- **Favor** the stroke that matters, and where the plate is crowded, the others thin out first.
 - **Drag the candle,** or let it sway. It waits while you draw.
 - **Compass template** prints the arcs at true size, for a plate of 160 by 120 mm. Choose *By hand*
   for fewer of them. Nobody has yet scratched a real plate from it.
@@ -41,7 +42,7 @@ At *Exact* nothing is rounded, and a sheet mixes radii, each written beside its 
   it would from that depth, which for nicks is the surface itself. Any other covers what it does at
   *Exact*.
 - **Crowding** compares stepped depths, so two points that come to the same arc get it once. Between
-  corners, the one that's drawn nearer keeps it.
+  corners, a favored stroke's keeps it, or else the one that's drawn nearer.
 - **Sheets.** Each has one radius, above and below the plate together. Nicks come first, and then
   the radii from smallest to largest. A sheet's heading gives its radius, with a gauge to set the
   compass on. Its crosses have no labels, and are at least 2 mm apart, across or down. Nicks have no
@@ -49,6 +50,21 @@ At *Exact* nothing is rounded, and a sheet mixes radii, each written beside its 
 - **Keeping it.** The step is saved, shared by tabs and carried in links, as the detail is, and is no
   Undo step. If none is saved, or it can't be read, it's *Exact*. An older link that has a detail
   sets *Exact*, and one with no detail leaves the step as it is.
+
+## Favor
+
+- **Who gives way.** Where there isn't room for every point, the other strokes thin out before a
+  favored one does, even if they're nearer, at every detail and depth step. Favored strokes share
+  the room among themselves as any strokes do, and so do the rest.
+- **Corners still come first,** on any stroke. So the room goes to favored corners, then to the other
+  corners, then to favored plain points, and last to the other plain points.
+- **Nothing else changes.** There's no more room, and a point that gives way is crowded out. Favor
+  doesn't move a stroke, add points to it or brighten it, and a nearer solid hides it as before.
+  With no stroke favored, or all of them, the arcs and sheets are as they'd be without Favor. Where
+  nothing is crowded out, it changes no arc.
+- **Keeping it.** The switch belongs to its stroke, so it's saved and carried in links, and changing
+  it is one Undo step. It's off for a new stroke, in the examples, and in older drawings and links.
+  The list marks each favored stroke with a crown, which a screen reader calls "favored".
 
 ## The rules
 
