@@ -28,6 +28,8 @@ pub data Stroke is Json {
   lean_down: Lean = 0,
   is_closed: Bool = false,
   is_solid: Bool = false,
+  // Where the plate is crowded, other strokes thin out before this one does.
+  is_favored: Bool = false,
 }
 
 pub data Drawing is Json { strokes: List<Stroke> = [] } where strokes.size <= max_strokes

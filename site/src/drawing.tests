@@ -1,4 +1,4 @@
-import ./helpers { box, line, point, scribbles, solid }
+import ./helpers { box, dot, line, point, scribbles, solid }
 
 test "a flat stroke is all at one depth" {
   expect box(100, 100, 500, 300, depth: -120).depth_range() == (-120, -120)
@@ -55,4 +55,11 @@ test "a stroke that's pushed against the edge keeps its shape" {
   var stroke = box(100, 100, 300, 200)
   stroke.shift(-500, 5000)
   expect stroke == box(0, 1100, 200, 1200)
+}
+
+test "a drawing that was saved before there was Favor opens with nothing favored" {
+  saved = `{"strokes":[{"name":"Dot","points":[{"x":800,"y":600}],"depth":100,"lean_across":0,`
+    + `"lean_down":0,"is_closed":false,"is_solid":false}]}`
+  expect json.try_decode<Drawing>(saved)
+    == Drawing { strokes: [Stroke { ..dot(point(800, 600)), is_favored: false }] }
 }

@@ -9,6 +9,8 @@ test "each example has arcs that a solid trims, and names that tell its strokes 
   }
 }
 
+expect Example.all.all(example => not example.drawing().strokes.any(it => it.is_favored))
+
 test "the bars of the cage meet at its corners" {
   var ends = List<sampling.Sample>()
   for stroke in caged_star()[1..] {

@@ -23,6 +23,7 @@ pub fn box(left: Int, top: Int, right: Int, bottom: Int, depth: StrokeDepth = 10
 }
 
 pub fn solid(take stroke: Stroke) -> Stroke { Stroke { ..stroke, is_solid: true } }
+pub fn favored(take stroke: Stroke) -> Stroke { Stroke { ..stroke, is_favored: true } }
 
 // A pen's trail of some length, clockwise from the top of a circle that's 1,257 round, with its
 // middle at (800, 600). It has a point every `step` along the way.

@@ -17,6 +17,7 @@ const version_without_detail: u8 = 1
 const offset = 1000
 const closed_flag = 1
 const solid_flag = 2
+const favored_flag = 4
 
 pub data Settings { detail: Detail, step: DepthStep }
 
@@ -36,6 +37,7 @@ pub fn pack(drawing: Drawing, detail: Detail, step: DepthStep) -> Text {
 
     flags = (if stroke.is_closed { closed_flag } else { 0 })
       + (if stroke.is_solid { solid_flag } else { 0 })
+      + (if stroke.is_favored { favored_flag } else { 0 })
     bytes.put_be16(u16(flags))
     bytes.put_be16(u16(stroke.points.size))
     for point in stroke.points {
@@ -109,6 +111,14 @@ fn Reader.stroke(edit self) -> Stroke? {
   lean_across = try Lean.of((try @number()) - offset)
   lean_down = try Lean.of((try @number()) - offset)
   flags = try @number()
-  (is_closed, is_solid) = ((flags & closed_flag) != 0, (flags & solid_flag) != 0)
-  Stroke { name, points: try @outline(), depth, lean_across, lean_down, is_closed, is_solid }
+  Stroke {
+    name,
+    points: try @outline(),
+    depth,
+    lean_across,
+    lean_down,
+    is_closed: (flags & closed_flag) != 0,
+    is_solid: (flags & solid_flag) != 0,
+    is_favored: (flags & favored_flag) != 0,
+  }
 }

@@ -1,5 +1,5 @@
 import ./examples { Example }
-import ./helpers { box, line, point, scribbles }
+import ./helpers { box, favored, line, point, scribbles }
 import ./plate
 
 test "a drawing and its settings come back from their link" (drawing: Drawing, settings: Settings) {
@@ -26,6 +26,12 @@ test "links of each version, detail and step still open" {
     expect unpack("{head}AQAGTGluZSAxBEwD6APoAAAAAgGQAlgEsAJY")
       == some((one_line, some(Settings { detail, step })))
   }
+}
+
+test "a link to a favored stroke still opens" {
+  wire = favored(Stroke { ..line(point(400, 600), point(1200, 600)), name: "Line 1" })
+  expect unpack("AwACAAAAAQAGTGluZSAxBEwD6APoAAQAAgGQAlgEsAJY")
+    == some((Drawing { strokes: [wire] }, some(Settings { detail: :by_hand, step: :exact })))
 }
 
 test "an older link gives any drawing back, with no settings or at Exact" (drawing: Drawing) {
