@@ -109,8 +109,7 @@ fn points_of(stroke: Stroke, detail: Detail, step: DepthStep) -> List<Sample> {
   sampling.sample(stroke, detail).map(it => it.stepped(step))
 }
 
-// Among points of one rank, those that were drawn nearer come first, since the farther ones may be
-// partly hidden anyway.
+// The points of favored strokes come before all the others, and so have an earlier claim on room.
 fn candidates(drawing: Drawing, detail: Detail, step: DepthStep) -> List<Sample> {
   claim every stroke in drawing.strokes {
     every sample in points_of(stroke, detail, step) { result.has(sample) }
@@ -118,7 +117,14 @@ fn candidates(drawing: Drawing, detail: Detail, step: DepthStep) -> List<Sample>
 
   claim result.size == drawing.strokes.sum(stroke => sampling.sample(stroke, detail).size)
 
-  drawing.strokes
+  by_rank(drawing.strokes.filter(it => it.is_favored), detail, step)
+    + by_rank(drawing.strokes.filter(it => not it.is_favored), detail, step)
+}
+
+// Among points of one rank, those that were drawn nearer come first, since the farther ones may be
+// partly hidden anyway.
+fn by_rank(strokes: [Stroke], detail: Detail, step: DepthStep) -> List<Sample> {
+  strokes
     .flat_map(stroke => points_of(stroke, detail, step))
     .sorted_by(it => (-it.rank, -it.drawn_depth()))
 }

@@ -2,7 +2,7 @@ import math { pi }
 
 import ./drawing { Lean, Stroke, StrokeDepth }
 import ./geometry { Point, Vector }
-import ./helpers { box, dot, grid, line, point, scribbles, solid }
+import ./helpers { box, dot, favored, grid, line, point, scribbles, solid }
 import ./shapes
 
 test "a blank drawing has no scratches and no glints" {
@@ -306,4 +306,131 @@ test "a solid that goes to one step covers from there, and any other from where 
     expect plate.arcs.filter(arc => arc.sample.depth < 0).flat_map(arc => copy arc.spans)
       == [Span { first: -40, last }]
   }
+}
+
+test "a favored line keeps its points, and a nearer one that runs along it keeps just its ends" {
+  near = line(point(400, 600), point(1200, 600), depth: 100)
+  far = line(point(400, 610), point(1200, 610), depth: 90)
+  for (second, at_10, at_9) in [(far, 21, 2), (favored(far), 2, 21)] {
+    plate = etch(Drawing { strokes: [near, second] }, :by_hand)
+    expect depths(plate) == List.filled(at_9, 90) + List.filled(at_10, 100)
+    expect plate.crowded_out == 19
+  }
+}
+
+test "a favored line gives way to other strokes' corners, whether one is beside it or ten fill a patch" {
+  wire = favored(line(point(400, 600), point(1200, 600)))
+  beside = dot(point(441, 600))
+  pile = List.filled_by(10, i => dot(point(810 + i, 500)))
+  plate = etch(Drawing { strokes: [wire, beside] + pile }, :by_hand)
+  expect plate.arcs.count(arc => arc.sample.is_corner) == 13 and plate.crowded_out == 5
+  expect not plate.arcs.any(arc => arc.sample.at.x is 440 | 800 | 840 | 880 | 920)
+}
+
+test "of two corners that come to the same arc, a favored one keeps it" {
+  (far, near) = (favored(dot(point(800, 600), depth: 90)), dot(point(800, 600), depth: 110))
+  plate = etch(Drawing { strokes: [near, far] }, :by_hand, :five_mm)
+  expect plate.arcs.map(arc => arc.sample.drawn_depth()) == [90] and plate.crowded_out == 1
+}
+
+test "a nearer solid hides a favored line as it does any other" {
+  wall = solid(box(600, 400, 1000, 800, depth: 120))
+  wire = favored(line(point(220, 600), point(1380, 600), depth: 80))
+  plate = etch(Drawing { strokes: [wall, wire] }, :by_hand, :five_mm)
+  expect depths(plate) == List.filled(60, 100)
+  expect (plate.hidden, plate.trimmed_count(), plate.crowded_out) == (10, 0, 0)
+}
+
+// Six strokes that are close enough, across and in depth, to crowd each other at any detail. Each
+// bit of `favors` says whether one of them is favored.
+fn tangle(seed: u64, detail: Detail, favors: u8) -> Drawing {
+  strokes = scribbles(seed, 6, 5)
+  Drawing {
+    strokes: List.filled_by(6, i => Stroke {
+      ..strokes[i],
+      points: strokes[i].points.map(
+        at => point(500 + at.x * detail.spacing / 100, 400 + at.y * detail.spacing / 100)
+      ),
+      depth: strokes[i].depth / 8,
+      lean_across: strokes[i].lean_across / 8,
+      lean_down: strokes[i].lean_down / 8,
+      is_favored: ((favors >> i) & 1) == 1,
+    }),
+  }
+}
+
+fn patch_at(at: Point, detail: Detail) -> (Int, Int) {
+  (at.x / (4 * detail.spacing), at.y / (4 * detail.spacing))
+}
+
+// The model puts all the points in one queue, and compares each with every one that's been kept.
+fn kept_by_model(drawing: Drawing, detail: Detail, step: DepthStep) -> List<Sample> {
+  in_the_way = solids.solids_in(drawing, step)
+  var queue = List<(Sample, Bool)>(), kept = List<Sample>()
+  for stroke in drawing.strokes {
+    for drawn in sampling.sample(stroke, detail) {
+      if arcs.can_show(drawn.stepped(step), in_the_way) {
+        queue.push((drawn.stepped(step), stroke.is_favored))
+      }
+    }
+  }
+
+  queue.sort_by(
+    ((it, is_favored)) => (not it.is_corner, not is_favored, -it.rank, -it.drawn_depth())
+  )
+  for (next, _) in queue {
+    neighbors = kept.filter(it => patch_at(it.at, detail) == patch_at(next.at, detail))
+    gaps = neighbors.map(
+      it => max(
+        (it.depth - next.depth).abs(),
+        max((it.at.x - next.at.x).abs(), (it.at.y - next.at.y).abs()),
+      )
+    )
+    if neighbors.size < 10
+        and gaps.all(gap => if next.is_corner { gap > 0 } else { 3 * gap > detail.spacing }) {
+      kept.push(next)
+    }
+  }
+
+  kept
+}
+
+test "the room goes to corners and then to plain points, and to favored strokes first in each" (
+  seed: u64,
+  detail: Detail,
+  step: DepthStep,
+  favors: u8,
+) {
+  drawing = tangle(seed, detail, favors)
+  expect etch(drawing, detail, step).arcs.map(arc => arc.sample)
+    == kept_by_model(drawing, detail, step)
+}
+
+test "favoring every stroke is the same as favoring none" (
+  seed: u64,
+  detail: Detail,
+  step: DepthStep,
+) {
+  expect etch(tangle(seed, detail, 255), detail, step)
+    == etch(tangle(seed, detail, 0), detail, step)
+}
+
+test "Favor changes no arc in a patch where nothing is crowded out" (
+  seed: u64,
+  detail: Detail,
+  step: DepthStep,
+  favors: u8,
+) {
+  drawing = tangle(seed, detail, 0)
+  (before, after) = (etch(drawing, detail, step), etch(tangle(seed, detail, favors), detail, step))
+  in_the_way = solids.solids_in(drawing, step)
+  visible = candidates(drawing, detail, step).filter(it => arcs.can_show(it, in_the_way))
+  for patch in Set.of(visible.map(it => patch_at(it.at, detail))) {
+    had = before.arcs.filter(arc => patch_at(arc.sample.at, detail) == patch)
+    if had.size < visible.count(it => patch_at(it.at, detail) == patch) { continue }
+    has = after.arcs.filter(arc => patch_at(arc.sample.at, detail) == patch)
+    expect has.size == had.size and had.all(arc => has.has(arc))
+  }
+
+  expect after.hidden == before.hidden
 }
