@@ -4,6 +4,9 @@
 .editor { flex: none; min-height: 21.5rem; outline: none }
 .extent { min-height: 2lh; font-size: 0.9rem }
 
+/* Each switch's word has to be nearer to it than to the next switch. */
+.editor .row { column-gap: 1.25rem }
+
 ul { margin: 0 -0.5rem; padding: 0; list-style: none; overflow-y: auto }
 
 li button {
@@ -22,6 +25,7 @@ li button[aria-pressed="true"] { background: #e3b34c30 }
 .name { flex: 1; overflow: hidden; text-align: start; text-overflow: ellipsis; white-space: nowrap }
 .swatch { width: 0.7rem; height: 0.7rem; border: 1px solid #e3b34c; border-radius: 50% }
 .swatch.solid { background: #e3b34c }
+.favored { display: flex; color: #f0cd7b }
 
 @media (width < 60rem) {
   .listing, .editor { flex: none; min-height: 0 }

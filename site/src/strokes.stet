@@ -55,6 +55,9 @@ view Row(index: Int, stroke: Stroke) {
     >
       <span class="swatch" class.solid={stroke.is_solid} aria-hidden="true"></span>
       <span class="name">{stroke.name}</span>
+      if stroke.is_favored {
+        <span class="favored" role="img" aria-label="favored"><Icon name={icons.crown}/></span>
+      }
       <small class="muted">{wording.depth(stroke.depth)}</small>
     </button>
   </li>
@@ -105,6 +108,18 @@ view Editor(stroke: Stroke) {
         }
       />
       "Solid"
+    </label>
+    <label data-tip="Other strokes thin out first">
+      <input
+        type="checkbox"
+        role="switch"
+        checked={stroke.is_favored}
+        on.change={
+          studio.try_out(it => it.is_favored = checked)
+          studio.settle()
+        }
+      />
+      "Favor"
     </label>
     <button class="ghost end" on.click={studio.delete_selected()}>
       <Icon name={icons.trash_2}/>"Delete"

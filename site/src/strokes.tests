@@ -1,9 +1,9 @@
-import test_tabs { BrowserTab, css, open_tab, wait }
+import test_tabs { BrowserTab, css, open_tab, role, wait }
 
 import ./drawing { Stroke }
 import ./examples
-import ./helpers { box, dot, grid, line, point }
-import ./page_helpers { draw, glints_at, open_with, saved_strokes, set_candle }
+import ./helpers { box, dot, favored, grid, line, point, solid }
+import ./page_helpers { copied_link, draw, glints_at, open_with, saved_strokes, set_candle, tally }
 
 with test_tabs
 
@@ -169,4 +169,142 @@ test "with a depth step, the readings, the list and the side view still go by th
   tab.type("Depth", "20")
   expect tab.texts(css(".extent"))
     == ["Its arcs have a radius of 2 mm. Depth steps make them nicks."]
+}
+
+fn flip_favor(tab: BrowserTab, name: Str) {
+  choose(tab, name)
+  tab.click("Favor")
+}
+
+// The names of the strokes that the list marks as favored.
+fn marked(tab: BrowserTab) -> List<Text> { tab.texts(css("#stroke-list li:has(.favored) .name")) }
+
+// How many arcs the template's stepped sheets have for each of these radii, in millimeters.
+fn arcs_on_sheets(tab: BrowserTab, radii: [Int]) -> List<Int> {
+  tab.click("Compass template")
+  var arcs = List.filled(radii.size, 0)
+  for i, heading in tab.texts(css(".sheet .title")) {
+    at = radii.find_where(it => heading == "Set the compass to {it} mm") else panic("a stray sheet")
+    curves = tab.attribute(css(".sheet:nth-child({i + 1}) .arcs"), "d") else panic("a blank sheet")
+    arcs[at] += curves.bytes.count(it => it == 'M')
+  }
+
+  tab.click("Close")
+  arcs
+}
+
+test "favored lines keep their arcs, and share the room as they would if none were favored" {
+  tab = open_with([
+    Stroke { ..line(point(180, 500), point(1420, 500), depth: 200), name: "First" },
+    Stroke { ..line(point(180, 540), point(1420, 540), depth: 150), name: "Second" },
+    Stroke { ..line(point(180, 580), point(1420, 580), depth: 100), name: "Third" },
+  ])
+
+  tab.click("By hand")
+  tab.click("5 mm")
+  expect tally(tab) == "80 arcs · 16 crowded out"
+  expect arcs_on_sheets(tab, [10, 15, 20]) == [17, 31, 32]
+  for (name, arcs) in [("Third", [32, 17, 31]), ("Second", [32, 32, 16]), ("First", [17, 31, 32])] {
+    flip_favor(tab, name)
+    expect tally(tab) == "80 arcs · 16 crowded out" and tab.is_checked("Favor")
+    expect arcs_on_sheets(tab, [10, 15, 20]) == arcs
+  }
+
+  tab.click("Undo")
+  expect arcs_on_sheets(tab, [10, 15, 20]) == [32, 32, 16]
+  expect tab.texts(css(".editor h2")) == ["First"] and not tab.is_checked("Favor")
+  expect marked(tab) == ["Second", "Third"]
+}
+
+test "a favored line takes the place of one that runs along it, until it's switched off" {
+  tab = open_with([
+    Stroke { ..line(point(400, 600), point(1200, 600), depth: 100), name: "Near" },
+    Stroke { ..line(point(400, 610), point(1200, 610), depth: 90), name: "Far" },
+  ])
+
+  tab.click("By hand")
+  choose(tab, "Far")
+  for (at_10, at_9) in [(21, 2), (2, 21), (21, 2)] {
+    expect tally(tab) == "23 arcs · 19 crowded out"
+    expect glints_at(tab, 80.0, 60.0) == (at_10 == 21)
+      and glints_at(tab, 80.0, 61.0) == (at_9 == 21)
+    tab.click("Compass template")
+    radii = tab.texts(css(".radius"))
+    expect (radii.count(it => it == "10"), radii.count(it => it == "9")) == (at_10, at_9)
+    tab.click("Close")
+    tab.click("Favor")
+  }
+}
+
+test "favoring a line doesn't bring it out from behind a solid" {
+  tab = open_with([
+    solid(box(600, 400, 1000, 800, depth: 120)),
+    line(point(220, 600), point(1380, 600), depth: 80),
+  ])
+
+  tab.click("By hand")
+  tab.click("5 mm")
+  expect tally(tab) == "60 arcs · 10 points always hidden"
+  flip_favor(tab, "Line")
+  expect marked(tab) == ["Line"] and tally(tab) == "60 arcs · 10 points always hidden"
+}
+
+// The star is the only part of Caged star that's 5 mm from the plate.
+fn star_arcs(tab: BrowserTab) -> Int {
+  tab.click("Compass template")
+  count = tab.texts(css(".radius")).count(it => it == "5")
+  tab.click("Close")
+  count
+}
+
+test "the caged star keeps all its points once it's favored, and after a reload or by a link" {
+  tab = open_with([])
+  tab.click("Examples")
+  tab.click("Caged star")
+  tab.click("By hand")
+  expect star_arcs(tab) == 46 and marked(tab).is_empty()
+  flip_favor(tab, "Star")
+  expect star_arcs(tab) == 50 and marked(tab) == ["Star"]
+  friend = open_tab(copied_link(tab), browser: "friend")
+  tab.reload()
+  for visitor in [tab, friend] {
+    expect star_arcs(visitor) == 50 and marked(visitor) == ["Star"]
+    expect tally(visitor).starts_with("194 arcs ·") and tally(visitor).ends_with("· 20 crowded out")
+  }
+}
+
+test "a line from an older link isn't favored, and nor is one that's drawn after a favored one" {
+  tab = open_with([])
+  tab.visit("/#AgACAAEABkxpbmUgMQRMA-gD6AAAAAIBkAJYBLACWA")
+  choose(tab, "Line 1")
+  expect tally(tab) == "21 arcs" and not tab.is_checked("Favor")
+  tab.click("Favor")
+  expect tally(tab) == "21 arcs" and tab.is_checked("Favor")
+  tab.click(css(".draw button", text: "Line"))
+  draw(tab, [(100, 100), (300, 100)])
+  expect tab.texts(css(".editor h2")) == ["Line 2"] and not tab.is_checked("Favor")
+  expect marked(tab) == ["Line 1"]
+}
+
+test "the list shows a favored stroke's mark and reads it out, and the switch has its tip" {
+  tab = open_with([box(700, 400, 900, 800), favored(dot(point(100, 100)))])
+  expect tab.name_of(css("#stroke-list li:first-child button")) == "Box 10 mm above"
+  expect tab.name_of(css("#stroke-list li:last-child button")) == "Dot favored 10 mm above"
+  expect tab.is_visible(css(".favored svg"))
+  choose(tab, "Dot")
+  tab.hover(role(:switch, "Favor"))
+  wait(1s)
+  expect tab.is_visible("Other strokes thin out first")
+}
+
+test "Favor is beside Solid on a phone and on a laptop" {
+  tab = open_box_and_line()
+  choose(tab, "Box")
+  for (width, height) in [(320, 600), (390, 800), (1160, 640)] {
+    tab.resize(width, height)
+    left = tab.bounding_box(css(".editor label", text: "Solid"))
+    right = tab.bounding_box(css(".editor label", text: "Favor"))
+    expect left.y == right.y and left.x + left.width < right.x
+    expect right.x + right.width <= F64(width) and not tab.overflows_horizontally(css(".editor"))
+  }
 }
