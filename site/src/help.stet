@@ -33,6 +33,11 @@ pub view HelpDialog(on.close) {
       "points are dropped before corners."
     </p>
     <p>
+      "Favor is for the stroke that matters. Where the plate is crowded, the other strokes thin out "
+      "first, even if they're nearer, though their corners still come before its plain points. It "
+      "makes no more room, and a nearer solid hides the stroke as before."
+    </p>
+    <p>
       "Depth steps are for scratching by hand. They round each point's depth to the nearest 2 mm or "
       "5 mm, so that each sheet of the template needs just one setting of the compass. A point that "
       "goes to zero becomes a tiny nick. The plate shows what that does to the figure. Your drawing "

@@ -17,3 +17,9 @@ test "depth steps are explained" with test_tabs {
   tab.click("How it works")
   expect tab.texts(css(".help p")).any(it => it.starts_with("Depth steps") and it.contains("nick"))
 }
+
+test "Favor is explained" with test_tabs {
+  tab = open_with([])
+  tab.click("How it works")
+  expect tab.texts(css(".help p")).any(it => it.starts_with("Favor") and it.contains("thin out"))
+}
