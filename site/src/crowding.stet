@@ -45,6 +45,35 @@ pub spec fn is_accounted_for(sample: Sample, kept: [Sample], detail: Detail) -> 
   neighbors.size == patch_room or neighbors.any(it => stands_in_for(it, sample, detail))
 }
 
+// A corner may cost any plain point its place. Otherwise only one of the point's rivals may.
+spec fn may_displace(kept: Sample, sample: Sample, rivals: [Sample]) -> Bool {
+  if kept.is_corner == sample.is_corner { rivals.has(kept) } else { kept.is_corner }
+}
+
+// The point is accounted for by those that may displace it, without the help of any others.
+pub spec fn yields_only_to(
+  sample: Sample,
+  rivals: [Sample],
+  kept: [Sample],
+  detail: Detail,
+) -> Bool {
+  opaque
+  neighbors = in_patch(kept, patch_of(sample, detail), detail)
+  (neighbors.size == patch_room and neighbors.all(it => may_displace(it, sample, rivals)))
+    or neighbors.any(it => stands_in_for(it, sample, detail) and may_displace(it, sample, rivals))
+}
+
+pub proof fn more_rivals(
+  sample: Sample,
+  few: [Sample],
+  many: [Sample],
+  kept: [Sample],
+  detail: Detail,
+) {
+  require yields_only_to(sample, few, kept, detail) and few.all(it => many.has(it))
+  claim yields_only_to(sample, many, kept, detail)
+}
+
 // Only points that are close together compete for room.
 pub proof fn patches_are_small(a: Sample, b: Sample, detail: Detail) {
   claim if patch_of(a, detail) == patch_of(b, detail) {
@@ -80,12 +109,20 @@ pub fn thin(samples: [Sample], detail: Detail) -> List<Sample> {
     }
   }
 
+  // Among corners, and among plain points, none is ever lost to one that comes later.
+  claim every i, sample in samples { yields_only_to(sample, samples[..=i], result, detail) }
+
   var crowd = Crowd { detail }
   for i, sample in samples {
     invariant crowd.detail == detail
     invariant every kept in crowd.kept { kept.is_corner and samples.has(kept) }
     invariant every seen in samples[..i] {
       if seen.is_corner { is_accounted_for(seen, crowd.kept, detail) }
+    }
+
+    invariant every kept in crowd.kept { samples[..i].has(kept) }
+    invariant every j, seen in samples {
+      if seen.is_corner and j < i { yields_only_to(seen, samples[..=j], crowd.kept, detail) }
     }
 
     if sample.is_corner { crowd.admit(sample) }
@@ -99,7 +136,16 @@ pub fn thin(samples: [Sample], detail: Detail) -> List<Sample> {
       if seen.is_corner or j < i { is_accounted_for(seen, crowd.kept, detail) }
     }
 
-    if not sample.is_corner { crowd.admit(sample) }
+    invariant every kept in crowd.kept { kept.is_corner or samples[..i].has(kept) }
+    invariant every j, seen in samples {
+      if seen.is_corner or j < i { yields_only_to(seen, samples[..=j], crowd.kept, detail) }
+    }
+
+    if not sample.is_corner {
+      crowd.admit(sample)
+      prove every kept in crowd.kept { may_displace(kept, sample, samples[..=i]) }
+      prove yields_only_to(sample, samples[..=i], crowd.kept, detail)
+    }
   }
 
   crowd.kept
@@ -121,6 +167,14 @@ fn Crowd.admit(edit self, sample: Sample) {
   claim is_accounted_for(sample, @kept, @detail)
   claim every other: Sample {
     if is_accounted_for(other, old @kept, @detail) { is_accounted_for(other, @kept, @detail) }
+  }
+
+  claim every other: Sample {
+    every rivals: [Sample] {
+      if yields_only_to(other, rivals, old @kept, @detail) {
+        yields_only_to(other, rivals, @kept, @detail)
+      }
+    }
   }
 
   detail = @detail

@@ -65,6 +65,16 @@ pub fn etch(drawing: Drawing, detail: Detail, step: DepthStep = :exact) -> Plate
     }
   }
 
+  // A favored stroke never pays for one that isn't, unless it's a plain point for a corner.
+  spec favored = by_rank(drawing.strokes.filter(it => it.is_favored), detail, step)
+  claim every stroke in drawing.strokes {
+    every sample in points_of(stroke, detail, step) {
+      if stroke.is_favored and arcs.can_show(sample, blockers) {
+        crowding.yields_only_to(sample, favored, scratched, detail)
+      }
+    }
+  }
+
   // Every point that has no arc is counted, under the right reason.
   claim result.hidden == points.count(it => not arcs.can_show(it, blockers))
   claim result.arcs.size + result.hidden + result.crowded_out
@@ -92,6 +102,24 @@ pub fn etch(drawing: Drawing, detail: Detail, step: DepthStep = :exact) -> Plate
   // A point that's always hidden leaves no scratch, so it mustn't take up room.
   visible = samples.filter(it => arcs.can_show(it, in_the_way))
   kept = crowding.thin(visible, detail)
+
+  // The favored points come first, so nothing else is ahead of any of them.
+  spec first = favored.filter(it => arcs.can_show(it, in_the_way))
+  prove first.size <= visible.size and visible[..first.size] == first
+  prove every i, sample in first { crowding.yields_only_to(sample, favored, kept, detail) } by {
+    crowding.more_rivals(sample, visible[..=i], favored, kept, detail)
+  }
+
+  prove every stroke in drawing.strokes {
+    if stroke.is_favored { points_of(stroke, detail, step).all(it => favored.has(it)) }
+  }
+
+  prove every sample in favored {
+    if arcs.can_show(sample, in_the_way) { crowding.yields_only_to(sample, favored, kept, detail) }
+  }
+
+  prove kept.map(sample => Arc(sample, in_the_way)).map(arc => arc.sample) == kept
+
   Plate {
     step,
     arcs: kept.map(sample => Arc(sample, in_the_way)),
@@ -115,7 +143,17 @@ fn candidates(drawing: Drawing, detail: Detail, step: DepthStep) -> List<Sample>
     every sample in points_of(stroke, detail, step) { result.has(sample) }
   }
 
+  claim every sample in result {
+    any stroke in drawing.strokes { points_of(stroke, detail, step).has(sample) }
+  }
+
   claim result.size == drawing.strokes.sum(stroke => sampling.sample(stroke, detail).size)
+
+  // Favoring every stroke, or none, puts no point ahead of another.
+  claim if drawing.strokes.all(it => it.is_favored)
+      or drawing.strokes.all(it => not it.is_favored) {
+    result == by_rank(drawing.strokes, detail, step)
+  }
 
   by_rank(drawing.strokes.filter(it => it.is_favored), detail, step)
     + by_rank(drawing.strokes.filter(it => not it.is_favored), detail, step)
@@ -124,6 +162,17 @@ fn candidates(drawing: Drawing, detail: Detail, step: DepthStep) -> List<Sample>
 // Among points of one rank, those that were drawn nearer come first, since the farther ones may be
 // partly hidden anyway.
 fn by_rank(strokes: [Stroke], detail: Detail, step: DepthStep) -> List<Sample> {
+  // It has the points of these strokes, and of no others.
+  claim every stroke in strokes {
+    every sample in points_of(stroke, detail, step) { result.has(sample) }
+  }
+
+  claim every sample in result {
+    any stroke in strokes { points_of(stroke, detail, step).has(sample) }
+  }
+
+  claim result.size == strokes.sum(stroke => sampling.sample(stroke, detail).size)
+
   strokes
     .flat_map(stroke => points_of(stroke, detail, step))
     .sorted_by(it => (-it.rank, -it.drawn_depth()))
