@@ -95,6 +95,10 @@ pub fn thin(samples: [Sample], detail: Detail) -> List<Sample> {
   // No point is lost without a reason.
   claim every sample in samples { is_accounted_for(sample, result, detail) }
 
+  claim if result.size == samples.size {
+    every sample in samples { result.has(sample) }
+  }
+
   // A plain point is never the reason that a corner is lost.
   claim every sample in samples {
     if sample.is_corner {
@@ -125,6 +129,13 @@ pub fn thin(samples: [Sample], detail: Detail) -> List<Sample> {
       if seen.is_corner and j < i { yields_only_to(seen, samples[..=j], crowd.kept, detail) }
     }
 
+    invariant crowd.kept.size <= samples[..i].count(it => it.is_corner)
+    invariant if crowd.kept.size == samples[..i].count(it => it.is_corner) {
+      every seen in samples[..i] {
+        if seen.is_corner { crowd.kept.has(seen) }
+      }
+    }
+
     if sample.is_corner { crowd.admit(sample) }
   }
 
@@ -139,6 +150,13 @@ pub fn thin(samples: [Sample], detail: Detail) -> List<Sample> {
     invariant every kept in crowd.kept { kept.is_corner or samples[..i].has(kept) }
     invariant every j, seen in samples {
       if seen.is_corner or j < i { yields_only_to(seen, samples[..=j], crowd.kept, detail) }
+    }
+
+    invariant crowd.kept.size <= i + samples[i..].count(it => it.is_corner)
+    invariant if crowd.kept.size == i + samples[i..].count(it => it.is_corner) {
+      every j, seen in samples {
+        if seen.is_corner or j < i { crowd.kept.has(seen) }
+      }
     }
 
     if not sample.is_corner {

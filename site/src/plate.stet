@@ -75,6 +75,13 @@ pub fn etch(drawing: Drawing, detail: Detail, step: DepthStep = :exact) -> Plate
     }
   }
 
+  // If nothing is crowded out, every point that would glint has its own arc, favored or not.
+  claim if result.crowded_out == 0 {
+    every sample in points {
+      if arcs.can_show(sample, blockers) { scratched.has(sample) }
+    }
+  }
+
   // Every point that has no arc is counted, under the right reason.
   claim result.hidden == points.count(it => not arcs.can_show(it, blockers))
   claim result.arcs.size + result.hidden + result.crowded_out

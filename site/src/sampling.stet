@@ -103,6 +103,10 @@ pub fn sample(stroke: Stroke, detail: Detail) -> List<Sample> {
   samples
 }
 
+pub proof fn favor_changes_no_point(stroke: Stroke, is_favored: Bool, detail: Detail) {
+  claim sample(Stroke { ..stroke, is_favored }, detail) == sample(stroke, detail)
+}
+
 // The ends of an open stroke count as corners, since losing one would shorten it.
 fn is_corner(stroke: Stroke, index: Int) -> Bool {
   require 0 <= index < stroke.points.size
