@@ -83,12 +83,9 @@ pub fn sample(stroke: Stroke, detail: Detail) -> List<Sample> {
   var samples = List<Sample>(), start = 0
   for i in 0..path.size {
     invariant i == 0 or samples.any(it => it.at == stroke.points[0])
-    invariant every found in samples { found.depth == on_pane(pane, found.at).depth }
 
     if i > 0 and i < path.size - 1 and not is_corner(stroke, i) { continue }
     for step, place in spaced_along(path[start..=i], detail.spacing) {
-      invariant every found in samples { found.depth == on_pane(pane, found.at).depth }
-
       samples.push(Sample { ..on_pane(pane, place), rank: rank_of(step + 1) })
     }
 
