@@ -95,8 +95,10 @@ view Editor(stroke: Stroke) {
     on.settle={studio.settle()}
   />
   <p class="extent muted">{wording.extent(@range.0, @range.1, studio.depth_step)}</p>
+
+  // Delete may wrap to the line below the switches, where a tip would cover it.
   <div class="row">
-    <label data-tip="A solid shape hides what's behind it">
+    <label data-tip="A solid shape hides what's behind it" data-tip-side="top">
       <input
         type="checkbox"
         role="switch"
@@ -109,7 +111,7 @@ view Editor(stroke: Stroke) {
       />
       "Solid"
     </label>
-    <label data-tip="Other strokes thin out first">
+    <label data-tip="Other strokes thin out first" data-tip-side="top">
       <input
         type="checkbox"
         role="switch"

@@ -308,3 +308,13 @@ test "Favor is beside Solid on a phone and on a laptop" {
     expect right.x + right.width <= F64(width) and not tab.overflows_horizontally(css(".editor"))
   }
 }
+
+test "neither switch's tip covers Delete" {
+  tab = open_box_and_line()
+  choose(tab, "Box")
+  for label in ["Solid", "Favor"] {
+    tab.hover(role(:switch, label))
+    wait(1s)
+    expect not tab.bounding_box(css("[role=tooltip]")).overlaps(tab.bounding_box("Delete"))
+  }
+}
