@@ -56,8 +56,8 @@ At *Exact* nothing is rounded, and a sheet mixes radii, each written beside its 
 - **Who gives way.** Where there isn't room for every point, the other strokes thin out before a
   favored one does, even if they're nearer, at every detail and depth step. Favored strokes share
   the room among themselves as any strokes do, and so do the rest.
-- **Corners still come first,** on any stroke. So the room goes to favored corners, then to the other
-  corners, then to favored plain points, and last to the other plain points.
+- **Corners still come first,** on any stroke. So the room goes to favored corners, then to the
+  other corners, then to favored plain points, and last to the other plain points.
 - **Nothing else changes.** There's no more room, and a point that gives way is crowded out. Favor
   doesn't move a stroke, add points to it or brighten it, and a nearer solid hides it as before.
   With no stroke favored, or all of them, the arcs and sheets are as they'd be without Favor. Where
@@ -114,6 +114,19 @@ At *Exact* nothing is rounded, and a sheet mixes radii, each written beside its 
   across and down. A point that's always hidden never costs another its place.
 - *Only tested:* just where a patch ends, just how near is too near, that lines thin out evenly, and
   which of two corners keeps their arc.
+
+**Other strokes thin out before a favored one does.** (`plate.stet`, `crowding.stet`,
+`sampling.stet`)
+
+- *Proved:* a favored stroke loses a plain point only to corners and to favored strokes' points, and
+  a corner only to favored strokes' corners. Favor doesn't change the points that are sampled from a
+  stroke. With no stroke favored, or all of them, it doesn't change the order in which they're given
+  room. If nothing on the plate is crowded out, every point that can show has its arc. All that's
+  proved above holds whichever strokes are favored.
+- *Only tested:* how favored strokes share the room among themselves, and how the rest do, against a
+  slow model. It's tested that favoring every stroke gives the very plate that favoring none does,
+  and that Favor changes no arc in a patch where nothing is crowded out. The switch, the mark in the
+  list, Undo, saving and links are only tested too.
 
 **The template has every scratch once, and its needle marks have room.** (`template.stet`,
 `sheet_view.stet`)
@@ -175,6 +188,10 @@ stroke and pass it on is only tested, and so are deleting, gestures, Undo and th
 
 - A point that only peeps out from behind a solid takes as much room as any other, since corners
   come first. In *By hand*, one such small star can leave a 16 mm hole in a line in front.
+- A favored stroke takes room even where it only peeps out, so favoring one that's mostly behind a
+  solid can leave holes in what's in front.
+- Favoring only some strokes can move an arc to another sheet, even if it changes no arc. So print
+  the whole template afresh.
 - Drawing and moving a stroke need a pointer.
 - One drawing is saved. Undo ends at a reload, after 100 steps, or when another tab changes the
   drawing.

@@ -63,6 +63,7 @@ pub spec fn yields_only_to(
     or neighbors.any(it => stands_in_for(it, sample, detail) and may_displace(it, sample, rivals))
 }
 
+// A point that yields only to a few rivals also yields only to any list that includes them.
 pub proof fn more_rivals(
   sample: Sample,
   few: [Sample],
@@ -95,6 +96,7 @@ pub fn thin(samples: [Sample], detail: Detail) -> List<Sample> {
   // No point is lost without a reason.
   claim every sample in samples { is_accounted_for(sample, result, detail) }
 
+  // If the count says that none is lost, then none is.
   claim if result.size == samples.size {
     every sample in samples { result.has(sample) }
   }
