@@ -68,6 +68,12 @@ At *Exact* nothing is rounded, and a sheet mixes radii, each written beside its 
 
 ## The rules
 
+The proofs start from the strokes as they're saved. Turning a drag into a stroke is only tested, and
+so is showing the results on the page, the tally included.
+
+A stroke is *sampled* at its corners, and at *plain points* between them. The detail sets their
+*spacing*. A point is *always hidden* if solids or the plate's edge leave nothing of its arc.
+
 **Each sampled point has exactly one arc.** (`plate.stet`, `sampling.stet`)
 
 - *Proved:* every point that's sampled from any stroke has one arc, unless it's always hidden or is
@@ -80,9 +86,9 @@ At *Exact* nothing is rounded, and a sheet mixes radii, each written beside its 
 **No point's depth moves by more than half a step.** (`depth_steps.stet`, `sampling.stet`,
 `plate.stet`)
 
-- *Proved:* each arc has the depth of a sampled point, which is a whole tenth of a millimeter, taken
-  to the nearest multiple of the step. A half goes away from the plate, and zero becomes a nick. That
-  moves it by at most half a step, and at *Exact* not at all. The point stays in its place.
+- *Proved:* each point keeps its place, and its depth, in whole tenths of a millimeter, goes to the
+  nearest multiple of the step. A half goes away from the plate, and zero becomes a nick. That moves
+  it by at most half a step, and at *Exact* not at all.
 - *Only tested:* that the drawing and its readings don't change, and that going back to *Exact* gives
   the arcs and sheets that you had.
 
@@ -98,35 +104,34 @@ At *Exact* nothing is rounded, and a sheet mixes radii, each written beside its 
 **Arcs are trimmed for the angles at which a nearer solid should hide them.** (`plate.stet`,
 `arcs.stet`, `solids.stet`, `region.stet`)
 
-- *Proved:* for each whole degree of the candle's travel, an arc is cut away exactly when some solid
-  stroke of the drawing is found to be nearer and to cover the glint, or the glint is found to be at
-  the plate's edge. The fast test for the inside of an outline agrees with a plain one over all its
-  sides. A depth step never changes whether a solid is found to be nearer than a point.
-- *Only tested:* the geometry that finds those things, against models that work another way. That
-  includes the depth that a stepped solid covers from, and that no solid hides its own outline.
+- *Proved:* at each whole degree of the candle's travel, an arc is cut away exactly when its glint is
+  found to be behind a nearer solid, or at the plate's edge. No solid is overlooked, and nor is any
+  side of one. A depth step never changes which solids are found to be nearer than a point.
+- *Only tested:* finding which solids are nearer, what they cover and where the edge is, against
+  models that work another way. That includes the depth that a stepped solid covers from, and that
+  no solid hides its own outline.
 
 **Crowded areas lose plain points before they lose corners.** (`crowding.stet`, `plate.stet`)
 
-- *Proved:* the plate is divided into patches, each with room for ten points, and none is overfull.
-  A point is lost only to a full patch, or to another that's less than half the spacing away across,
-  down and in stepped depth. A corner is lost only to a corner with the very same arc, or to a patch
-  full of corners. Points share a patch only if they're less than four times the spacing apart,
-  across and down. A point that's always hidden never costs another its place.
-- *Only tested:* just where a patch ends, just how near is too near, that lines thin out evenly, and
-  which of two corners keeps their arc.
+The plate is divided into square patches, each with room for ten points.
 
-**Other strokes thin out before a favored one does.** (`plate.stet`, `crowding.stet`,
-`sampling.stet`)
+- *Proved:* a corner is lost only to a corner with the same place and stepped depth, or to a patch
+  full of corners. A plain point is lost only to a full patch, or to a point that's less than half
+  the spacing away across, down and in stepped depth. No patch is overfull, or over four spacings
+  wide or high. A point that's always hidden never costs another its place.
+- *Only tested:* that a full patch is ten points, just where a patch ends, just how near is too near,
+  that lines thin out evenly, and which of two corners keeps their arc.
+
+**Other strokes thin out before a favored one does, though corners still come first.**
+(`plate.stet`, `crowding.stet`, `sampling.stet`)
 
 - *Proved:* a favored stroke loses a plain point only to corners and to favored strokes' points, and
   a corner only to favored strokes' corners. Favor doesn't change the points that are sampled from a
-  stroke. With no stroke favored, or all of them, it doesn't change the order in which they're given
-  room. If nothing on the plate is crowded out, every point that can show has its arc. All that's
-  proved above holds whichever strokes are favored.
-- *Only tested:* how favored strokes share the room among themselves, and how the rest do, against a
-  slow model. It's tested that favoring every stroke gives the very plate that favoring none does,
-  and that Favor changes no arc in a patch where nothing is crowded out. The switch, the mark in the
-  list, Undo, saving and links are only tested too.
+  stroke. All that's proved above holds whichever strokes are favored.
+- *Only tested:* that favoring every stroke gives the same plate as favoring none, that Favor changes
+  no arc in a patch where nothing is crowded out, and that a solid hides a favored stroke as before.
+  How favored strokes share the room among themselves, and how the rest do, is tested against a slow
+  model. The switch, the mark in the list, Undo, saving and links are only tested too.
 
 **The template has every scratch once, and its needle marks have room.** (`template.stet`,
 `sheet_view.stet`)
@@ -151,14 +156,16 @@ At *Exact* nothing is rounded, and a sheet mixes radii, each written beside its 
 
 **No drawing can crash the etching.** It's proved that turning a drawing into arcs always ends, and
 that neither that, finding the glints, sharing arcs among sheets, nor writing or reading a link can
-panic. Nothing is proved about how long etching takes. Elsewhere a panic isn't ruled out, and
-indexes and ranges are checked as the page runs.
+panic. Nothing is proved about how much time or memory etching takes, and a heavy link can need over
+a gigabyte. Elsewhere a panic isn't ruled out, and indexes and ranges are checked as the page runs.
 
-**Your own drawing isn't replaced without a question.** It's proved that every way of opening
-another drawing goes through one check, and that the step that opens it saves neither it, its
-detail nor its depth step until it's been etched. That the check asks you whenever the plate has
-your own work on it, and that a link's detail and step wait for your answer, are only tested.
-(`app.stet`, `studio.stet`)
+**Your own drawing isn't replaced without a question.** (`app.stet`, `studio.stet`)
+
+- *Proved:* a link, an example or a blank plate is opened only after one check has allowed it.
+  The new drawing, its detail and its depth step aren't saved until it's been etched.
+- *Only tested:* that the check asks you whenever your own work is on the plate, and heeds your
+  answer, and that a link's detail and step wait for that answer. So is getting your drawing back
+  with Undo, which has its [limits](#limits).
 
 **A reload or a link gives the same arcs and sheets.** This is only tested, and so is the rest of
 this paragraph. Opening a link sets its detail and depth step along with its drawing, and *Keep
