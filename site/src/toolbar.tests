@@ -1,7 +1,8 @@
-import test_tabs { open_tab, role, wait }
+import test_tabs { BrowserTab, css, open_tab, role, wait }
 
-import ./helpers { box }
-import ./page_helpers { draw, open_with, saved_strokes, tally }
+import ./helpers { box, line, point }
+import ./link
+import ./page_helpers { copied_link, draw, open_with, saved_strokes, tally }
 
 with test_tabs
 
@@ -79,4 +80,40 @@ test "an example gives way without a question, until it's been drawn on" {
   draw(tab, [(100, 100), (300, 100)])
   tab.click("Blank plate")
   expect tab.is_visible("Start a blank plate?") and saved_strokes(tab).size == 14
+}
+
+const warning = "It will replace the one on your plate, and only one is saved. "
+  + "To keep yours, choose Keep mine and then Copy link."
+
+fn choose_night_sail(tab: BrowserTab) {
+  tab.click("Examples")
+  tab.click("Night sail")
+}
+
+fn friends_link() -> Text {
+  "/#{link.pack(Drawing { strokes: [box(500, 500, 900, 900)] }, :by_hand, :exact)}"
+}
+
+fn keep_mine(tab: BrowserTab, question: Str) {
+  expect tab.is_visible(question) and tab.is_visible(warning)
+  expect not tab.has_text(css("dialog"), "Undo")
+  tab.click("Keep mine")
+}
+
+test "each question says to keep a drawing by its link, which brings it back" {
+  mine = line(point(100, 100), point(600, 300))
+  tab = open_with([mine])
+  choose_night_sail(tab)
+  keep_mine(tab, "Open “Night sail”?")
+  tab.click("Blank plate")
+  keep_mine(tab, "Start a blank plate?")
+  tab.visit(friends_link())
+  keep_mine(tab, "Open the shared drawing?")
+
+  address = copied_link(tab)
+  choose_night_sail(tab)
+  tab.click("Open it")
+  expect saved_strokes(tab).size == 11
+  tab.visit(address)
+  expect saved_strokes(tab) == [mine]
 }
