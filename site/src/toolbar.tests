@@ -117,3 +117,38 @@ test "each question says to keep a drawing by its link, which brings it back" {
   tab.visit(address)
   expect saved_strokes(tab) == [mine]
 }
+
+type Sequel = many_edits | edit_in_another_tab | reload
+
+test "a drawing that's kept as the question says comes back, whatever happens next" {
+  set_time_limit(120s)
+  mine = box(100, 100, 200, 160)
+  tab = open_with([mine])
+  tab.visit(friends_link())
+  var address: Text? = none
+  if tab.has_text(css("dialog"), "Copy link") {
+    tab.click("Keep mine")
+    address = copied_link(tab)
+    tab.visit(friends_link())
+  }
+
+  tab.click("Open it")
+  tab.click(css(".name", text: "Box"))
+  match Sequel.all[each(0..3)] {
+    :many_edits => for i in 0..100 {
+      tab.press_in("Turn", if i < 50 { "right" } else { "left" })
+    }
+    :edit_in_another_tab => draw(open_tab("/"), [(100, 100), (300, 100)])
+    :reload => tab.reload()
+  }
+
+  wait(200ms)
+  if address is some(kept) {
+    tab.visit(kept)
+    if tab.is_visible("Open it") { tab.click("Open it") }
+  } else {
+    while tab.is_enabled("Undo") { tab.click("Undo") }
+  }
+
+  expect saved_strokes(tab) == [mine]
+}
