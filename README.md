@@ -23,7 +23,7 @@ It's written in Stet, whose pages are experimental. It has only been tried in Ch
   times. The plate on screen shows what that does to the figure, and *Exact* takes it back.
 - The drawing, the detail and the depth step are saved in your browser, and **Copy link** puts them
   in an address to send to someone. Only one drawing is saved, so the page asks before a link, an
-  example or a blank plate replaces your own.
+  example or a blank plate replaces your own. To keep yours, choose *Keep mine* and then *Copy link*.
 - **How it works** explains the illusion, and lists the keys.
 
 ## Depth steps
@@ -165,7 +165,7 @@ a gigabyte. Elsewhere a panic isn't ruled out, and indexes and ranges are checke
   The new drawing, its detail and its depth step aren't saved until it's been etched.
 - *Only tested:* that the check asks you whenever your own work is on the plate, and heeds your
   answer, and that a link's detail and step wait for that answer. So is getting your drawing back
-  with Undo, which has its [limits](#limits).
+  from its link, as the question advises, or with Undo, which has its [limits](#limits).
 
 **A reload or a link gives the same arcs and sheets.** This is only tested, and so is the rest of
 this paragraph. Opening a link sets its detail and depth step along with its drawing, and *Keep

@@ -76,7 +76,8 @@ pub fn may_open(other: Drawing, question: Str, accept: Str) -> Bool {
   if not @has_own_work or other == @artwork { return true }
   await dialog.confirm(
     question,
-    detail: "It will replace the one on your plate. Undo brings yours back, until you leave the page.",
+    detail: "It will replace the one on your plate, and only one is saved. "
+      + "To keep yours, choose Keep mine and then Copy link.",
     accept: accept,
     decline: "Keep mine",
   )

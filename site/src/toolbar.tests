@@ -125,13 +125,9 @@ test "a drawing that's kept as the question says comes back, whatever happens ne
   mine = box(100, 100, 200, 160)
   tab = open_with([mine])
   tab.visit(friends_link())
-  var address: Text? = none
-  if tab.has_text(css("dialog"), "Copy link") {
-    tab.click("Keep mine")
-    address = copied_link(tab)
-    tab.visit(friends_link())
-  }
-
+  keep_mine(tab, "Open the shared drawing?")
+  address = copied_link(tab)
+  tab.visit(friends_link())
   tab.click("Open it")
   tab.click(css(".name", text: "Box"))
   match Sequel.all[each(0..3)] {
@@ -143,12 +139,7 @@ test "a drawing that's kept as the question says comes back, whatever happens ne
   }
 
   wait(200ms)
-  if address is some(kept) {
-    tab.visit(kept)
-    if tab.is_visible("Open it") { tab.click("Open it") }
-  } else {
-    while tab.is_enabled("Undo") { tab.click("Undo") }
-  }
-
+  tab.visit(address)
+  tab.click("Open it")
   expect saved_strokes(tab) == [mine]
 }
