@@ -2,6 +2,8 @@ import random
 
 import ./drawing { Stroke, StrokeDepth }
 import ./geometry { Point, Vector }
+import ./sampling
+import ./shapes { Shape }
 
 pub fn point(x: Int, y: Int) -> Point { Point { x, y } }
 
@@ -32,6 +34,65 @@ pub fn circling(length: Int, step: Int = 30) -> List<Point> {
     angle = F64(min(i * step, length)) / 200.0
     Vector { x: 800.0 + 200.0 * angle.sin(), y: 600.0 - 200.0 * angle.cos() }.nearest_point()
   })
+}
+
+pub fn vectors(places: [(Int, Int)]) -> List<Vector> {
+  places.map(((x, y)) => point(x, y).vector())
+}
+
+// Once round a circle, clockwise from its top.
+pub fn circle(middle: Vector, radius: F64) -> List<Vector> {
+  List.filled_by(361, degrees => middle + toward(F64(degrees - 90)) * radius)
+}
+
+// A step of length one, this many degrees clockwise from the right.
+pub fn toward(degrees: F64) -> Vector {
+  Vector { x: degrees.to_radians().cos(), y: degrees.to_radians().sin() }
+}
+
+// A mouse, which can only be on a grid of pixels that has one of them at `origin`. It's heard from
+// each time that the hand has gone another `stride`, or with none, at every new pixel.
+pub data Mouse { pixel: F64, origin: Vector = Vector {}, stride: F64 = 0.0 }
+
+// The places that the mouse reports as a hand follows a path.
+pub fn Mouse.follow(self, path: [Vector]) -> List<Vector> {
+  var places: List<Vector> = [@snap(path[0])], gone = 0.0
+  for i in 1..path.size {
+    along = path[i] - path[i - 1]
+    parts = (4.0 * along.length() / @pixel).ceil().to_int_clamped(low: 1)
+    for part in 1..=parts {
+      place = @snap(path[i - 1] + along * (F64(part) / F64(parts)))
+      gone += along.length() / F64(parts)
+      is_end = i == path.size - 1 and part == parts
+      if (gone >= @stride or is_end) and places.last() != place {
+        places.push(place)
+        gone = 0.0
+      }
+    }
+  }
+
+  places
+}
+
+fn Mouse.snap(self, place: Vector) -> Vector {
+  pixels = (place - @origin) / @pixel
+  @origin + Vector { x: pixels.x.round(), y: pixels.y.round() } * @pixel
+}
+
+// The stroke that the pen makes as it visits these places.
+pub fn penned(places: [Vector]) -> Stroke {
+  Shape.curve.stroke(places.map(it => it.nearest_point())) else panic("no stroke")
+}
+
+pub fn corners_of(stroke: Stroke) -> List<Vector> {
+  sampling.sample(stroke, :fine).filter(it => it.is_corner).map(it => it.at.vector())
+}
+
+// Whether a stroke has just these corners, in order, each to within a millimeter.
+pub fn has_corners(stroke: Stroke, places: [Vector]) -> Bool {
+  found = corners_of(stroke)
+  found.size == places.size
+    and List.filled_by(found.size, i => (found[i] - places[i]).length()).all(gap => gap <= 10.0)
 }
 
 pub fn length_of(path: [Point]) -> F64 {

@@ -2,7 +2,8 @@ import json
 import test_tabs { BrowserTab, TestColor, css, open_blank_tab, wait }
 
 import ./drawing { Drawing, Stroke }
-import ./geometry { Point }
+import ./geometry { Point, Vector }
+import ./helpers { Mouse }
 
 // Opens the page with these strokes saved, the candle still, and a point every 2 mm.
 pub fn open_with(take strokes: List<Stroke>) -> BrowserTab {
@@ -73,6 +74,13 @@ pub fn drag_through(tab: BrowserTab, places: [(Int, Int)]) {
 pub fn draw(tab: BrowserTab, places: [(Int, Int)]) {
   drag_through(tab, places)
   tab.pointer_up()
+}
+
+// A slow mouse, on the pixels that the plate has in this tab.
+pub fn mouse_in(tab: BrowserTab) -> Mouse {
+  plate = tab.bounding_box(css(".plate"))
+  pixel = 1600.0 / plate.width
+  Mouse { pixel, origin: Vector { x: -plate.x, y: -plate.y } * pixel }
 }
 
 // The pointer lands on whole pixels, so a point may be a little off.
