@@ -1,6 +1,6 @@
 import random
 
-import ./helpers { circling, length_of, point }
+import ./helpers { Mouse, circling, corners_of, has_corners, length_of, penned, point, toward }
 import ./geometry
 import ./sampling
 
@@ -198,4 +198,54 @@ test "a curve closes just when the model says, and at its closest return" (seed:
   } else {
     expect surely.is_empty() and follows(stroke, places)
   }
+}
+
+// A mouse in any window down to 568 by 320, where a pixel is 0.59 mm. Half of them are slow, and
+// the rest go up to 4 mm in a move.
+fn some_mouse(edit dice: random.Rng) -> Mouse {
+  pixel = 1.0 + 4.9 * dice.float()
+  origin = Vector { x: dice.float(), y: dice.float() } * pixel
+  stride = dice.float() * if dice.below(2) == 0 { pixel } else { 40.0 }
+  Mouse { pixel, origin, stride }
+}
+
+const middle = Vector { x: 800.0, y: 600.0 }
+
+test "straight runs and curves of 10 mm or more have no corners but their ends" (seed: u64) {
+  var dice = random.new(seed), path: List<Vector> = [middle]
+  var heading = 360.0 * dice.float()
+  for _ in 0..4 {
+    bend = [0.0, 1.0, -1.0, dice.float()][dice.below(4)] / 100.0
+    for _ in 0..20 + dice.below(120) {
+      heading += bend.to_degrees()
+      path.push(path[path.size - 1] + toward(heading))
+    }
+  }
+
+  places = some_mouse(edit dice).follow(path)
+  expect has_corners(penned(places), [places[0], places[places.size - 1]])
+}
+
+test "nor has a circle, even where it joins up" (seed: u64) {
+  var dice = random.new(seed)
+  radius = 100.0 + 450.0 * dice.float().pow(4.0)
+  (start, short_by) = (360.0 * dice.float(), 15.0 * dice.float())
+  degrees = 360.0 - (short_by / radius).to_degrees()
+  path = List.filled_by(361, i => middle + toward(start + degrees * F64(i) / 360.0) * radius)
+  stroke = penned(some_mouse(edit dice).follow(path))
+  expect stroke.is_closed and corners_of(stroke) == []
+}
+
+test "each turn of 75° or more is one corner, however slowly it's drawn" (seed: u64) {
+  var dice = random.new(seed), path: List<Vector> = [middle]
+  var heading = 360.0 * dice.float()
+  for _ in 0..3 {
+    path.push(path[path.size - 1] + toward(heading) * (60.0 + 130.0 * dice.float()))
+    heading += (75.0 + 105.0 * dice.float()) * if dice.below(2) == 0 { 1.0 } else { -1.0 }
+  }
+
+  // A path that comes back to its start would be closed.
+  if middle.distance_to_path(path[1..]) < 50.0 { return }
+  mouse = Mouse { ..some_mouse(edit dice), stride: 0.0 }
+  expect has_corners(penned(mouse.follow(path)), path)
 }
