@@ -179,6 +179,21 @@ nearest percent, with "(limit)" whenever the limit of 40 mm holds it back. A sli
 "flat", and so does one that has nothing to lean: *Tip* on a level line, *Turn* on an upright one,
 and both on a dot. On a slanting line the two leans add up, and may cancel. (`wording.stet`)
 
+**The pen has corners where you turn sharply, and not at the steps of a pixel.** This is only tested.
+A turn is sharp if it's over 40°, measured between the trail 3 mm before it and 3 mm after, and sticks
+out by more than 0.9 mm. Its tip is kept as it was drawn, and the rest of the trail is smoothed.
+(`steadying.stet`) The rule has these limits:
+
+- Straight runs, and curves with a radius of 10 mm or more, get no corners however slowly they're
+  drawn. At speed, that holds for moves of up to 4 mm, and longer ones on a gentler curve. If the
+  pointer's own moves turn by about 40°, they can't be told from a polygon.
+- A turn of 75° or more is one corner. Pixels blur the gentler ones: nearly all turns of 50° are
+  corners, most of 45°, and about half of 40°.
+- Bumps under 1 mm may be smoothed away, and a curve with a radius under 10 mm may get corners. Of
+  two sharp turns within 2 mm of each other, one may be blunted.
+- All this takes a pixel of under 0.6 mm, as in a window of 568 by 320. Near that size, about one
+  stroke in 10,000 still gets a stray corner, and in a smaller window more do.
+
 **A pen stroke that comes back to its start is a loop.** This is only tested. It has to have been
 more than 8 mm from its start. If it then ends within 4 mm of the start, it's a loop just as it was
 drawn. Otherwise it's a loop if it comes back to within 4 mm of the start, and from there on stays
@@ -215,8 +230,8 @@ stroke and pass it on is only tested, and so are deleting, gestures, Undo and th
   side. On a real plate, how deep the figure looks also depends on how steeply the light falls.
 - A solid hides a point only if it's more than half a millimeter nearer.
 - Arcs stop 0.4 mm short of the plate's edge, to the nearest degree.
-- A corner is a turn of more than 35°, or the end of an open stroke. Repeating a point doesn't
-  hide one.
+- In a saved stroke, a corner is a turn of more than 35°, or the end of an open stroke. Repeating a
+  point doesn't hide one.
 - A click picks the nearest line within 3.5 mm, even a hidden one, or else the solid in front there.
 - A stroke leans less than its sliders ask if it would otherwise reach more than 40 mm from the
   plate. They keep their settings, so the lean comes back when there's room for it.
@@ -232,7 +247,7 @@ It's all in `site/src`, with each file's tests and styles beside it. The one scr
 | Part | Files |
 |-|-|
 | From strokes to glints | `geometry`, `drawing`, `depth_steps`, `sampling`, `crowding`, `light`, `region`, `solids`, `arcs`, `plate` |
-| Other plain functions | `shapes`, `sight`, `template`, `link`, `examples`, `wording` |
+| Other plain functions | `shapes`, `steadying`, `sight`, `template`, `link`, `examples`, `wording` |
 | State | `studio`, `hand`, `candle`, `commands`, `sharing` |
 | What's shown | `app`, `stage`, `paint`, `overlay`, `toolbar`, `tools`, `strokes`, `side_view`, `slider`, `printing`, `sheet_view`, `help` |
 

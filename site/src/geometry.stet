@@ -16,6 +16,7 @@ pub fn Point.vector(self) -> Vector { Vector { x: F64(@x), y: F64(@y) } }
 
 pub fn Vector.length(self) -> F64 { (@x * @x + @y * @y).sqrt() }
 pub fn Vector.dot(self, other: Vector) -> F64 { @x * other.x + @y * other.y }
+pub fn Vector.cross(self, other: Vector) -> F64 { @x * other.y - @y * other.x }
 
 pub fn Vector.is_on_plate(self) -> Bool {
   0.0 <= @x <= F64(plate_width) and 0.0 <= @y <= F64(plate_height)

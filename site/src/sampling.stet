@@ -7,7 +7,7 @@ import ./drawing { Pane, Stroke, max_radius }
 import ./geometry { Point, Vector }
 
 // A stroke has a corner wherever it turns by more than this.
-const corner_degrees = 35.0
+pub const corner_degrees = 35.0
 
 // The spacing is the distance between neighboring points of a stroke.
 pub table Detail | title: Str | spacing: Int {

@@ -3,9 +3,7 @@ import math { tau }
 
 import ./drawing { Outline, Stroke, max_stroke_points }
 import ./geometry { Point, Vector }
-
-// A curve is kept to within this distance of what was drawn, which is about a pixel.
-const smoothing = 2.5
+import ./steadying { simplified, steadied }
 
 // A curve that ends this near its start is a loop.
 const closing_gap = 40.0
@@ -47,11 +45,13 @@ fn curve(trail: [Point]) -> Stroke {
   visited = trail.map(point => point.vector())
   round = as_loop(visited)
   is_closed = round is not none
-  places = round else visited
+  var places = steadied(round else visited, is_closed), tolerance = 2.5
+  while places.size > max_stroke_points {
+    tolerance *= 1.5
+    places = simplified(places, tolerance)
+  }
 
-  var tolerance = smoothing
-  while simplified(places, tolerance).size > max_stroke_points { tolerance *= 1.5 }
-  points = outline(simplified(places, tolerance), is_closed: is_closed)
+  points = outline(places, is_closed: is_closed)
   Stroke { name: Shape.curve.title, points, is_closed }
 }
 
@@ -103,28 +103,6 @@ fn stays_near(path: [Vector], from: Vector, to: Vector) -> Bool {
   }
 
   true
-}
-
-// Leaves out the places that are within `tolerance` of a straight line between the ones that stay.
-// This is the method of Douglas and Peucker.
-fn simplified(places: [Vector], tolerance: F64) -> List<Vector> {
-  var kept: List<Vector> = [places[0]]
-  var stretches: List<(Int, Int)> = [(0, places.size - 1)]
-  while stretches.pop() is some((first, last)) {
-    var farthest = first, distance = tolerance
-    for i in first + 1..last {
-      off_line = places[i].distance_to_segment(places[first], places[last])
-      if off_line > distance { (farthest, distance) = (i, off_line) }
-    }
-
-    if farthest == first {
-      kept.push(places[last])
-    } else {
-      stretches.extend([(farthest, last), (first, farthest)])
-    }
-  }
-
-  kept
 }
 
 // Rounds places to points. A point that's repeated adds nothing, so it's left out. A closed

@@ -1,6 +1,8 @@
 import random
 
-import ./helpers { Mouse, circling, corners_of, has_corners, length_of, penned, point, toward }
+import ./helpers {
+  Mouse, circling, corners_of, has_corners, length_of, penned, point, toward, vectors,
+}
 import ./geometry
 import ./sampling
 
@@ -77,7 +79,7 @@ fn expect_kept(trail: [Point]) {
       nearest = min(nearest, visited.vector().distance_to_segment(path[i - 1], path[i]))
     }
 
-    expect nearest <= 2.5
+    expect nearest <= 10.0
   }
 }
 
@@ -169,14 +171,11 @@ fn wandering(seed: u64) -> List<Point> {
   trail
 }
 
-// Whether a stroke is made from this much of a trail, allowing for smoothing, and from no more.
-fn follows(stroke: Stroke, kept: [Vector]) -> Bool {
+// Whether a stroke and a trail are everywhere within a millimeter of each other.
+fn follows(stroke: Stroke, trail: [Vector]) -> Bool {
   path = stroke.path().map(it => it.vector())
-  path.all(at => kept.any(place => (place - at).length() <= 1.5)) and kept.all(place => {
-    List
-      .filled_by(path.size, i => i)
-      .any(i => place.distance_to_segment(path[max(i - 1, 0)], path[i]) <= 4.0)
-  })
+  path.all(at => at.distance_to_path(trail) <= 10.0)
+    and trail.all(place => place.distance_to_path(path) <= 10.0)
 }
 
 test "a curve closes just when the model says, and at its closest return" (seed: u64) {
@@ -187,17 +186,34 @@ test "a curve closes just when the model says, and at its closest return" (seed:
   // The model is only good to a step or so, so it's asked with a little less room and a little
   // more.
   (surely, perhaps) = (returns(trail, 39.0), returns(trail, 41.0))
+  expect follows(stroke, as_loop(places).map(round => round + [round[0]]) else places)
   if gaps[gaps.size - 1] <= 40.0 {
-    expect stroke.is_closed == gaps.any(gap => gap > 80.0) and follows(stroke, places)
+    expect stroke.is_closed == gaps.any(gap => gap > 80.0)
+    expect (as_loop(places) else places) == places
   } else if stroke.is_closed {
     closest = surely.map(it => (it.place - places[0]).length()).min() else 40.0
+    round = as_loop(places) else panic("it's a loop")
     expect perhaps.any(
       it => (it.place - places[0]).length() <= closest + 0.5
-        and follows(stroke, places[..it.next] + [it.place])
+        and round[..round.size - 1] == places[..it.next]
+        and (round[round.size - 1] - it.place).length() <= 1.5
     )
   } else {
-    expect surely.is_empty() and follows(stroke, places)
+    expect surely.is_empty() and as_loop(places) is none
   }
+}
+
+test "between long moves, a turn of 39° is rounded off and one of 41° is a corner" {
+  for (degrees, count) in [(39.0, 2), (41.0, 3)] {
+    path = [middle - toward(0.0) * 500.0, middle, middle + toward(degrees) * 500.0]
+    expect corners_of(penned(path)).size == count
+  }
+}
+
+test "a hand that rests and trembles by a pixel makes no corner" {
+  tremor = List.filled_by(200, i => middle + vectors([(0, 0), (3, 0), (3, 3), (0, 3)])[i % 4])
+  path = vectors([(600, 600)]) + tremor + vectors([(1000, 600)])
+  expect corners_of(penned(path)).size == 2
 }
 
 // A mouse in any window down to 568 by 320, where a pixel is 0.59 mm. Half of them are slow, and
@@ -229,8 +245,11 @@ test "straight runs and curves of 10 mm or more have no corners but their ends" 
 test "nor has a circle, even where it joins up" (seed: u64) {
   var dice = random.new(seed)
   radius = 100.0 + 450.0 * dice.float().pow(4.0)
-  (start, short_by) = (360.0 * dice.float(), 15.0 * dice.float())
-  degrees = 360.0 - (short_by / radius).to_degrees()
+  start = 360.0 * dice.float()
+
+  // It stops a little short of its start, or overshoots.
+  past = if dice.below(2) == 0 { -15.0 * dice.float() } else { 50.0 + 100.0 * dice.float() }
+  degrees = 360.0 + (past / radius).to_degrees()
   path = List.filled_by(361, i => middle + toward(start + degrees * F64(i) / 360.0) * radius)
   stroke = penned(some_mouse(edit dice).follow(path))
   expect stroke.is_closed and corners_of(stroke) == []
