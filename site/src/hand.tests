@@ -9,8 +9,11 @@ import ./page_helpers {
   drag_through, draw, glints_at, is_near, mouse_in, open_with, saved_strokes, set_candle, tally,
 }
 import ./plate
+import ./shapes
 
 with test_tabs
+
+const middle = Vector { x: 800.0, y: 600.0 }
 
 test "a stroke is ink while it's drawn, and then turns into glints at the chosen depth" {
   tab = open_with([])
@@ -75,14 +78,32 @@ test "a circle with a tail, or one that runs 40 mm past its start, stays open an
   }
 }
 
+test "a narrow W, M, N or p stays open and whole" {
+  letter: List<(Int, Int)> = each(
+    [(200, 200), (217, 300), (235, 200), (252, 300), (270, 200)],
+    [(200, 300), (217, 200), (235, 300), (252, 200), (270, 300)],
+    [(500, 300), (500, 200), (535, 300), (535, 200)],
+    [(500, 200), (500, 320), (500, 200), (538, 215), (538, 250), (505, 265)],
+  )
+
+  stroke = drawn_solid(letter.map(((x, y)) => point(x, y)))
+  expect not stroke.is_closed and has_corners(stroke, vectors(letter))
+}
+
+test "an oval that's 8 mm high and runs 10 mm past its start is a solid loop that goes round once" {
+  trail = List.filled_by(44, i => shapes.around(middle, 200.0, 40.0, F64(i) / 40.0))
+    + [shapes.around(middle, 200.0, 40.0, 1.0 / 12.0)]
+  stroke = drawn_solid(trail.map(it => it.nearest_point()))
+  expect stroke.is_closed and stroke.is_solid
+  expect length_of(stroke.path()).is_near(840.0, 15.0)
+}
+
 fn open_by_hand(width: Int, height: Int) -> BrowserTab {
   tab = open_with([])
   tab.click("By hand")
   tab.resize(width, height)
   tab
 }
-
-const middle = Vector { x: 800.0, y: 600.0 }
 
 test "a favored ring keeps its arcs when a circle is drawn inside it, a pixel at a time" {
   set_time_limit(180s)
