@@ -203,6 +203,24 @@ test "a curve closes just when the model says, and at its closest return" (seed:
   }
 }
 
+test "nothing is dropped from a stroke that's up to 5 mm wide, at any slant" (seed: u64) {
+  var dice = random.new(seed), places = List<Vector>()
+  slant = 360.0 * dice.float()
+  for _ in 0..4 + dice.below(4) {
+    place =
+      middle + toward(slant) * 150.0 * dice.float() + toward(slant + 90.0) * 48.0 * dice.float()
+    places.push(place.nearest_point().vector())
+  }
+
+  stroke = penned(places)
+  if stroke.is_closed {
+    expect (places[places.size - 1] - places[0]).length() <= 40.0
+    places.push(places[0])
+  }
+
+  expect follows(stroke, places)
+}
+
 test "between long moves, a turn of 39° is rounded off and one of 41° is a corner" {
   for (degrees, count) in [(39.0, 2), (41.0, 3)] {
     path = [middle - toward(0.0) * 500.0, middle, middle + toward(degrees) * 500.0]
