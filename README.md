@@ -195,11 +195,13 @@ out by more than 0.9 mm. Its tip is kept as it was drawn, and the rest of the tr
   stroke in 10,000 still gets a stray corner, and in a smaller window more do.
 
 **A pen stroke that comes back to its start is a loop.** This is only tested. It has to have been
-more than 8 mm from its start. If it then ends within 4 mm of the start, it's a loop just as it was
-drawn. Otherwise it's a loop if it comes back to within 4 mm of the start, and from there on stays
+more than 8 mm from its start. If it then ends within 4 mm of the start, it's a loop with nothing
+dropped. Otherwise it's a loop if it comes back to within 4 mm of the start, and from there on stays
 within 4 mm of its own first 20 mm. Whatever follows the closest point of that return is dropped, so
-a figure of eight that crossed its start earlier keeps both halves. The 20 mm are measured in moves
-of at least 1 mm, so that a shaky hand doesn't use them up. (`shapes.stet`)
+a figure of eight that crossed its start earlier keeps both halves. But if the loop that's left would
+fit between two parallel lines 5 mm apart, at any angle, the stroke stays open and whole, as a narrow
+W or p does. The 20 mm are measured in moves of at least 1 mm, so that a shaky hand doesn't use them
+up. (`shapes.stet`)
 
 **An edit changes only its own stroke.** It's proved that adding or replacing a stroke leaves the
 others as they were, that only a full plate refuses one, and that a moved stroke keeps its shape and

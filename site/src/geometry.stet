@@ -48,6 +48,41 @@ pub fn Vector.distance_to_path(self, path: [Vector]) -> F64 {
   distance
 }
 
+// How far apart two parallel lines have to be to hold these places, at the best angle. At that
+// angle, one of the lines runs along a side of their hull.
+pub fn least_width(places: [Vector]) -> F64 {
+  in_order = places.sorted_by(place => (place.x, place.y))
+  hull = half_hull(in_order) + half_hull(in_order.reversed())
+  var least: F64? = none
+  for i in 1..hull.size {
+    side = hull[i] - hull[i - 1]
+    if side.length() == 0.0 { continue }
+    var width = 0.0
+    for place in hull {
+      width = max(width, side.cross(place - hull[i]).abs() / side.length())
+    }
+
+    least = min(width, least else width)
+  }
+
+  // Places that are all the same have no sides.
+  least else 0.0
+}
+
+// A string that's pulled tight round one side of some places, which are in order across the plate.
+fn half_hull(places: [Vector]) -> List<Vector> {
+  var hull = List<Vector>()
+  for place in places {
+    while hull is [.., before, last] and (last - before).cross(place - last) <= 0.0 {
+      _ = hull.pop()
+    }
+
+    hull.push(place)
+  }
+
+  hull
+}
+
 // The smallest upright rectangle that holds some points.
 pub data Bounds { left: Int, top: Int, right: Int, bottom: Int }
 

@@ -95,6 +95,20 @@ pub fn has_corners(stroke: Stroke, places: [Vector]) -> Bool {
     and List.filled_by(found.size, i => (found[i] - places[i]).length()).all(gap => gap <= 10.0)
 }
 
+// A slow model of the least width, which tries the direction between every two places.
+pub fn width_by_pairs(places: [Vector]) -> F64 {
+  var widths = List<F64>()
+  for from in places {
+    for to in places.filter(it => it != from) {
+      across = Vector { x: from.y - to.y, y: to.x - from.x } / (to - from).length()
+      offsets = places.map(place => place.dot(across)).sorted()
+      widths.push(offsets[offsets.size - 1] - offsets[0])
+    }
+  }
+
+  widths.min() else 0.0
+}
+
 pub fn length_of(path: [Point]) -> F64 {
   var length = 0.0
   for i in 1..path.size { length += (path[i].vector() - path[i - 1].vector()).length() }

@@ -2,7 +2,7 @@
 import math { tau }
 
 import ./drawing { Outline, Stroke, max_stroke_points }
-import ./geometry { Point, Vector }
+import ./geometry { Point, Vector, least_width }
 import ./steadying { simplified, steadied }
 
 // A curve that ends this near its start is a loop.
@@ -10,6 +10,9 @@ const closing_gap = 40.0
 
 // So is one that passes its start, and then only retraces this much of its own beginning.
 const overshoot = 200.0
+
+// But then the loop has to be wider than this, or it's more likely to be part of a letter.
+const letter_width = 50.0
 
 // A hand that shakes by less than this adds nothing to the length of a curve's beginning.
 const tremor = 10.0
@@ -76,7 +79,8 @@ fn as_loop(places: [Vector]) -> List<Vector>? {
   }
 
   (count, end) = try closest
-  places[..count] + [end]
+  round = places[..count] + [end]
+  if least_width(round) > letter_width { round } else { none }
 }
 
 // As much of a curve as a loop may run over again.

@@ -2,6 +2,7 @@ import random
 
 import ./helpers {
   Mouse, circling, corners_of, has_corners, length_of, penned, point, toward, vectors,
+  width_by_pairs,
 }
 import ./geometry
 import ./sampling
@@ -117,8 +118,8 @@ test "a curve that ends near its start keeps its end, even if it's just past it"
 test "the limits of an overshoot are 8, 4 and 20 mm" {
   // Each has gone 8.1 or 8 mm from its start.
   for (reach, closes) in [(81, true), (80, false)] {
-    expect drawn(:curve, [point(0, 0), point(reach, 0), point(0, 0), point(60, 0)]).is_closed
-      == closes
+    trail = [point(0, 0), point(reach, 0), point(30, 70), point(0, 0), point(60, 0)]
+    expect drawn(:curve, trail).is_closed == closes
   }
 
   // Each comes back beside its start, and runs on along its first side.
@@ -126,6 +127,21 @@ test "the limits of an overshoot are 8, 4 and 20 mm" {
   for (beside, on, closes) in [(40, 200, true), (41, 200, false), (0, 240, true), (0, 241, false)] {
     trail = square[..] + [point(100, 100 + beside), point(100 + on, 100 + beside)]
     expect drawn(:curve, trail).is_closed == closes
+  }
+}
+
+test "an overshoot is dropped from a loop that's 5.1 mm wide, and not from one of 5 mm" {
+  for (width, closes) in [(51, true), (50, false)] {
+    places = vectors([(0, 0), (300, 0), (300, width), (0, width), (0, 0), (100, 0)])
+    expect penned(places).is_closed == closes
+  }
+
+  // These slant, and are 5.5 and 5 mm wide.
+  for (fifth, closes) in [(11, true), (10, false)] {
+    side = Vector { x: -3.0, y: 4.0 } * F64(fifth)
+    (start, far) = (middle, middle + Vector { x: 240.0, y: 180.0 })
+    expect penned([start, far, far + side, start + side, start, (start + far) / 2.0]).is_closed
+      == closes
   }
 }
 
@@ -186,20 +202,23 @@ test "a curve closes just when the model says, and at its closest return" (seed:
   // The model is only good to a step or so, so it's asked with a little less room and a little
   // more.
   (surely, perhaps) = (returns(trail, 39.0), returns(trail, 41.0))
+  closest = surely.map(it => (it.place - places[0]).length()).min() else 40.0
+  nearest = perhaps.filter(it => (it.place - places[0]).length() <= closest + 0.5)
   expect follows(stroke, as_loop(places).map(round => round + [round[0]]) else places)
   if gaps[gaps.size - 1] <= 40.0 {
     expect stroke.is_closed == gaps.any(gap => gap > 80.0)
     expect (as_loop(places) else places) == places
   } else if stroke.is_closed {
-    closest = surely.map(it => (it.place - places[0]).length()).min() else 40.0
     round = as_loop(places) else panic("it's a loop")
-    expect perhaps.any(
-      it => (it.place - places[0]).length() <= closest + 0.5
-        and round[..round.size - 1] == places[..it.next]
+    expect width_by_pairs(round) > 49.999
+    expect nearest.any(
+      it => round[..round.size - 1] == places[..it.next]
         and (round[round.size - 1] - it.place).length() <= 1.5
     )
   } else {
-    expect surely.is_empty() and as_loop(places) is none
+    expect as_loop(places) is none
+    expect surely.is_empty()
+      or nearest.any(it => width_by_pairs(places[..it.next] + [it.place]) <= 51.0)
   }
 }
 
