@@ -245,3 +245,19 @@ test "Erase takes the solid that's in front at the place that's clicked" {
   draw(tab, [(500, 600)])
   expect saved_strokes(tab) == [ramp]
 }
+
+test "the wheel doesn't scroll the plate from under a stroke that's held" {
+  tab = open_with([box(400, 400, 800, 800)])
+  tab.resize(800, 600)
+  tab.click("Move")
+  tab.scroll_by(css(".overlay"), 0.0, -1000.0)
+  top = tab.bounding_box(css(".plate")).y
+  drag_through(tab, [(800, 600)])
+  tab.scroll_by(css(".overlay"), 0.0, 60.0)
+  wait(500ms)
+  tab.pointer_up()
+  expect saved_strokes(tab) == [box(400, 400, 800, 800)] and tab.is_disabled("Undo")
+  expect tab.bounding_box(css(".plate")).y == top
+  tab.scroll_by(css(".overlay"), 0.0, 60.0)
+  expect tab.bounding_box(css(".plate")).y < top
+}

@@ -1,28 +1,24 @@
+import json
 import test_tabs { BrowserTab, css, open_blank_tab, wait }
 
-import json
-
-import ./drawing { Drawing }
+import ./drawing { Drawing, Stroke }
 import ./examples { Example }
 import ./helpers { box }
 import ./page_helpers { saved_strokes }
+import ./wording
 
 with test_tabs
 
-const mine = box(100, 100, 200, 160)
+// Its depth is between two of the slider's steps.
+const mine = box(100, 100, 200, 160, depth: 98)
 
-// Opens an example over a drawing of one's own, on a phone, and chooses one of its strokes.
-fn open_on_phone(example: Example, name: Str) -> BrowserTab {
+fn open_on_phone() -> BrowserTab {
   tab = open_blank_tab()
   tab.store(:local, "drawing", json.encode(Drawing { strokes: [mine] }))
   tab.set_reduced_motion(true)
   tab.add_touch_screen()
   tab.resize(390, 800)
   tab.visit("/")
-  tab.click("Examples")
-  tab.click(example.title)
-  tab.click("Open it")
-  choose(tab, name)
   tab
 }
 
@@ -46,7 +42,11 @@ fn swipe(tab: BrowserTab, label: Str, x: F64, right: F64, down: F64) -> F64 {
 }
 
 test "a swipe up from Depth's track scrolls the page, and leaves the stroke where it was" {
-  tab = open_on_phone(:boat, "Hull")
+  tab = open_on_phone()
+  tab.click("Examples")
+  tab.click("Night sail")
+  tab.click("Open it")
+  choose(tab, "Hull")
   expect swipe(tab, "Depth", 70.0, 0.0, -120.0) > 50.0
   expect reading(tab, "Depth") == "6 mm above"
   tab.click("Undo")
@@ -64,4 +64,60 @@ test "a swipe up from Depth's track scrolls the page, and leaves the stroke wher
   expect saved_strokes(tab)[5].depth < 0
   tab.click("Undo")
   expect saved_strokes(tab) == Example.boat.drawing().strokes and tab.is_disabled("Undo")
+}
+
+const labels: List<Text> = ["Draw at", "Depth", "Turn", "Tip"]
+
+fn settings(tab: BrowserTab) -> List<(Text, Text?)> {
+  labels.map(label => (tab.value(track(label)), reading(tab, label)))
+}
+
+test "no swipe that scrolls changes a slider, saves anything or adds an Undo step" {
+  set_time_limit(120s)
+  label = labels[each(0..4)]
+  tab = open_on_phone()
+  choose(tab, "Box")
+  had = settings(tab)
+
+  // The middle of the screen is on the thumb of Turn and of Tip.
+  for (x, right, down) in [(70.0, 0.0, -90.0), (330.0, -40.0, 90.0), (195.0, 60.0, -90.0)] {
+    expect swipe(tab, label, x, right, down).abs() > 20.0
+    expect settings(tab) == had
+    expect saved_strokes(tab) == [mine] and tab.is_disabled("Undo")
+  }
+
+  choose(tab, "Box")
+  expect saved_strokes(tab) == [mine] and tab.is_disabled("Undo")
+}
+
+type Way = tap | drag | key
+
+test "after a swipe, a tap, a sideways drag or a key still sets a slider, in one step" {
+  (label, way) = (each("Draw at", "Turn"), Way.all[each(0..3)])
+  tab = open_on_phone()
+  choose(tab, "Box")
+  before = tab.value(track(label)).to_int() else panic("a slider has a number")
+  expect swipe(tab, label, 70.0, 0.0, -60.0) > 20.0 and tab.value(track(label)) == "{before}"
+  match way {
+    :tap => {
+      touch(tab, label, 70.0)
+      tab.finger_up()
+    }
+    :drag => {
+      thumb = if label == "Turn" { 195.0 } else { 280.0 }
+      expect swipe(tab, label, thumb, -100.0, 8.0) == 0.0
+    }
+    :key => tab.press_in(track(label), "left")
+  }
+
+  after = tab.value(track(label)).to_int() else panic("a slider has a number")
+  expect after < before
+  if label == "Turn" {
+    expect saved_strokes(tab) == [Stroke { ..mine, lean_across: after }]
+    tab.click("Undo")
+  } else {
+    expect reading(tab, label) == wording.depth(after)
+  }
+
+  expect saved_strokes(tab) == [mine] and tab.is_disabled("Undo")
 }
