@@ -203,6 +203,12 @@ fit between two parallel lines 5 mm apart, at any angle, the stroke stays open a
 W or p does. The 20 mm are measured in moves of at least 1 mm, so that a shaky hand doesn't use them
 up. (`shapes.stet`)
 
+**Scrolling doesn't change your drawing.** This is only tested, with emulated touch. A swipe that
+scrolls the page from *Draw at*, *Depth*, *Turn* or *Tip* leaves it as it was, saves nothing and adds
+no Undo step, though the slider follows the finger until the scroll begins. A tap on the track or a
+sideways drag sets it. During a drag on the plate, the wheel doesn't scroll there. (`slider.stet`,
+`hand.stet`)
+
 **An edit changes only its own stroke.** It's proved that adding or replacing a stroke leaves the
 others as they were, that only a full plate refuses one, and that a moved stroke keeps its shape and
 goes as far as it's asked to, if there's room. (`drawing.stet`) That the controls pick the right

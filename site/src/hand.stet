@@ -111,6 +111,11 @@ pub fn lift(event: PointerEvent) {
   cancel()
 }
 
+// If the plate scrolled from under the pointer, that would count as a drag.
+pub fn turn_wheel(event: PointerEvent) {
+  if @gesture is not none { event.prevent_default() }
+}
+
 pub fn interrupt(event: PointerEvent) {
   if event.id == @pointer { cancel() }
 }

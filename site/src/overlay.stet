@@ -16,6 +16,7 @@ pub view Overlay() {
     on.pointermove={hand.drag(event)}
     on.pointerup={hand.lift(event)}
     on.pointercancel={hand.interrupt(event)}
+    on.wheel={hand.turn_wheel(event)}
   >
     if hand.tool is :move | :erase {
       for i, stroke in studio.artwork.strokes key i {
