@@ -3,7 +3,8 @@ import test_tabs { BrowserTab, css, wait }
 import ./drawing { Drawing, Stroke }
 import ./geometry { Point, Vector }
 import ./helpers {
-  Mouse, box, circle, circling, corners_of, has_corners, length_of, penned, point, solid, vectors,
+  Mouse, box, circle, circling, corners_of, has_corners, length_of, penned, point, shading, solid,
+  vectors,
 }
 import ./page_helpers {
   drag_through, draw, glints_at, is_near, mouse_in, open_with, saved_strokes, set_candle, tally,
@@ -145,6 +146,39 @@ test "a circle that's drawn a pixel at a time is a loop with no corners, and eve
 test "a zigzag that's drawn a pixel at a time has just the corners that were drawn" {
   zigzag = vectors([(400, 400), (600, 700), (800, 400), (1000, 700)])
   for stroke in drawn_slowly(1366, 768, zigzag) { expect has_corners(stroke, zigzag) }
+}
+
+test "300 passes of shading are all kept, even a pixel at a time" {
+  set_time_limit(120s)
+  (width, height) = each((1366, 768), (390, 800))
+  turns = vectors(shading(300))
+  expect has_corners(penned(turns), turns)
+  for stroke in drawn_slowly(width, height, turns) { expect has_corners(stroke, turns) }
+}
+
+test "a stroke that's full ends there and says so, and the rest of the drag draws nothing" {
+  set_time_limit(240s)
+  tab = open_by_hand(1366, 768)
+  notice = "That stroke is full. Lift the pen, and start another."
+  for pass, (x, y) in shading(500) {
+    tab.point_at(css(".overlay"), F64(x), F64(y))
+    if pass == 0 { tab.pointer_down() }
+    if pass == 399 {
+      expect not tab.is_visible(notice) and tab.count(css(".draft")) == 1
+    }
+
+    if pass == 402 {
+      expect tab.count(notice) == 1 and tab.count(css(".draft")) == 0
+    }
+  }
+
+  tab.pointer_up()
+  [stroke] = saved_strokes(tab) else panic("there should be one stroke")
+  expect is_near(stroke.points, shading(399))
+  tab.click("Undo")
+  expect saved_strokes(tab).is_empty() and tab.is_disabled("Undo")
+  draw(tab, [(100, 100), (300, 100)])
+  expect is_near(saved_strokes(tab)[0].points, [(100, 100), (300, 100)])
 }
 
 test "a stroke that leaves the plate stops at its edge" {

@@ -45,6 +45,11 @@ pub fn circle(middle: Vector, radius: F64) -> List<Vector> {
   List.filled_by(361, degrees => middle + toward(F64(degrees - 90)) * radius)
 }
 
+// The turns of a pen that shades up and down, and moves 0.2 mm to the right with each pass.
+pub fn shading(passes: Int) -> List<(Int, Int)> {
+  List.filled_by(passes + 1, i => (200 + 2 * i, 400 + 300 * (i % 2)))
+}
+
 // A step of length one, this many degrees clockwise from the right.
 pub fn toward(degrees: F64) -> Vector {
   Vector { x: degrees.to_radians().cos(), y: degrees.to_radians().sin() }
