@@ -222,6 +222,38 @@ test "a curve closes just when the model says, and at its closest return" (seed:
   }
 }
 
+// A pen that wanders, with moves and turns of every size. It may get as far as the plate's edges.
+fn scrawl(seed: u64, moves: Int) -> List<Vector> {
+  var dice = random.new(seed), places: List<Vector> = [middle], heading = 0.0
+  (longest, sharpest) = ([4.0, 12.0, 40.0, 150.0][dice.below(4)], 180.0 * dice.float())
+  for _ in 0..moves {
+    heading += sharpest * (2.0 * dice.float() - 1.0)
+    next = places[places.size - 1] + toward(heading) * longest * dice.float()
+    places.push(next.nearest_point().vector())
+  }
+
+  places
+}
+
+// A curve that isn't made at all is full, and the page says so.
+fn expect_faithful(places: [Vector]) {
+  stroke = Shape.curve.stroke(places.map(it => it.nearest_point())) else {
+    expect places.size > max_stroke_points / 2
+    return
+  }
+
+  expect follows(stroke, as_loop(places).map(round => round + [round[0]]) else places)
+}
+
+test "a stroke stays within 1 mm of any trail, and leaves out only an overshoot" (seed: u64) {
+  expect_faithful(scrawl(seed, 60))
+}
+
+test "so does a long one, unless it's full" {
+  seed = each(0..40)
+  expect_faithful(scrawl(u64(seed), 300 + 50 * seed))
+}
+
 test "nothing is dropped from a stroke that's up to 5 mm wide, at any slant" (seed: u64) {
   var dice = random.new(seed), places = List<Vector>()
   slant = 360.0 * dice.float()
