@@ -179,6 +179,12 @@ nearest percent, with "(limit)" whenever the limit of 40 mm holds it back. A sli
 "flat", and so does one that has nothing to lean: *Tip* on a level line, *Turn* on an upright one,
 and both on a dot. On a slanting line the two leans add up, and may cancel. (`wording.stet`)
 
+**A pen stroke stays within 1 mm of where you drew.** This is only tested, and holds away from the
+plate's edges. Nothing is left out but a loop's overshoot. A stroke holds 400 points, which is 399
+straight passes of shading, or about 2 m of curves with a radius of 30 mm. When it can hold no more,
+it ends there as if you'd lifted the pen, the page says so, and the rest of that drag draws nothing.
+(`steadying.stet`, `hand.stet`)
+
 **The pen has corners where you turn sharply, and not at the steps of a pixel.** This is only tested.
 A turn is sharp if it's over 40°, measured between the trail 3 mm before it and 3 mm after, and sticks
 out by more than 0.9 mm. Its tip is kept as it was drawn, and the rest of the trail is smoothed.

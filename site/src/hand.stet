@@ -99,6 +99,16 @@ pub fn drag(event: PointerEvent) {
     some(:lighting) => candle.move_to((2.0 * event.x / event.width - 1.0) * F64(max_bearing))
     none => {}
   }
+
+  end_if_full(event)
+}
+
+// A curve has no draft if its last move didn't fit, so it ends just before that move.
+fn end_if_full(event: PointerEvent) {
+  if @draft is not none { return }
+  if edit @gesture is some(:tracing(:curve, trail)) { _ = trail.pop() } else { return }
+  lift(event)
+  toasts.show("That stroke is full. Lift the pen, and start another.", kind: :warning)
 }
 
 pub fn lift(event: PointerEvent) {

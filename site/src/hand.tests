@@ -168,11 +168,12 @@ test "a stroke that's full ends there and says so, and the rest of the drag draw
     }
 
     if pass == 402 {
-      expect tab.count(notice) == 1 and tab.count(css(".draft")) == 0
+      expect tab.is_visible(notice) and tab.count(css(".draft")) == 0
     }
   }
 
   tab.pointer_up()
+  expect tab.screen().split_text(notice).list().size == 2
   [stroke] = saved_strokes(tab) else panic("there should be one stroke")
   expect is_near(stroke.points, shading(399))
   tab.click("Undo")

@@ -1,9 +1,9 @@
 // Turns the trail of a pointer into a stroke.
 import math { tau }
 
-import ./drawing { Outline, Stroke, max_stroke_points }
+import ./drawing { Outline, Stroke }
 import ./geometry { Point, Vector, least_width }
-import ./steadying { simplified, steadied }
+import ./steadying { steadied }
 
 // A curve that ends this near its start is a loop.
 const closing_gap = 40.0
@@ -28,7 +28,8 @@ pub table Shape | title: Str {
   star          | "Star"
 }
 
-// A click makes a dot if the shape is a curve, and otherwise nothing.
+// A click makes a dot if the shape is a curve, and otherwise nothing. Nor does a curve that needs
+// more points than a stroke can hold make anything.
 pub fn Shape.stroke(self, trail: [Point]) -> Stroke? {
   (from, to) = ((try trail.first()).vector(), (try trail.last()).vector())
   if self != :curve and (to - from).length() < shortest_drag { return none }
@@ -44,17 +45,11 @@ pub fn Shape.stroke(self, trail: [Point]) -> Stroke? {
   Stroke { name: @title, points: outline(places), is_closed: self != :line }
 }
 
-fn curve(trail: [Point]) -> Stroke {
+fn curve(trail: [Point]) -> Stroke? {
   visited = trail.map(point => point.vector())
   round = as_loop(visited)
   is_closed = round is not none
-  var places = steadied(round else visited, is_closed), tolerance = 2.5
-  while places.size > max_stroke_points {
-    tolerance *= 1.5
-    places = simplified(places, tolerance)
-  }
-
-  points = outline(places, is_closed: is_closed)
+  points = try Outline.of(outline(steadied(round else visited, is_closed), is_closed: is_closed))
   Stroke { name: Shape.curve.title, points, is_closed }
 }
 
@@ -111,7 +106,7 @@ fn stays_near(path: [Vector], from: Vector, to: Vector) -> Bool {
 
 // Rounds places to points. A point that's repeated adds nothing, so it's left out. A closed
 // outline gets back to its first point by itself.
-pub fn outline(places: [Vector], is_closed: Bool = true) -> Outline {
+pub fn outline(places: [Vector], is_closed: Bool = true) -> List<Point> {
   var points = List<Point>()
   for place in places {
     if points.last() != place.nearest_point() { points.push(place.nearest_point()) }

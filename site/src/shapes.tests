@@ -1,9 +1,10 @@
 import random
 
 import ./helpers {
-  Mouse, circling, corners_of, has_corners, length_of, penned, point, toward, vectors,
+  Mouse, circling, corners_of, has_corners, length_of, penned, point, shading, toward, vectors,
   width_by_pairs,
 }
+import ./drawing { max_stroke_points }
 import ./geometry
 import ./sampling
 
@@ -46,10 +47,10 @@ test "a small open curve that ends just where it began keeps its last side" {
   }
 }
 
-test "a very long scribble is smoothed until it fits, and still ends where it did" {
-  trail = List.filled_by(1500, i => point(i, 600 + (i % 2) * (i % 97)))
-  stroke = drawn(:curve, trail)
-  expect stroke.points.size <= 400 and stroke.points.last() == trail.last()
+test "a curve holds 400 points, and a longer one isn't squeezed in" {
+  turns = shading(400).map(((x, y)) => point(x, y))
+  expect drawn(:curve, turns[..400]).points == turns[..400]
+  expect Shape.curve.stroke(turns) is none
 }
 
 test "a curve passes near everywhere that the pointer went" (first: Point, rest: List<Point>) {

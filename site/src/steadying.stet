@@ -146,7 +146,7 @@ fn Trail.sharp_turns(self) -> List<Int> {
 
 // Leaves out the places that are within `tolerance` of a straight line between the ones that stay.
 // This is the method of Douglas and Peucker.
-pub fn simplified(places: [Vector], tolerance: F64) -> List<Vector> {
+fn simplified(places: [Vector], tolerance: F64) -> List<Vector> {
   var kept: List<Vector> = [places[0]]
   var stretches: List<(Int, Int)> = [(0, places.size - 1)]
   while stretches.pop() is some((first, last)) {
