@@ -280,10 +280,16 @@ test "between long moves, a turn of 39° is rounded off and one of 41° is a cor
   }
 }
 
-test "a hand that rests and trembles by a pixel makes no corner" {
-  tremor = List.filled_by(200, i => middle + vectors([(0, 0), (3, 0), (3, 3), (0, 3)])[i % 4])
-  path = vectors([(600, 600)]) + tremor + vectors([(1000, 600)])
-  expect corners_of(penned(path)).size == 2
+test "a hand that rests and trembles by a pixel neither makes a corner nor loses one" (seed: u64) {
+  var dice = random.new(seed)
+  tremor = List.filled_by(dice.below(60), _ => {
+    middle + Vector { x: F64(2 * dice.below(2)), y: F64(2 * dice.below(2)) }
+  })
+
+  (start, degrees) = (middle - toward(0.0) * 200.0, [0.0, 90.0, 150.0][dice.below(3)])
+  end = middle + toward(degrees) * 200.0
+  stroke = penned([start, middle] + tremor + [end])
+  expect has_corners(stroke, if degrees == 0.0 { [start, end] } else { [start, middle, end] })
 }
 
 // A mouse in any window down to 568 by 320, where a pixel is 0.59 mm. Half of them are slow, and
