@@ -1,6 +1,8 @@
 import ./examples { Example }
 import ./helpers { box, favored, line, point, scribbles }
 import ./plate
+import ./template
+import ./wording
 
 test "a drawing and its settings come back from their link" (drawing: Drawing, settings: Settings) {
   expect unpack(pack(drawing, settings.detail, settings.step)) == some((drawing, some(settings)))
@@ -75,3 +77,11 @@ test "a damaged link is refused, or else makes a plate" (at: u8, byte: u8) {
 }
 
 expect Example.all.all(example => pack(example.drawing(), :fine, :exact).size < 2500)
+
+test "a curve that was saved with the steps of its pixels keeps them, and its arcs and sheets" {
+  (drawing, _) = unpack(
+    "AwACAAAAAQAFQ3VydmUEfgPoA-gAAAAMAx8B9AMwAfQDTgH9A04CAQNUAgEDYgILA2gCFQNsAhUDcgIiA3YCIgN2AikDeQIp"
+  ) else panic("the link is whole")
+  expect drawing.strokes[0].points.size == 12
+  expect wording.summary(template.sheets(plate.etch(drawing, :by_hand))) == "10 arcs on 6 sheets"
+}
