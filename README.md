@@ -167,12 +167,13 @@ a gigabyte. Elsewhere a panic isn't ruled out, and indexes and ranges are checke
   answer, and that a link's detail and step wait for that answer. So is getting your drawing back
   from its link, as the question advises, or with Undo, which has its [limits](#limits).
 
-**A reload or a link gives the same arcs and sheets.** This is only tested, and so is the rest of
-this paragraph. Opening a link sets its detail and depth step along with its drawing, and *Keep
-mine* or a damaged link changes none of them. The oldest links have no detail, and leave both as
-they are, as an example or a blank plate does. If no detail is saved, or it can't be read, it's
-*Fine*. All tabs share the detail and the step. Changing either is no Undo step, even when a link
-does it, and doesn't end Undo in another tab. (`studio.stet`, `link.stet`)
+**A reload or a link gives the same arcs and sheets,** but for one slider's [limit](#limits). This
+is only tested, and so is the rest of this paragraph. Opening a link sets its detail and depth step
+along with its drawing, and *Keep mine* or a damaged link changes none of them. The oldest links
+have no detail, and leave both as they are, as an example or a blank plate does. If no detail is
+saved, or it can't be read, it's *Fine*. All tabs share the detail and the step. Changing either is
+no Undo step, even when a link does it, and doesn't end Undo in another tab. (`studio.stet`,
+`link.stet`)
 
 **Turn and Tip show the lean that a stroke really has.** This is only tested. Each gives it to the
 nearest percent, with "(limit)" whenever the limit of 40 mm holds it back. A slider at zero reads
@@ -191,10 +192,10 @@ out by more than 0.9 mm. Its tip is kept as it was drawn, and the rest of the tr
 (`steadying.stet`) The rule has these limits:
 
 - Straight runs, and curves with a radius of 10 mm or more, get no corners however slowly they're
-  drawn. At speed, that holds for moves of up to 4 mm, and longer ones on a gentler curve. If the
-  pointer's own moves turn by about 40°, they can't be told from a polygon.
-- A turn of 75° or more is one corner. Pixels blur the gentler ones: nearly all turns of 50° are
-  corners, most of 45°, and about half of 40°.
+  drawn, and in moves of up to 4 mm. A curve that's so quick that the pointer's own moves turn by
+  about 40° can't be told from a polygon.
+- A turn of 75° or more, between runs of 6 mm or more, is one corner. Pixels blur the gentler ones:
+  nearly all turns of 50° are corners, most of 45°, and about half of 40°.
 - Bumps under 1 mm may be smoothed away, and a curve with a radius under 10 mm may get corners. Of
   two sharp turns within 2 mm of each other, one may be blunted.
 - All this takes a pixel of under 0.6 mm, as in a window of 568 by 320. Near that size, about one
@@ -234,6 +235,22 @@ stroke and pass it on is only tested, and so are deleting, gestures, Undo and th
 - A heavy link isn't refused, and one that's made for the purpose can freeze its tab for minutes or
   longer. It's never saved before it has been etched, so closing the tab leaves your own drawing,
   detail and depth step as they were.
+- A heavy link that does finish is saved, and can then add 20 seconds to every visit.
+- A slider that's dragged away and back can leave a change on screen that a reload loses, such as
+  9.8 mm becoming 10.
+- Escape doesn't cancel a slider's drag, but saves it. Undo takes it back.
+- While the candle is off center, a strip along one side of the plate can't be drawn in. It's 10 mm
+  wide at 40° and 15 mm above.
+- A pen stroke that ends up to 4 mm past its start doubles back to close, which makes two corners.
+- A line of corners, such as a tight zigzag, breaks into dashes where it's crowded.
+- A hand that's resting on the plate blocks a stylus, and leaves a dot when it's lifted.
+- A double click with *Erase* can remove two strokes.
+- `]` does nothing when it's typed with AltGr or Option, as on a German keyboard.
+- In a high-contrast theme, the candle and the marks for solid strokes don't show, and the chosen
+  stroke's name can't be read.
+- On a small phone that's held sideways, the plate leaves only a sliver of screen for the controls.
+- On a phone, the template opens partway down, below its instructions.
+- Printing in landscape splits the sheets across pages, so print in portrait.
 - A nick that a solid hides for only some of the candle's travel is printed like any other, since
   it's too small to leave a gap in.
 - A glint's glow spreads beyond its scratch, and its core's rounded tip does by 0.15 mm.
