@@ -1,4 +1,4 @@
-// Takes the steps of the screen's pixels out of a pen's trail, and leaves the turns that were meant.
+// Takes the steps of pixels out of a pen's trail, and leaves the turns that were meant.
 //
 // The line stays within 1 mm of the trail. That's `wobble` and `bevel`, and what's lost by rounding
 // the trail and the line to points.
@@ -88,7 +88,9 @@ fn Trail.new(take places: List<Vector>) -> Trail {
 
 fn Trail.length(self) -> F64 { @distances[@distances.size - 1] }
 
-fn Trail.count_up_to(self, distance: F64) -> Int { @distances.partition_point(it => it <= distance) }
+fn Trail.count_up_to(self, distance: F64) -> Int {
+  @distances.partition_point(it => it <= distance)
+}
 
 // The trail's average over a stretch that's `reach` long. Going by distance, and not by the places
 // that were reported, makes it the same at any speed.
@@ -127,7 +129,11 @@ fn Trail.smoothed(self, index: Int) -> Vector {
 fn Trail.sharpness(self, place: Vector, arriving: F64, leaving: F64) -> F64 {
   (before, after) = (@average_at(arriving - reach), @average_at(leaving + reach))
   bump = place.distance_to_segment(before, after)
-  if bump > smallest_bump and turn_degrees(before, place, after) > sharp_degrees { bump } else { 0.0 }
+  if bump > smallest_bump and turn_degrees(before, place, after) > sharp_degrees {
+    bump
+  } else {
+    0.0
+  }
 }
 
 // The position of each sharp turn's tip.
