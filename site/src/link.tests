@@ -1,5 +1,6 @@
 import ./examples { Example }
 import ./helpers { box, favored, line, point, scribbles }
+import ./old_links
 import ./plate
 import ./template
 import ./wording
@@ -8,31 +9,32 @@ test "a drawing and its settings come back from their link" (drawing: Drawing, s
   expect unpack(pack(drawing, settings.detail, settings.step)) == some((drawing, some(settings)))
 }
 
-// People keep links, so these have to go on meaning the same.
 test "links of each version, detail and step still open" {
   one_line = Drawing {
     strokes: [Stroke { ..line(point(400, 600), point(1200, 600)), name: "Line 1" }],
   }
 
-  expect unpack("AQABAAZMaW5lIDEETAPoA-gAAAACAZACWASwAlg") == some((one_line, none))
-  for (head, detail) in [("AgAA", Detail.fine), ("AgAB", :medium), ("AgAC", :by_hand)] {
-    expect unpack("{head}AAEABkxpbmUgMQRMA-gD6AAAAAIBkAJYBLACWA")
-      == some((one_line, some(Settings { detail, step: :exact })))
+  expect unpack(old_links.version_1) == some((one_line, none))
+  for (text, detail) in [
+    (old_links.version_2_fine, Detail.fine),
+    (old_links.version_2_medium, Detail.medium),
+    (old_links.version_2_by_hand, Detail.by_hand),
+  ] {
+    expect unpack(text) == some((one_line, some(Settings { detail, step: :exact })))
   }
 
-  for (head, detail, step) in [
-    ("AwACAAAA", Detail.by_hand, DepthStep.exact),
-    ("AwAAAAEA", :fine, :two_mm),
-    ("AwABAAIA", :medium, :five_mm),
+  for (text, detail, step) in [
+    (old_links.version_3_by_hand_exact, Detail.by_hand, DepthStep.exact),
+    (old_links.version_3_fine_two_mm, Detail.fine, DepthStep.two_mm),
+    (old_links.version_3_medium_five_mm, Detail.medium, DepthStep.five_mm),
   ] {
-    expect unpack("{head}AQAGTGluZSAxBEwD6APoAAAAAgGQAlgEsAJY")
-      == some((one_line, some(Settings { detail, step })))
+    expect unpack(text) == some((one_line, some(Settings { detail, step })))
   }
 }
 
 test "a link to a favored stroke still opens" {
   wire = favored(Stroke { ..line(point(400, 600), point(1200, 600)), name: "Line 1" })
-  expect unpack("AwACAAAAAQAGTGluZSAxBEwD6APoAAQAAgGQAlgEsAJY")
+  expect unpack(old_links.version_3_favored)
     == some((Drawing { strokes: [wire] }, some(Settings { detail: :by_hand, step: :exact })))
 }
 
@@ -79,9 +81,7 @@ test "a damaged link is refused, or else makes a plate" (at: u8, byte: u8) {
 expect Example.all.all(example => pack(example.drawing(), :fine, :exact).size < 2500)
 
 test "a curve that was saved with the steps of its pixels keeps them, and its arcs and sheets" {
-  (drawing, _) = unpack(
-    "AwACAAAAAQAFQ3VydmUEfgPoA-gAAAAMAx8B9AMwAfQDTgH9A04CAQNUAgEDYgILA2gCFQNsAhUDcgIiA3YCIgN2AikDeQIp"
-  ) else panic("the link is whole")
+  (drawing, _) = unpack(old_links.unsmoothed_curve) else panic("the link is whole")
   expect drawing.strokes[0].points.size == 12
   expect wording.summary(template.sheets(plate.etch(drawing, :by_hand))) == "10 arcs on 6 sheets"
 }

@@ -1,19 +1,42 @@
 import json
-import test_tabs { BrowserTab, TestColor, css, open_blank_tab, wait }
+import test_tabs { BrowserTab, TestColor, css, open_blank_tab, role, wait }
 
 import ./drawing { Drawing, Stroke }
 import ./geometry { Point, Vector }
 import ./helpers { Mouse }
 
-// Opens the page with these strokes saved, the candle still, and a point every 2 mm.
-pub fn open_with(take strokes: List<Stroke>) -> BrowserTab {
+// A tab with no page yet, in which these strokes are saved and the candle will start still.
+fn blank_tab_with(take strokes: List<Stroke>) -> BrowserTab {
   tab = open_blank_tab()
   tab.store(:local, "drawing", json.encode(Drawing { strokes }))
   tab.set_reduced_motion(true)
+  tab
+}
+
+// Opens the page with these strokes saved, the candle still, and a point every 2 mm.
+pub fn open_with(take strokes: List<Stroke>) -> BrowserTab {
+  tab = blank_tab_with(strokes)
   tab.visit("/")
   tab.set_frame_rate(10)
   tab.click("Medium")
   tab
+}
+
+pub fn open_on_phone(take strokes: List<Stroke>) -> BrowserTab {
+  tab = blank_tab_with(strokes)
+  tab.add_touch_screen()
+  tab.resize(390, 800)
+  tab.visit("/")
+  tab
+}
+
+// Clicks a stroke's row in the list.
+pub fn choose_stroke(tab: BrowserTab, name: Str) { tab.click(css(".name", text: name)) }
+
+// If the page asks before it opens the example, this leaves the question unanswered.
+pub fn choose_example(tab: BrowserTab, title: Str) {
+  tab.click("Examples")
+  tab.click(role(:menuitem, title))
 }
 
 pub fn saved_strokes(tab: BrowserTab) -> List<Stroke> {

@@ -2,7 +2,9 @@ import test_tabs { css }
 
 import ./drawing { Stroke }
 import ./helpers { box, dot, dot_behind_two_posts, grid, point, solid }
-import ./page_helpers { glints_at, is_core_at, is_dark_at, is_scratched_at, open_with, set_candle }
+import ./page_helpers {
+  choose_stroke, glints_at, is_core_at, is_dark_at, is_scratched_at, open_with, set_candle,
+}
 
 with test_tabs
 
@@ -76,7 +78,7 @@ test "the scratches keep up with the glints when the drawing or the window chang
   tab = open_with([dot(point(800, 600), depth: -200)])
   set_candle(tab, 30)
   expect is_scratched_at(tab, 90.0, 62.68) and glints_at(tab, 90.0, 62.68)
-  tab.click(css(".name", text: "Dot"))
+  choose_stroke(tab, "Dot")
   tab.type("Depth", "200")
   for (across, down) in [(1280, 800), (1500, 1000)] {
     tab.resize(across, down)

@@ -66,12 +66,12 @@ test "a blank plate has nothing to print" {
 }
 
 // Presses one of the dialog's own buttons for the detail or the depth step.
-fn choose(tab: BrowserTab, title: Str) { tab.click(css("dialog button", text: title)) }
+fn choose_setting(tab: BrowserTab, title: Str) { tab.click(css("dialog button", text: title)) }
 
 fn open_template(take strokes: List<Stroke>) -> BrowserTab {
   tab = open_with(strokes)
   tab.click("Compass template")
-  choose(tab, "By hand")
+  choose_setting(tab, "By hand")
   tab
 }
 
@@ -81,21 +81,21 @@ test "a stepped line takes one sheet and one setting, whether it's above or belo
   (depth, needle_y) = each((130, 460), (-130, 740))
   tab = open_template([line(point(400, 600), point(1200, 600), depth)])
   expect summary(tab) == "21 arcs on 2 sheets"
-  choose(tab, "2 mm")
+  choose_setting(tab, "2 mm")
   expect summary(tab) == "21 arcs on 1 sheet, 1 compass setting"
   expect tab.texts(css(".title")) == ["Set the compass to 14 mm"] and tab.count(css(".radius")) == 0
   expect tab.attribute(css(".needles"), "d")
     == List.filled_by(21, i => "M {400 + 40 * i}.0 {needle_y}.0 m -7 0 h 14 m -7 -7 v 14").join(" ")
-  choose(tab, "5 mm")
+  choose_setting(tab, "5 mm")
   expect tab.texts(css(".title")) == ["Set the compass to 15 mm"]
-  choose(tab, "Fine")
+  choose_setting(tab, "Fine")
   expect summary(tab) == "68 arcs on 2 sheets, 1 compass setting"
 }
 
 test "nicks come first, and aren't a compass setting" {
   level = line(point(200, 600), point(1400, 600), depth: 0)
   tab = open_template([Stroke { ..level, lean_across: 20 }])
-  choose(tab, "5 mm")
+  choose_setting(tab, "5 mm")
   expect summary(tab) == "31 arcs on 3 sheets, 2 compass settings"
   expect tab.texts(css(".title"))
     == ["Make a tiny nick at each cross", "Set the compass to 5 mm", "Set the compass to 10 mm"]
@@ -103,7 +103,7 @@ test "nicks come first, and aren't a compass setting" {
     == ["Sheet 1 of 3 · 7 arcs", "Sheet 2 of 3 · 12 arcs", "Sheet 3 of 3 · 12 arcs"]
 
   flat = open_template([level])
-  choose(flat, "5 mm")
+  choose_setting(flat, "5 mm")
   expect summary(flat) == "31 arcs on 1 sheet"
   expect flat.texts(css(".title")) == ["Make a tiny nick at each cross"]
 }
@@ -114,9 +114,9 @@ test "going back to Exact gives just the sheets that there were" {
   tab.click("Compass template")
   had = List.filled_by(7, i => tab.attribute(css(".sheet:nth-child({i + 1}) .arcs"), "d"))
   labels = tab.texts(css(".sheet text"))
-  choose(tab, "2 mm")
+  choose_setting(tab, "2 mm")
   expect summary(tab) == "216 arcs on 17 sheets, 13 compass settings"
-  choose(tab, "Exact")
+  choose_setting(tab, "Exact")
   expect summary(tab) == "216 arcs on 7 sheets" and tab.texts(css(".sheet text")) == labels
   expect List.filled_by(7, i => tab.attribute(css(".sheet:nth-child({i + 1}) .arcs"), "d")) == had
 }
@@ -137,7 +137,7 @@ test "the instructions speak only of what's on the sheets" {
     ([nick, nick], "2 mm", [false, false, false, true, false]),
   ] {
     tab = open_template(strokes.map(it => it))
-    choose(tab, step)
+    choose_setting(tab, step)
     words = tab.texts(css(".guide")).join("")
     expect topics.map(topic => words.contains(topic)) == expected
   }

@@ -2,6 +2,7 @@ import test_tabs { css, open_tab }
 
 import ./drawing { Drawing }
 import ./helpers { box, line, point }
+import ./old_links
 import ./page_helpers { chosen_detail, chosen_step, copied_link, open_with, saved_strokes, tally }
 
 with test_tabs
@@ -37,11 +38,11 @@ test "Planet at 2 mm is the same after a reload, and from its link in a fresh br
 test "an older link sets Exact if it has a detail, and otherwise leaves the step alone" {
   tab = open_with([])
   tab.click("5 mm")
-  tab.visit("/#AQABAAZMaW5lIDEETAPoA-gAAAACAZACWASwAlg")
+  tab.visit("/#{old_links.version_1}")
   expect (chosen_detail(tab), chosen_step(tab), tally(tab)) == ("Medium", "5 mm", "41 arcs")
   tab.click("Undo")
   expect tally(tab) == "0 arcs"
-  tab.visit("/#AgACAAEABkxpbmUgMQRMA-gD6AAAAAIBkAJYBLACWA")
+  tab.visit("/#{old_links.version_2_by_hand}")
   expect (chosen_detail(tab), chosen_step(tab), tally(tab)) == ("By hand", "Exact", "21 arcs")
 }
 
@@ -74,7 +75,7 @@ test "a link to the drawing that's already there sets just its detail" {
 
 test "an older link opens at the detail that's chosen" {
   tab = open_with([])
-  tab.visit("/#AQABAAZMaW5lIDEETAPoA-gAAAACAZACWASwAlg")
+  tab.visit("/#{old_links.version_1}")
   expect saved_strokes(tab).map(it => it.points) == [[point(400, 600), point(1200, 600)]]
   expect chosen_detail(tab) == "Medium" and tally(tab) == "41 arcs"
 }

@@ -1,10 +1,9 @@
-import json
-import test_tabs { BrowserTab, css, open_blank_tab, wait }
+import test_tabs { BrowserTab, css, wait }
 
-import ./drawing { Drawing, Stroke }
+import ./drawing { Stroke }
 import ./examples { Example }
 import ./helpers { box }
-import ./page_helpers { saved_strokes }
+import ./page_helpers { choose_example, choose_stroke, open_on_phone, saved_strokes }
 import ./wording
 
 with test_tabs
@@ -12,17 +11,6 @@ with test_tabs
 // Its depth is between two of the slider's steps.
 const mine = box(100, 100, 200, 160, depth: 98)
 
-fn open_on_phone() -> BrowserTab {
-  tab = open_blank_tab()
-  tab.store(:local, "drawing", json.encode(Drawing { strokes: [mine] }))
-  tab.set_reduced_motion(true)
-  tab.add_touch_screen()
-  tab.resize(390, 800)
-  tab.visit("/")
-  tab
-}
-
-fn choose(tab: BrowserTab, name: Str) { tab.click(css(".name", text: name)) }
 fn track(label: Str) -> Text { css("input[aria-label='{label}']") }
 fn reading(tab: BrowserTab, label: Str) -> Text? { tab.attribute(track(label), "aria-valuetext") }
 
@@ -42,21 +30,20 @@ fn swipe(tab: BrowserTab, label: Str, x: F64, right: F64, down: F64) -> F64 {
 }
 
 test "a swipe up from Depth's track scrolls the page, and leaves the stroke where it was" {
-  tab = open_on_phone()
-  tab.click("Examples")
-  tab.click("Night sail")
+  tab = open_on_phone([mine])
+  choose_example(tab, "Night sail")
   tab.click("Open it")
-  choose(tab, "Hull")
+  choose_stroke(tab, "Hull")
   expect swipe(tab, "Depth", 70.0, 0.0, -120.0) > 50.0
   expect reading(tab, "Depth") == "6 mm above"
   tab.click("Undo")
   expect saved_strokes(tab) == [mine]
 
   tab.click("Redo")
-  choose(tab, "Hull")
+  choose_stroke(tab, "Hull")
   expect swipe(tab, "Depth", 70.0, 0.0, -120.0) > 50.0
   tab.reload()
-  choose(tab, "Hull")
+  choose_stroke(tab, "Hull")
   expect reading(tab, "Depth") == "6 mm above"
 
   touch(tab, "Depth", 70.0)
@@ -75,8 +62,8 @@ fn settings(tab: BrowserTab) -> List<(Text, Text?)> {
 test "no swipe that scrolls changes a slider, saves anything or adds an Undo step" {
   set_time_limit(120s)
   label = labels[each(0..4)]
-  tab = open_on_phone()
-  choose(tab, "Box")
+  tab = open_on_phone([mine])
+  choose_stroke(tab, "Box")
   had = settings(tab)
 
   // The middle of the screen is on the thumb of Turn and of Tip.
@@ -86,7 +73,7 @@ test "no swipe that scrolls changes a slider, saves anything or adds an Undo ste
     expect saved_strokes(tab) == [mine] and tab.is_disabled("Undo")
   }
 
-  choose(tab, "Box")
+  choose_stroke(tab, "Box")
   expect saved_strokes(tab) == [mine] and tab.is_disabled("Undo")
 }
 
@@ -94,8 +81,8 @@ type Way = tap | drag | key
 
 test "after a swipe, a tap, a sideways drag or a key still sets a slider, in one step" {
   (label, way) = (each("Draw at", "Turn"), Way.all[each(0..3)])
-  tab = open_on_phone()
-  choose(tab, "Box")
+  tab = open_on_phone([mine])
+  choose_stroke(tab, "Box")
   before = tab.value(track(label)).to_int() else panic("a slider has a number")
   expect swipe(tab, label, 70.0, 0.0, -60.0) > 20.0 and tab.value(track(label)) == "{before}"
   match way {

@@ -3,7 +3,11 @@ import test_tabs { BrowserTab, css, open_tab, role, wait }
 import ./drawing { Stroke }
 import ./examples
 import ./helpers { box, dot, favored, grid, line, point, solid }
-import ./page_helpers { copied_link, draw, glints_at, open_with, saved_strokes, set_candle, tally }
+import ./old_links
+import ./page_helpers {
+  choose_example, choose_stroke, copied_link, draw, glints_at, open_with, saved_strokes, set_candle,
+  tally,
+}
 
 with test_tabs
 
@@ -11,8 +15,6 @@ with test_tabs
 fn open_box_and_line() -> BrowserTab {
   open_with([box(700, 400, 900, 800), line(point(500, 600), point(1100, 600), depth: -100)])
 }
-
-fn choose(tab: BrowserTab, name: Str) { tab.click(css(".name", text: name)) }
 
 // This leaves the pointer down.
 fn slide_depth_to_bottom(tab: BrowserTab) {
@@ -40,7 +42,7 @@ test "every stroke of a full plate is listed, and the last can be given a depth"
 
 test "the depth sets the radius, and sliding it is one step" {
   tab = open_box_and_line()
-  choose(tab, "Line")
+  choose_stroke(tab, "Line")
   slide_depth_to_bottom(tab)
   tab.pointer_up()
   expect tab.texts(css(".extent")) == ["Its arcs have a radius of 30 mm."]
@@ -53,7 +55,7 @@ test "the depth sets the radius, and sliding it is one step" {
 
 test "Turn and Tip lean a stroke the way that they say" {
   tab = open_box_and_line()
-  choose(tab, "Box")
+  choose_stroke(tab, "Box")
   tab.type("Turn", "50")
   tab.type("Tip", "-100")
   expect tab.texts(css(".editor .reading"))
@@ -70,7 +72,7 @@ fn lean_readings(tab: BrowserTab) -> List<Text> { tab.texts(css(".editor .readin
 
 test "Turn gives the lean that the limit leaves, and keeps its setting" {
   tab = open_with([line(point(200, 600), point(1400, 600), depth: 150)])
-  choose(tab, "Line")
+  choose_stroke(tab, "Line")
   tab.type("Turn", "40")
   expect lean_readings(tab) == ["right nearer, 40%", "flat"]
   tab.type("Turn", "100")
@@ -84,7 +86,7 @@ test "Turn gives the lean that the limit leaves, and keeps its setting" {
 
 test "the limit holds back Turn and Tip together" {
   tab = open_with([box(200, 200, 1400, 1000, depth: 0)])
-  choose(tab, "Box")
+  choose_stroke(tab, "Box")
   tab.type("Turn", "100")
   tab.type("Tip", "50")
   expect lean_readings(tab) == ["right nearer, 50% (limit)", "bottom nearer, 25% (limit)"]
@@ -94,7 +96,7 @@ test "a stroke with all its sliders at their limits still glints" {
   // Its near side is 40 mm up, and some places along that are rounded to just beyond it.
   wedge = Stroke { name: "Wedge", points: [point(700, 500), point(885, 600), point(800, 685)] }
   tab = open_with([wedge])
-  choose(tab, "Wedge")
+  choose_stroke(tab, "Wedge")
   for (slider, limit) in [("Depth", "300"), ("Turn", "100"), ("Tip", "100")] {
     tab.type(slider, limit)
   }
@@ -105,11 +107,11 @@ test "a stroke with all its sliders at their limits still glints" {
 
 test "a solid hides the line behind it, until the line is brought in front" {
   tab = open_box_and_line()
-  choose(tab, "Box")
+  choose_stroke(tab, "Box")
   expect glints_at(tab, 80.0, 60.0)
   tab.click("Solid")
   expect not glints_at(tab, 80.0, 60.0) and glints_at(tab, 60.0, 60.0)
-  choose(tab, "Line")
+  choose_stroke(tab, "Line")
   expect tab.is_disabled("Solid")
   tab.type("Depth", "110")
   expect glints_at(tab, 80.0, 60.0)
@@ -117,26 +119,25 @@ test "a solid hides the line behind it, until the line is brought in front" {
 
 test "Delete removes just the selected stroke, and Undo brings it back in its place" {
   tab = open_box_and_line()
-  choose(tab, "Box")
+  choose_stroke(tab, "Box")
   tab.click("Delete")
   expect tab.texts(css(".name")) == ["Line"] and tab.texts(css(".editor h2")) == ["Depth"]
-  choose(tab, "Line")
+  choose_stroke(tab, "Line")
   tab.click("Undo")
   expect tab.texts(css(".name")) == ["Box", "Line"] and tab.texts(css(".editor h2")) == ["Depth"]
 }
 
 test "a half-made change is dropped when another tab replaces the drawing" {
   tab = open_box_and_line()
-  choose(tab, "Line")
+  choose_stroke(tab, "Line")
   slide_depth_to_bottom(tab)
   expect tab.value("Depth") == "-300"
   other = open_tab("/")
-  other.click("Examples")
-  other.click("Caged star")
+  choose_example(other, "Caged star")
   other.click("Open it")
   wait(200ms)
   tab.pointer_up()
-  choose(tab, "Star")
+  choose_stroke(tab, "Star")
   expect saved_strokes(tab) == examples.Example.cage.drawing().strokes
 }
 
@@ -151,7 +152,7 @@ test "with a depth step, the readings, the list and the side view still go by th
   wire = line(point(400, 600), point(1200, 600), depth: 130)
   tab = open_with([wire])
   tab.click("2 mm")
-  choose(tab, "Line")
+  choose_stroke(tab, "Line")
   expect tab.attribute("Depth", "aria-valuetext") == "13 mm above"
   expect tab.texts(css(".strokes li small")) == ["13 mm above"]
   expect tab.attribute(css(".side-view path"), "d") == "M 400 -130 L 400 -130 1200 -130"
@@ -172,7 +173,7 @@ test "with a depth step, the readings, the list and the side view still go by th
 }
 
 fn flip_favor(tab: BrowserTab, name: Str) {
-  choose(tab, name)
+  choose_stroke(tab, name)
   tab.click("Favor")
 }
 
@@ -223,7 +224,7 @@ test "a favored line takes the place of one that runs along it, until it's switc
   ])
 
   tab.click("By hand")
-  choose(tab, "Far")
+  choose_stroke(tab, "Far")
   for (at_10, at_9) in [(21, 2), (2, 21), (21, 2)] {
     expect tally(tab) == "23 arcs · 19 crowded out"
     expect glints_at(tab, 80.0, 60.0) == (at_10 == 21)
@@ -259,8 +260,7 @@ fn star_arcs(tab: BrowserTab) -> Int {
 
 test "the caged star keeps all its points once it's favored, and after a reload or by a link" {
   tab = open_with([])
-  tab.click("Examples")
-  tab.click("Caged star")
+  choose_example(tab, "Caged star")
   tab.click("By hand")
   expect star_arcs(tab) == 46 and marked(tab).is_empty()
   flip_favor(tab, "Star")
@@ -275,8 +275,8 @@ test "the caged star keeps all its points once it's favored, and after a reload 
 
 test "a line from an older link isn't favored, and nor is one that's drawn after a favored one" {
   tab = open_with([])
-  tab.visit("/#AgACAAEABkxpbmUgMQRMA-gD6AAAAAIBkAJYBLACWA")
-  choose(tab, "Line 1")
+  tab.visit("/#{old_links.version_2_by_hand}")
+  choose_stroke(tab, "Line 1")
   expect tally(tab) == "21 arcs" and not tab.is_checked("Favor")
   tab.click("Favor")
   expect tally(tab) == "21 arcs" and tab.is_checked("Favor")
@@ -291,7 +291,7 @@ test "the list shows a favored stroke's mark and reads it out, and the switch ha
   expect tab.name_of(css("#stroke-list li:first-child button")) == "Box 10 mm above"
   expect tab.name_of(css("#stroke-list li:last-child button")) == "Dot favored 10 mm above"
   expect tab.is_visible(css(".favored svg"))
-  choose(tab, "Dot")
+  choose_stroke(tab, "Dot")
   tab.hover(role(:switch, "Favor"))
   wait(1s)
   expect tab.is_visible("Other strokes thin out first")
@@ -299,7 +299,7 @@ test "the list shows a favored stroke's mark and reads it out, and the switch ha
 
 test "Favor is beside Solid on a phone and on a laptop" {
   tab = open_box_and_line()
-  choose(tab, "Box")
+  choose_stroke(tab, "Box")
   for (width, height) in [(320, 600), (390, 800), (1160, 640)] {
     tab.resize(width, height)
     left = tab.bounding_box(css(".editor label", text: "Solid"))
@@ -311,7 +311,7 @@ test "Favor is beside Solid on a phone and on a laptop" {
 
 test "neither switch's tip covers Delete" {
   tab = open_box_and_line()
-  choose(tab, "Box")
+  choose_stroke(tab, "Box")
   for label in ["Solid", "Favor"] {
     tab.hover(role(:switch, label))
     wait(1s)

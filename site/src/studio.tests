@@ -2,7 +2,9 @@ import random
 import test_tabs { BrowserTab, css, open_blank_tab, open_tab, wait }
 
 import ./helpers { box, dot, line, point, solid }
-import ./page_helpers { chosen_detail, chosen_step, copied_link, draw, open_with, tally }
+import ./page_helpers {
+  choose_example, chosen_detail, chosen_step, copied_link, draw, open_with, tally,
+}
 
 with test_tabs
 
@@ -16,8 +18,7 @@ test "the detail outlasts a reload, a blank plate and an example" {
   tab.click("Close")
   tab.click("Blank plate")
   expect chosen_detail(tab) == "By hand"
-  tab.click("Examples")
-  tab.click("Caged star")
+  choose_example(tab, "Caged star")
   expect chosen_detail(tab) == "By hand"
 }
 
@@ -64,8 +65,7 @@ test "the depth step outlasts a reload, a blank plate and an example" {
   tab.click("Blank plate")
   tab.click("Start afresh")
   expect chosen_step(tab) == "5 mm"
-  tab.click("Examples")
-  tab.click("Caged star")
+  choose_example(tab, "Caged star")
   expect chosen_step(tab) == "5 mm"
 }
 

@@ -1,8 +1,10 @@
-import test_tabs { BrowserTab, css, open_tab, role, wait }
+import test_tabs { BrowserTab, css, open_tab, wait }
 
 import ./helpers { box, line, point }
 import ./link
-import ./page_helpers { copied_link, draw, open_with, saved_strokes, tally }
+import ./page_helpers {
+  choose_example, choose_stroke, copied_link, draw, open_with, saved_strokes, tally,
+}
 
 with test_tabs
 
@@ -13,8 +15,7 @@ test "clearing the plate and opening an example are saved, and can be undone and
   tab.click("Start afresh")
   tab.click("Blank plate")
   expect tally(tab) == "0 arcs"
-  tab.click("Examples")
-  tab.click("Caged star")
+  choose_example(tab, "Caged star")
   expect saved_strokes(tab).size == 13
   tab.click("Undo")
   tab.click("Undo")
@@ -26,8 +27,7 @@ test "clearing the plate and opening an example are saved, and can be undone and
 
 test "a change in another tab shows here, and Undo can't erase it" {
   tab = open_with([box(100, 100, 200, 160)])
-  tab.click("Examples")
-  tab.click("Night sail")
+  choose_example(tab, "Night sail")
   tab.click("Open it")
   open_tab("/").click("Blank plate")
   wait(200ms)
@@ -46,8 +46,7 @@ test "a saved drawing that's damaged gives way to the first example" {
 test "looking at an example and then leaving doesn't lose someone's own drawing" {
   mine = box(100, 100, 200, 160)
   tab = open_with([mine])
-  tab.click("Examples")
-  tab.click("Night sail")
+  choose_example(tab, "Night sail")
   tab.reload()
   expect saved_strokes(tab) == [mine]
 }
@@ -57,12 +56,10 @@ test "saying no keeps a drawing, and Undo brings it back after saying yes" {
   tab = open_with([mine])
   tab.click("Blank plate")
   tab.click("Keep mine")
-  tab.click("Examples")
-  tab.click("Caged star")
+  choose_example(tab, "Caged star")
   tab.press("escape")
   expect saved_strokes(tab) == [mine] and tab.is_disabled("Undo")
-  tab.click("Examples")
-  tab.click("Caged star")
+  choose_example(tab, "Caged star")
   expect tab.is_visible("Open “Caged star”?")
   tab.click("Open it")
   expect saved_strokes(tab).size == 13
@@ -72,10 +69,7 @@ test "saying no keeps a drawing, and Undo brings it back after saying yes" {
 
 test "an example gives way without a question, until it's been drawn on" {
   tab = open_with([])
-  for title in ["Planet", "Caged star"] {
-    tab.click("Examples")
-    tab.click(role(:menuitem, title))
-  }
+  for title in ["Planet", "Caged star"] { choose_example(tab, title) }
 
   draw(tab, [(100, 100), (300, 100)])
   tab.click("Blank plate")
@@ -84,11 +78,6 @@ test "an example gives way without a question, until it's been drawn on" {
 
 const warning = "It will replace the one on your plate, and only one is saved. "
   + "To keep yours, choose Keep mine and then Copy link."
-
-fn choose_night_sail(tab: BrowserTab) {
-  tab.click("Examples")
-  tab.click("Night sail")
-}
 
 fn friends_link() -> Text {
   "/#{link.pack(Drawing { strokes: [box(500, 500, 900, 900)] }, :by_hand, :exact)}"
@@ -103,7 +92,7 @@ fn keep_mine(tab: BrowserTab, question: Str) {
 test "each question says to keep a drawing by its link, which brings it back" {
   mine = line(point(100, 100), point(600, 300))
   tab = open_with([mine])
-  choose_night_sail(tab)
+  choose_example(tab, "Night sail")
   keep_mine(tab, "Open “Night sail”?")
   tab.click("Blank plate")
   keep_mine(tab, "Start a blank plate?")
@@ -111,7 +100,7 @@ test "each question says to keep a drawing by its link, which brings it back" {
   keep_mine(tab, "Open the shared drawing?")
 
   address = copied_link(tab)
-  choose_night_sail(tab)
+  choose_example(tab, "Night sail")
   tab.click("Open it")
   expect saved_strokes(tab).size == 11
   tab.visit(address)
@@ -129,7 +118,7 @@ test "a drawing that's kept as the question says comes back, whatever happens ne
   address = copied_link(tab)
   tab.visit(friends_link())
   tab.click("Open it")
-  tab.click(css(".name", text: "Box"))
+  choose_stroke(tab, "Box")
   match Sequel.all[each(0..3)] {
     :many_edits => for i in 0..100 {
       tab.press_in("Turn", if i < 50 { "right" } else { "left" })
