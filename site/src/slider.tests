@@ -66,8 +66,9 @@ test "no swipe that scrolls changes a slider, saves anything or adds an Undo ste
   choose_stroke(tab, "Box")
   had = settings(tab)
 
-  // The middle of the screen is on the thumb of Turn and of Tip.
-  for (x, right, down) in [(70.0, 0.0, -90.0), (330.0, -40.0, 90.0), (195.0, 60.0, -90.0)] {
+  // A slider may start at the foot of the screen, so the first swipe has to make room for the
+  // second. The middle of the screen is on the thumb of Turn and of Tip.
+  for (x, right, down) in [(70.0, 0.0, -130.0), (330.0, -40.0, 90.0), (195.0, 60.0, -90.0)] {
     expect swipe(tab, label, x, right, down).abs() > 20.0
     expect settings(tab) == had
     expect saved_strokes(tab) == [mine] and tab.is_disabled("Undo")
