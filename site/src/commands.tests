@@ -1,4 +1,4 @@
-import test_tabs { css, role }
+import test_tabs { css, role, wait }
 
 import ./helpers { box }
 import ./page_helpers { drag_through, draw, open_with, saved_strokes }
@@ -19,6 +19,41 @@ test "keys choose a tool, set a stroke's depth, delete it and undo that" {
   expect saved_strokes(tab)[0].depth == 290
   tab.press("ctrl+shift+z")
   expect saved_strokes(tab)[0].depth == 280
+}
+
+test "each tool has a key" {
+  tab = open_with([])
+  for (key, tool) in [
+    ("l", "Line"),
+    ("b", "Box"),
+    ("r", "Ring"),
+    ("s", "Star"),
+    ("m", "Move"),
+    ("e", "Erase"),
+    ("c", "Light"),
+    ("p", "Pen"),
+  ] {
+    tab.press(key)
+    expect tab.texts(css(".tool-grid [aria-pressed=true]")) == [tool]
+  }
+}
+
+test "W sets the candle swaying, and then leaves it where it has got to" {
+  tab = open_with([])
+  middle = tab.bounding_box(css(".candle"))
+  tab.press("w")
+  wait(1s)
+  reached = tab.value("Candle")
+  expect tab.is_checked("Sway the candle") and reached != "0"
+  tab.press("w")
+  expect not tab.is_checked("Sway the candle")
+
+  // The flame takes a moment to catch up with the slider.
+  wait(1s)
+  resting = tab.bounding_box(css(".candle"))
+  wait(2s)
+  expect tab.value("Candle") == reached
+  expect tab.bounding_box(css(".candle")) == resting and resting != middle
 }
 
 test "Escape drops a stroke that's being drawn" {

@@ -3,8 +3,8 @@ import test_tabs { BrowserTab, css, wait }
 import ./drawing { Drawing, Stroke }
 import ./geometry { Point, Vector }
 import ./helpers {
-  Mouse, box, circle, circling, corners_of, has_corners, length_of, penned, point, shading, solid,
-  vectors,
+  Mouse, box, circle, circling, corners_of, has_corners, length_of, line, penned, point, shading,
+  solid, vectors,
 }
 import ./page_helpers {
   drag_through, draw, glints_at, is_near, mouse_in, open_with, saved_strokes, set_candle, tally,
@@ -55,6 +55,16 @@ test "only loops are made solid, and a click with a shape makes nothing" {
 
   expect saved_strokes(tab).map(it => "{it.name} {it.is_solid}")
     == ["Curve 1 false", "Line 1 false", "Box 1 true", "Ring 1 true", "Star 1 true"]
+}
+
+test "a drag of 1 mm with Line makes nothing, and one of 2 mm makes a line" {
+  tab = open_with([])
+  tab.click("By hand")
+  tab.click("Line")
+  draw(tab, [(400, 400), (410, 400)])
+  expect saved_strokes(tab).is_empty()
+  draw(tab, [(400, 400), (420, 400)])
+  expect tab.texts(css(".name")) == ["Line 1"] and tally(tab) == "2 arcs"
 }
 
 // Draws with the pen and "Make loops solid" on, and returns the stroke that's saved.
@@ -255,6 +265,16 @@ test "a move that's interrupted puts the stroke back" {
   expect glints_at(tab, 90.0, 40.0)
   tab.cancel_touch()
   expect glints_at(tab, 40.0, 40.0) and tab.is_disabled("Undo")
+}
+
+test "Erase takes a line from 3.2 mm away, and not from 3.8 mm" {
+  wire = line(point(400, 600), point(1200, 600))
+  tab = open_with([wire])
+  tab.click("Erase")
+  draw(tab, [(800, 638)])
+  expect saved_strokes(tab) == [wire]
+  draw(tab, [(800, 632)])
+  expect saved_strokes(tab).is_empty()
 }
 
 test "Erase takes a line before a solid, and the nearer of two solids first" {

@@ -46,6 +46,9 @@ pub fn saved_strokes(tab: BrowserTab) -> List<Stroke> {
 
 pub fn tally(tab: BrowserTab) -> Text { tab.texts(css(".tally")).join("") }
 
+// What the open template says about its arcs, sheets and compass settings.
+pub fn summary(tab: BrowserTab) -> Text { tab.texts(css(".summary")).join("") }
+
 pub fn chosen_detail(tab: BrowserTab) -> Text {
   tab.texts(css(".tools [aria-label=Detail] [aria-pressed=true]")).join(" ")
 }

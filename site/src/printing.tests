@@ -2,7 +2,7 @@ import test_tabs { BrowserTab, css, open_tab, role }
 
 import ./drawing { Stroke }
 import ./helpers { box, dot, line, point }
-import ./page_helpers { open_with }
+import ./page_helpers { choose_example, open_with, summary, tally }
 
 with test_tabs
 
@@ -75,8 +75,6 @@ fn open_template(take strokes: List<Stroke>) -> BrowserTab {
   tab
 }
 
-fn summary(tab: BrowserTab) -> Text { tab.texts(css(".summary")).join("") }
-
 test "a stepped line takes one sheet and one setting, whether it's above or below" {
   (depth, needle_y) = each((130, 460), (-130, 740))
   tab = open_template([line(point(400, 600), point(1200, 600), depth)])
@@ -143,10 +141,34 @@ test "the instructions speak only of what's on the sheets" {
   }
 }
 
+test "with no sheets, the instructions still go by the depth step" {
+  tab = open_template([])
+  for (step, has_labels) in [("Exact", true), ("2 mm", false)] {
+    choose_setting(tab, step)
+    expect tab.has_text(css(".guide"), "millimeters beside it") == has_labels
+    expect tab.has_text(css(".guide"), "Depth steps saves resetting") == has_labels
+    expect tab.has_text(css(".guide"), "gauge") == not has_labels
+    expect tab.has_text(css(".guide"), "compass with")
+  }
+}
+
 test "the depth steps and Print are in view on a small laptop" {
   tab = open_with([dot(point(800, 600))])
   tab.resize(1160, 640)
   tab.click("Compass template")
   (guide, foot) = (tab.bounding_box(css(".guide")), tab.bounding_box(css(".foot")))
   expect foot.y + foot.height <= guide.y + guide.height + 0.5
+}
+
+// This is the example in README.md.
+test "Night sail at By hand and 5 mm takes seven sheets and four settings" {
+  tab = open_tab("/")
+  choose_example(tab, "Night sail")
+  tab.click("By hand")
+  tab.click("5 mm")
+  expect tally(tab) == "249 arcs · 44 trimmed · 15 points always hidden · 11 crowded out"
+  tab.click("Compass template")
+  expect summary(tab) == "249 arcs on 7 sheets, 4 compass settings"
+  expect tab.texts(css(".title"))
+    == [5, 5, 15, 15, 25, 30, 30].map(radius => "Set the compass to {radius} mm")
 }

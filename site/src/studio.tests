@@ -3,10 +3,46 @@ import test_tabs { BrowserTab, css, open_blank_tab, open_tab, wait }
 
 import ./helpers { box, dot, line, point, solid }
 import ./page_helpers {
-  choose_example, chosen_detail, chosen_step, copied_link, draw, open_with, tally,
+  choose_example, choose_stroke, chosen_detail, chosen_step, copied_link, draw, open_with, tally,
 }
 
 with test_tabs
+
+test "a deleted stroke's number is used again, Undo and Redo retrace that, and an edit ends Redo" {
+  tab = open_with([])
+  tab.click("Line")
+  for y in [200, 400, 600] { draw(tab, [(400, y), (800, y)]) }
+  choose_stroke(tab, "Line 2")
+  tab.click("Delete")
+  draw(tab, [(400, 800), (800, 800)])
+  expect tab.texts(css(".name")) == ["Line 1", "Line 3", "Line 2"]
+  tab.click("Undo")
+  tab.click("Undo")
+  expect tab.texts(css(".name")) == ["Line 1", "Line 2", "Line 3"]
+  tab.press("ctrl+y")
+  expect tab.texts(css(".name")) == ["Line 1", "Line 3"] and tab.is_enabled("Redo")
+  tab.click("Box")
+  draw(tab, [(1000, 200), (1200, 400)])
+  expect tab.is_disabled("Redo")
+}
+
+test "Undo goes back 100 steps, and a key that changes nothing isn't one" {
+  set_time_limit(120s)
+  tab = open_with([line(point(400, 600), point(1200, 600), depth: -300)])
+  choose_stroke(tab, "Line")
+  reading = css(".strokes li small")
+  tab.press("[")
+  expect tab.texts(reading) == ["30 mm below"] and tab.is_disabled("Undo")
+  for _ in 0..60 { tab.press("]") }
+  for _ in 0..41 { tab.press("[") }
+  expect tab.texts(reading) == ["11 mm below"]
+  for _ in 0..100 {
+    expect tab.is_enabled("Undo")
+    tab.click("Undo")
+  }
+
+  expect tab.texts(reading) == ["29 mm below"] and tab.is_disabled("Undo")
+}
 
 test "the detail outlasts a reload, a blank plate and an example" {
   tab = open_tab("/")
