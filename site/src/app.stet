@@ -7,11 +7,14 @@ import widgets/tooltips
 import ./commands
 import ./help { HelpDialog }
 import ./printing { TemplateDialog }
+import ./sharing { BrowserCopier, Copier }
 import ./stage { Stage }
 import ./strokes { Strokes }
 import ./studio
 import ./toolbar { Toolbar }
 import ./tools { Tools }
+
+with Copier = BrowserCopier {}
 
 // Nothing replaces the drawing without leave, whichever control it comes from.
 claim before studio.open(other, _) { studio.may_open(other, _, _) returned true }

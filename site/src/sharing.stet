@@ -7,12 +7,25 @@ import widgets/toasts
 import ./link
 import ./studio
 
+// A page test can't make its browser refuse the clipboard, but it can provide a port in its place.
+pub port Copier {
+  write(text: Str) within forever -> copied | refused
+}
+
+pub data BrowserCopier {}
+
+pub BrowserCopier is Copier {
+  fn write(self, text: Str) -> Copier.write {
+    if await Clipboard.write(text) { :copied } else { :refused }
+  }
+}
+
 pub action copy_link() {
   skip if running
 
   fragment = link.pack(studio.artwork, studio.detail, studio.depth_step)
   address = "{window.location.origin}{window.location.pathname}#{fragment}"
-  if await Clipboard.write(address) {
+  if await Copier.write(address) is :copied {
     toasts.show("A link to this drawing has been copied.", kind: :success)
   } else {
     toasts.show("This browser wouldn't copy the link.", kind: :error)

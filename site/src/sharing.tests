@@ -13,6 +13,27 @@ test "a copied link shows a friend the same drawing" {
   expect saved_strokes(friend) == saved_strokes(tab) and friend.address() == "/"
 }
 
+type RefusingCopier {}
+
+RefusingCopier is Copier {
+  fn write(self, _text: Str) -> Copier.write { :refused }
+}
+
+const copied = "A link to this drawing has been copied."
+const refused = "This browser wouldn't copy the link."
+
+test "Copy link says that it has copied the link" {
+  tab = open_with([box(100, 100, 200, 160)])
+  tab.click("Copy link")
+  expect tab.is_visible(copied) and not tab.is_visible(refused)
+}
+
+test "if the browser refuses, Copy link says so instead" with Copier = RefusingCopier {} {
+  tab = open_with([box(100, 100, 200, 160)])
+  tab.click("Copy link")
+  expect tab.is_visible(refused) and not tab.is_visible(copied)
+}
+
 test "a link brings its detail, which then outlasts a reload" {
   tab = open_with([line(point(400, 600), point(1200, 600))])
   tab.click("By hand")
