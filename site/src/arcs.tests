@@ -36,7 +36,8 @@ test "an arc in the open is whole, and one near the edge is cut there" {
 
 test "a post that passes in front of a point cuts its arc in two" {
   // The post is 20 mm nearer, so it covers the point while 20 mm times the sine is 3 to 7 mm.
-  post = solids.solids_in(Drawing { strokes: [solid(box(830, 100, 870, 1100, depth: 100))] })
+  post =
+    solids.solids_in(Drawing { strokes: [solid(box(830, 100, 870, 1100, depth: 100))] }, :exact)
   arc = Arc(Sample { at: point(800, 600), depth: -100 }, post)
   expect ends(arc) == [(-40, 8), (21, 40)]
   expect arc.span_at(8.4) is not none and arc.span_at(8.6) is none

@@ -1,11 +1,12 @@
 import ./plate
 import ./sampling
+import ./settings { Settings }
 
 test "each example has arcs that a solid trims, and names that tell its strokes apart" {
   for example in Example.all {
     strokes = example.drawing().strokes
     expect Set.of(strokes.map(it => it.name)).size == strokes.size
-    expect plate.etch(example.drawing(), :medium).trimmed_count() > 20
+    expect plate.etch(example.drawing(), Settings(:medium, :exact)).trimmed_count() > 20
   }
 }
 

@@ -10,6 +10,7 @@ import ./page_helpers {
   drag_through, draw, glints_at, is_near, mouse_in, open_with, saved_strokes, set_candle, tally,
 }
 import ./plate
+import ./settings { Settings }
 import ./shapes
 
 with test_tabs
@@ -133,7 +134,9 @@ test "a favored ring keeps its arcs when a circle is drawn inside it, a pixel at
   tab.pointer_up()
   strokes = saved_strokes(tab)
   expect strokes[1].is_closed and corners_of(strokes[1]) == []
-  expect plate.etch(Drawing { strokes }, :by_hand).arcs.count(it => it.radius() == 200) == 19
+  expect plate.etch(Drawing { strokes }, Settings(:by_hand, :exact)).arcs
+      .count(it => it.radius() == 200)
+    == 19
 }
 
 // A page test takes a minute over a thousand moves, so this takes only the pixels from the page.
@@ -148,7 +151,8 @@ test "a circle that's drawn a pixel at a time is a loop with no corners, and eve
     each((1366, 650, 100.0, 15, 17), (1024, 700, 400.0, 61, 65), (390, 800, 400.0, 61, 65))
   for stroke in drawn_slowly(width, height, circle(middle, radius)) {
     expect stroke.is_closed and corners_of(stroke) == []
-    etched = plate.etch(Drawing { strokes: [Stroke { ..stroke, depth: 150 }] }, :by_hand)
+    etched =
+      plate.etch(Drawing { strokes: [Stroke { ..stroke, depth: 150 }] }, Settings(:by_hand, :exact))
     expect fewest <= etched.arcs.size <= most and etched.crowded_out == 0
   }
 }

@@ -10,6 +10,7 @@ import ./depth_steps { DepthStep }
 import ./drawing { Drawing, Lean, Name, Outline, Stroke, StrokeDepth, max_strokes }
 import ./geometry { Point, plate_height, plate_width }
 import ./sampling { Detail }
+import ./settings { Settings }
 
 const version: u8 = 3
 const version_without_step: u8 = 2
@@ -19,14 +20,12 @@ const closed_flag = 1
 const solid_flag = 2
 const favored_flag = 4
 
-pub data Settings { detail: Detail, step: DepthStep }
-
-pub fn pack(drawing: Drawing, detail: Detail, step: DepthStep) -> Text {
+pub fn pack(drawing: Drawing, settings: Settings) -> Text {
   claim never panics
 
   var bytes: List<u8> = [version]
-  bytes.put_be16(u16(Int(detail)))
-  bytes.put_be16(u16(Int(step)))
+  bytes.put_be16(u16(Int(settings.detail)))
+  bytes.put_be16(u16(Int(settings.step)))
   bytes.put_be16(u16(drawing.strokes.size))
   for stroke in drawing.strokes {
     bytes.put_be16(u16(stroke.name.size))

@@ -6,7 +6,7 @@ import ./template
 import ./wording
 
 test "a drawing and its settings come back from their link" (drawing: Drawing, settings: Settings) {
-  expect unpack(pack(drawing, settings.detail, settings.step)) == some((drawing, some(settings)))
+  expect unpack(pack(drawing, settings)) == some((drawing, some(settings)))
 }
 
 test "links of each version, detail and step still open" {
@@ -20,7 +20,7 @@ test "links of each version, detail and step still open" {
     (old_links.version_2_medium, Detail.medium),
     (old_links.version_2_by_hand, Detail.by_hand),
   ] {
-    expect unpack(text) == some((one_line, some(Settings { detail, step: :exact })))
+    expect unpack(text) == some((one_line, some(Settings(detail, :exact))))
   }
 
   for (text, detail, step) in [
@@ -28,21 +28,21 @@ test "links of each version, detail and step still open" {
     (old_links.version_3_fine_two_mm, Detail.fine, DepthStep.two_mm),
     (old_links.version_3_medium_five_mm, Detail.medium, DepthStep.five_mm),
   ] {
-    expect unpack(text) == some((one_line, some(Settings { detail, step })))
+    expect unpack(text) == some((one_line, some(Settings(detail, step))))
   }
 }
 
 test "a link to a favored stroke still opens" {
   wire = favored(Stroke { ..line(point(400, 600), point(1200, 600)), name: "Line 1" })
   expect unpack(old_links.version_3_favored)
-    == some((Drawing { strokes: [wire] }, some(Settings { detail: :by_hand, step: :exact })))
+    == some((Drawing { strokes: [wire] }, some(Settings(:by_hand, :exact))))
 }
 
 test "an older link gives any drawing back, with no settings or at Exact" (drawing: Drawing) {
-  bytes = codec.from_base64(pack(drawing, :fine, :five_mm)) else panic("a link is base64")
+  bytes = codec.from_base64(pack(drawing, Settings(:fine, :five_mm))) else panic("a link is base64")
   expect unpack(codec.base64_url([u8(1)] + bytes[5..])) == some((drawing, none))
   expect unpack(codec.base64_url([u8(2), 0, 1] + bytes[5..]))
-    == some((drawing, some(Settings { detail: :medium, step: :exact })))
+    == some((drawing, some(Settings(:medium, :exact))))
 }
 
 test "a link of an unknown version, detail or step is refused" {
@@ -61,27 +61,33 @@ test "the largest drawing comes back from its link" {
   points = List.filled_by(400, i => Point { x: 1600 - i, y: 1200 - 3 * i })
   name = "é".repeat(20)
   largest = Drawing { strokes: scribbles(1, 100, 1).map(it => Stroke { ..it, name, points }) }
-  expect unpack(pack(largest, :by_hand, :two_mm))
-    == some((largest, some(Settings { detail: :by_hand, step: :two_mm })))
+  expect unpack(pack(largest, Settings(:by_hand, :two_mm)))
+    == some((largest, some(Settings(:by_hand, :two_mm))))
 }
 
 test "a link that's been cut short is refused" {
-  text = pack(Drawing { strokes: [box(0, 0, 1600, 1200), box(5, 5, 9, 9)] }, :medium, :two_mm)
+  text =
+    pack(Drawing { strokes: [box(0, 0, 1600, 1200), box(5, 5, 9, 9)] }, Settings(:medium, :two_mm))
   for size in 0..text.size { expect unpack(text.first_bytes(size)) is none }
 }
 
 test "a damaged link is refused, or else makes a plate" (at: u8, byte: u8) {
-  text =
-    pack(Drawing { strokes: [Stroke { ..box(0, 0, 300, 200), is_solid: true }] }, :fine, :exact)
+  text = pack(
+    Drawing { strokes: [Stroke { ..box(0, 0, 300, 200), is_solid: true }] },
+    Settings(:fine, :exact),
+  )
   var bytes = codec.from_base64(text) else panic("a link is base64")
   bytes[Int(at) % bytes.size] = byte
-  if unpack(codec.base64_url(bytes)) is some((damaged, _)) { _ = plate.etch(damaged, :by_hand) }
+  if unpack(codec.base64_url(bytes)) is some((damaged, _)) {
+    _ = plate.etch(damaged, Settings(:by_hand, :exact))
+  }
 }
 
-expect Example.all.all(example => pack(example.drawing(), :fine, :exact).size < 2500)
+expect Example.all.all(example => pack(example.drawing(), Settings(:fine, :exact)).size < 2500)
 
 test "a curve that was saved with the steps of its pixels keeps them, and its arcs and sheets" {
   (drawing, _) = unpack(old_links.unsmoothed_curve) else panic("the link is whole")
   expect drawing.strokes[0].points.size == 12
-  expect wording.summary(template.sheets(plate.etch(drawing, :by_hand))) == "10 arcs on 6 sheets"
+  expect wording.summary(template.sheets(plate.etch(drawing, Settings(:by_hand, :exact))))
+    == "10 arcs on 6 sheets"
 }

@@ -3,32 +3,35 @@ import math { pi }
 import ./drawing { Lean, Stroke, StrokeDepth }
 import ./geometry { Point, Vector }
 import ./helpers { box, dot, favored, grid, line, point, scribbles, solid }
+import ./sampling { Detail }
 import ./shapes
 
 test "a blank drawing has no scratches and no glints" {
-  expect etch(Drawing {}, :fine) == Plate {} and Plate {}.glints(0.0).is_empty()
+  blank = Plate { step: :exact }
+  expect etch(Drawing {}, Settings(:fine, :exact)) == blank and blank.glints(0.0).is_empty()
 }
 
 test "a line that's drawn twice is scratched once" {
   stroke = line(point(400, 600), point(600, 600))
-  plate = etch(Drawing { strokes: [stroke, stroke] }, :medium)
+  plate = etch(Drawing { strokes: [stroke, stroke] }, Settings(:medium, :exact))
   expect plate.arcs.size == 11 and plate.crowded_out == 11 and plate.glints(12.3).size == 11
 }
 
 test "every stroke of a full plate gets its arcs" {
-  plate = etch(Drawing { strokes: grid().map(at => dot(at)) }, :fine)
+  plate = etch(Drawing { strokes: grid().map(at => dot(at)) }, Settings(:fine, :exact))
   expect plate.arcs.map(arc => arc.sample.at) == grid() and plate.crowded_out == 0
   expect plate.glints(-40.0).size == 100 and plate.glints(40.0).size == 100
 }
 
 test "the last solid on a full plate hides as well as the first" {
   tiles = grid()[1..].map(at => solid(box(at.x - 20, at.y - 20, at.x + 20, at.y + 20)))
-  in_the_way = solids.solids_in(Drawing { strokes: tiles })
+  in_the_way = solids.solids_in(Drawing { strokes: tiles }, :exact)
   for i, at in grid() {
     expect (Arc(Sample { at, depth: 90 }, in_the_way).spans.is_empty()) == (i > 0)
   }
 
-  plate = etch(Drawing { strokes: [dot(grid()[99], depth: 90)] + tiles }, :by_hand)
+  plate =
+    etch(Drawing { strokes: [dot(grid()[99], depth: 90)] + tiles }, Settings(:by_hand, :exact))
   expect plate.hidden == 1 and not plate.arcs.any(arc => arc.sample.at == grid()[99])
 }
 
@@ -37,7 +40,7 @@ test "a solid hides a line behind it, but not one in front, whichever was drawn 
   for (depth, showing) in [(-10, 12), (10, 21)] {
     wire = line(point(600, 610), point(1000, 610), depth)
     for strokes in [[wall, wire], [wire, wall]] {
-      plate = etch(Drawing { strokes: strokes.map(it => it) }, :medium)
+      plate = etch(Drawing { strokes: strokes.map(it => it) }, Settings(:medium, :exact))
       expect plate.glints(0.0).count(it => plate.arcs[it.arc].sample.depth == depth) == showing
     }
   }
@@ -45,7 +48,7 @@ test "a solid hides a line behind it, but not one in front, whichever was drawn 
 
 test "a pile of lines thins out evenly, and keeps all their ends" {
   strokes = List.filled_by(5, i => line(point(400, 600), point(1200, 600), depth: 50 + 50 * i))
-  samples = etch(Drawing { strokes }, :medium).arcs.map(arc => arc.sample)
+  samples = etch(Drawing { strokes }, Settings(:medium, :exact)).arcs.map(arc => arc.sample)
   expect samples.count(it => it.is_corner) == 10
   for stroke in strokes {
     own = samples.filter(it => it.depth == stroke.depth).map(it => it.at.x).sorted()
@@ -54,9 +57,9 @@ test "a pile of lines thins out evenly, and keeps all their ends" {
 }
 
 // A point that's always hidden has no arc, so this gives it an empty one for a model to judge.
-fn with_hidden(plate: Plate, drawing: Drawing, detail: Detail, step: DepthStep) -> List<Arc> {
-  in_the_way = solids.solids_in(drawing, step)
-  hidden = candidates(drawing, detail, step).filter(it => not arcs.can_show(it, in_the_way))
+fn with_hidden(plate: Plate, drawing: Drawing, settings: Settings) -> List<Arc> {
+  in_the_way = solids.solids_in(drawing, settings.step)
+  hidden = candidates(drawing, settings).filter(it => not arcs.can_show(it, in_the_way))
   plate.arcs + hidden.map(sample => Arc { sample, spans: [] })
 }
 
@@ -85,8 +88,8 @@ test "trimming agrees with a picture of the solid from each bearing" (
   sail = Stroke { name: "Sail", points, depth, lean_across, lean_down, is_solid: true }
   wire = line(inner(places[6], places[7]), inner(places[8], places[9]), wire_depth)
   pane = sail.pane()
-  drawing = Drawing { strokes: [sail, wire] }
-  for arc in with_hidden(etch(drawing, :by_hand), drawing, :by_hand, :exact) {
+  (drawing, settings) = (Drawing { strokes: [sail, wire] }, Settings(:by_hand, :exact))
+  for arc in with_hidden(etch(drawing, settings), drawing, settings) {
     (at, own_depth) = (arc.sample.at.vector(), F64(arc.sample.depth))
     for bearing in -40..=40 by 4 {
       glint = seen_at(at, own_depth, bearing)
@@ -150,9 +153,10 @@ fn should_glint(strokes: [Stroke], step: DepthStep, sample: Sample, bearing: Int
 }
 
 fn expect_glints_as_pictured(take strokes: List<Stroke>, bearing: Notch, step: DepthStep = :exact) {
-  plate = etch(Drawing { strokes }, :by_hand, step)
+  (drawing, settings) = (Drawing { strokes }, Settings(:by_hand, step))
+  plate = etch(drawing, settings)
   lit = Set.of(plate.glints(F64(bearing)).map(glint => Int(glint.arc)))
-  for i, arc in with_hidden(plate, Drawing { strokes }, :by_hand, step) {
+  for i, arc in with_hidden(plate, drawing, settings) {
     if should_glint(strokes, step, arc.sample, bearing) is some(is_seen) {
       expect lit.has(i) == is_seen
     }
@@ -183,7 +187,8 @@ test "a solid with the most points that a stroke can have hides with all its tee
 
 test "a crowd of farther lines doesn't squeeze out the nearest" {
   strokes = List.filled_by(30, i => line(point(400, 600), point(1200, 600), depth: 10 + 10 * i))
-  nearest = etch(Drawing { strokes }, :medium).arcs.filter(arc => arc.sample.depth == 300)
+  nearest =
+    etch(Drawing { strokes }, Settings(:medium, :exact)).arcs.filter(arc => arc.sample.depth == 300)
   expect nearest.size == 11
 }
 
@@ -195,7 +200,7 @@ test "stars that a solid always hides cut no hole in a line that's in front of i
     Stroke { name: "Star", points: shapes.outline(places), is_closed: true }
   })
 
-  plate = etch(Drawing { strokes: stars + [wall, wire] }, :by_hand)
+  plate = etch(Drawing { strokes: stars + [wall, wire] }, Settings(:by_hand, :exact))
   expect plate.arcs.filter(arc => arc.sample.depth == 150).map(arc => arc.sample.at.x).sorted()
     == List.filled_by(26, i => 300 + 40 * i)
 }
@@ -214,9 +219,9 @@ test "strokes that can never be seen make no difference to the scratches" (
   wall = solid(box(200, 200, 1400, 1000, depth: 0))
   in_front = [wall] + strokes.filter(it => it.depth > 0)
   behind = strokes.filter(it => it.depth < -5)
-  expect etch(Drawing { strokes: behind + in_front }, detail).arcs
+  expect etch(Drawing { strokes: behind + in_front }, Settings(detail, :exact)).arcs
       .filter(it => not it.spans.is_empty())
-    == etch(Drawing { strokes: in_front }, detail).arcs
+    == etch(Drawing { strokes: in_front }, Settings(detail, :exact)).arcs
 }
 
 fn depths(plate: Plate) -> List<Int> { plate.arcs.map(arc => Int(arc.sample.depth)).sorted() }
@@ -230,7 +235,7 @@ test "a line's arcs take the nearest step as their radius, and still pass throug
     (-24, :five_mm, 1),
   ] {
     wire = line(point(400, 600), point(1200, 600), depth)
-    plate = etch(Drawing { strokes: [wire] }, :by_hand, step)
+    plate = etch(Drawing { strokes: [wire] }, Settings(:by_hand, step))
     expect depths(plate) == List.filled(21, stepped)
     expect plate.arcs.map(arc => arc.place_at(0.0)).sorted_by(it => it.nearest_point().x)
       == List.filled_by(21, i => point(400 + 40 * i, 600).vector())
@@ -239,24 +244,24 @@ test "a line's arcs take the nearest step as their radius, and still pass throug
 
 test "a leaning line becomes a staircase, with nicks where it meets the surface" {
   ramp = Stroke { ..line(point(200, 600), point(1400, 600), depth: 0), lean_across: 20 }
-  expect depths(etch(Drawing { strokes: [ramp] }, :by_hand, :five_mm))
+  expect depths(etch(Drawing { strokes: [ramp] }, Settings(:by_hand, :five_mm)))
     == [(-100, 6), (-50, 6), (1, 7), (50, 6), (100, 6)].flat_map(it => List.filled(it.1, it.0))
 }
 
 test "two corners that come to the same arc get it once, and the one drawn nearer keeps it" {
   (far, near) = (dot(point(800, 600), depth: 90), dot(point(800, 600), depth: 110))
   for drawing in [Drawing { strokes: [far, near] }, Drawing { strokes: [near, far] }] {
-    expect depths(etch(drawing, :by_hand, :exact)) == [90, 110]
-    expect depths(etch(drawing, :by_hand, :two_mm)) == [100, 120]
-    plate = etch(drawing, :by_hand, :five_mm)
+    expect depths(etch(drawing, Settings(:by_hand, :exact))) == [90, 110]
+    expect depths(etch(drawing, Settings(:by_hand, :two_mm))) == [100, 120]
+    plate = etch(drawing, Settings(:by_hand, :five_mm))
     expect plate.arcs.map(arc => arc.sample.drawn_depth()) == [110] and plate.crowded_out == 1
   }
 }
 
 test "lines that go to the same step are scratched once" {
   strokes = [80, 120].map(depth => line(point(400, 600), point(600, 600), depth))
-  expect etch(Drawing { strokes }, :medium).arcs.size == 22
-  plate = etch(Drawing { strokes }, :medium, :five_mm)
+  expect etch(Drawing { strokes }, Settings(:medium, :exact)).arcs.size == 22
+  plate = etch(Drawing { strokes }, Settings(:medium, :five_mm))
   expect plate.arcs.size == 11 and plate.crowded_out == 11
 }
 
@@ -264,14 +269,15 @@ test "the plate's edge cuts an arc where its stepped glint is" {
   // The glint has 10.1 mm to slide, which takes it 35° on a radius of 17.6 mm, and 30° on one
   // of 20.
   drawing = Drawing { strokes: [dot(point(105, 600), depth: 176)] }
-  expect etch(drawing, :by_hand, :exact).arcs[0].spans == [Span { first: -40, last: 35 }]
-  expect etch(drawing, :by_hand, :five_mm).arcs[0].spans == [Span { first: -40, last: 30 }]
+  expect etch(drawing, Settings(:by_hand, :exact)).arcs[0].spans == [Span { first: -40, last: 35 }]
+  expect etch(drawing, Settings(:by_hand, :five_mm)).arcs[0].spans
+    == [Span { first: -40, last: 30 }]
 }
 
 test "a solid still hides what's behind it when both go to the same step" {
   wall = solid(box(600, 400, 1000, 800, depth: 120))
   wire = line(point(220, 600), point(1380, 600), depth: 80)
-  plate = etch(Drawing { strokes: [wall, wire] }, :by_hand, :five_mm)
+  plate = etch(Drawing { strokes: [wall, wire] }, Settings(:by_hand, :five_mm))
   expect depths(plate) == List.filled(60, 100)
   expect (plate.hidden, plate.trimmed_count(), plate.crowded_out) == (10, 0, 0)
 }
@@ -279,13 +285,13 @@ test "a solid still hides what's behind it when both go to the same step" {
 test "a solid doesn't hide a line that's in front of it, even if the line steps back behind it" {
   wall = Stroke { ..solid(box(600, 400, 1000, 800, depth: 110)), lean_down: 40 }
   wire = line(point(700, 600), point(900, 600), depth: 120)
-  plate = etch(Drawing { strokes: [wall, wire] }, :by_hand, :five_mm)
+  plate = etch(Drawing { strokes: [wall, wire] }, Settings(:by_hand, :five_mm))
   expect (plate.arcs.size, plate.hidden, plate.trimmed_count()) == (46, 0, 0)
 }
 
 test "a leaning solid doesn't hide the steps of its own outline" {
   wall = Stroke { ..solid(box(600, 400, 1000, 800, depth: 100)), lean_across: 40 }
-  plate = etch(Drawing { strokes: [wall] }, :by_hand, :five_mm)
+  plate = etch(Drawing { strokes: [wall] }, Settings(:by_hand, :five_mm))
   expect (plate.arcs.size, plate.hidden, plate.trimmed_count()) == (40, 0, 0)
   expect depths(plate).count(depth => depth == 1) == 11
 }
@@ -302,7 +308,7 @@ test "a solid that goes to one step covers from there, and any other from where 
     (4, :five_mm, 17),
   ] {
     wall = Stroke { ..solid(box(600, 400, 1000, 800, depth: 130)), lean_down }
-    plate = etch(Drawing { strokes: [wall, behind] }, :by_hand, step)
+    plate = etch(Drawing { strokes: [wall, behind] }, Settings(:by_hand, step))
     expect plate.arcs.filter(arc => arc.sample.depth < 0).flat_map(arc => copy arc.spans)
       == [Span { first: -40, last }]
   }
@@ -312,7 +318,7 @@ test "a favored line keeps its points, and a nearer one that runs along it keeps
   near = line(point(400, 600), point(1200, 600), depth: 100)
   far = line(point(400, 610), point(1200, 610), depth: 90)
   for (second, at_10, at_9) in [(far, 21, 2), (favored(far), 2, 21)] {
-    plate = etch(Drawing { strokes: [near, second] }, :by_hand)
+    plate = etch(Drawing { strokes: [near, second] }, Settings(:by_hand, :exact))
     expect depths(plate) == List.filled(at_9, 90) + List.filled(at_10, 100)
     expect plate.crowded_out == 19
   }
@@ -322,21 +328,21 @@ test "a favored line gives way to other strokes' corners, whether one is beside 
   wire = favored(line(point(400, 600), point(1200, 600)))
   beside = dot(point(441, 600))
   pile = List.filled_by(10, i => dot(point(810 + i, 500)))
-  plate = etch(Drawing { strokes: [wire, beside] + pile }, :by_hand)
+  plate = etch(Drawing { strokes: [wire, beside] + pile }, Settings(:by_hand, :exact))
   expect plate.arcs.count(arc => arc.sample.is_corner) == 13 and plate.crowded_out == 5
   expect not plate.arcs.any(arc => arc.sample.at.x is 440 | 800 | 840 | 880 | 920)
 }
 
 test "of two corners that come to the same arc, a favored one keeps it" {
   (far, near) = (favored(dot(point(800, 600), depth: 90)), dot(point(800, 600), depth: 110))
-  plate = etch(Drawing { strokes: [near, far] }, :by_hand, :five_mm)
+  plate = etch(Drawing { strokes: [near, far] }, Settings(:by_hand, :five_mm))
   expect plate.arcs.map(arc => arc.sample.drawn_depth()) == [90] and plate.crowded_out == 1
 }
 
 test "a nearer solid hides a favored line as it does any other" {
   wall = solid(box(600, 400, 1000, 800, depth: 120))
   wire = favored(line(point(220, 600), point(1380, 600), depth: 80))
-  plate = etch(Drawing { strokes: [wall, wire] }, :by_hand, :five_mm)
+  plate = etch(Drawing { strokes: [wall, wire] }, Settings(:by_hand, :five_mm))
   expect depths(plate) == List.filled(60, 100)
   expect (plate.hidden, plate.trimmed_count(), plate.crowded_out) == (10, 0, 0)
 }
@@ -364,7 +370,8 @@ fn patch_at(at: Point, detail: Detail) -> (Int, Int) {
 }
 
 // The model puts all the points in one queue, and compares each with every one that's been kept.
-fn kept_by_model(drawing: Drawing, detail: Detail, step: DepthStep) -> List<Sample> {
+fn kept_by_model(drawing: Drawing, settings: Settings) -> List<Sample> {
+  (detail, step) = (settings.detail, settings.step)
   in_the_way = solids.solids_in(drawing, step)
   var queue = List<(Sample, Bool)>(), kept = List<Sample>()
   for stroke in drawing.strokes {
@@ -397,38 +404,31 @@ fn kept_by_model(drawing: Drawing, detail: Detail, step: DepthStep) -> List<Samp
 
 test "the room goes to corners and then to plain points, and to favored strokes first in each" (
   seed: u64,
-  detail: Detail,
-  step: DepthStep,
+  settings: Settings,
   favors: u8,
 ) {
-  drawing = tangle(seed, detail, favors)
-  expect etch(drawing, detail, step).arcs.map(arc => arc.sample)
-    == kept_by_model(drawing, detail, step)
+  drawing = tangle(seed, settings.detail, favors)
+  expect etch(drawing, settings).arcs.map(arc => arc.sample) == kept_by_model(drawing, settings)
 }
 
-test "favoring every stroke is the same as favoring none" (
-  seed: u64,
-  detail: Detail,
-  step: DepthStep,
-) {
-  expect etch(tangle(seed, detail, 255), detail, step)
-    == etch(tangle(seed, detail, 0), detail, step)
+test "favoring every stroke is the same as favoring none" (seed: u64, settings: Settings) {
+  expect etch(tangle(seed, settings.detail, 255), settings)
+    == etch(tangle(seed, settings.detail, 0), settings)
 }
 
 test "Favor changes no arc in a patch where nothing is crowded out" (
   seed: u64,
-  detail: Detail,
-  step: DepthStep,
+  settings: Settings,
   favors: u8,
 ) {
-  drawing = tangle(seed, detail, 0)
-  (before, after) = (etch(drawing, detail, step), etch(tangle(seed, detail, favors), detail, step))
-  in_the_way = solids.solids_in(drawing, step)
-  visible = candidates(drawing, detail, step).filter(it => arcs.can_show(it, in_the_way))
-  for patch in Set.of(visible.map(it => patch_at(it.at, detail))) {
-    had = before.arcs.filter(arc => patch_at(arc.sample.at, detail) == patch)
-    if had.size < visible.count(it => patch_at(it.at, detail) == patch) { continue }
-    has = after.arcs.filter(arc => patch_at(arc.sample.at, detail) == patch)
+  drawing = tangle(seed, settings.detail, 0)
+  (before, after) = (etch(drawing, settings), etch(tangle(seed, settings.detail, favors), settings))
+  in_the_way = solids.solids_in(drawing, settings.step)
+  visible = candidates(drawing, settings).filter(it => arcs.can_show(it, in_the_way))
+  for patch in Set.of(visible.map(it => patch_at(it.at, settings.detail))) {
+    had = before.arcs.filter(arc => patch_at(arc.sample.at, settings.detail) == patch)
+    if had.size < visible.count(it => patch_at(it.at, settings.detail) == patch) { continue }
+    has = after.arcs.filter(arc => patch_at(arc.sample.at, settings.detail) == patch)
     expect has.size == had.size and had.all(arc => has.has(arc))
   }
 

@@ -67,7 +67,7 @@ view Instructions(sheets: [Sheet]) {
         "crosses and the arcs' ends through. If a cross is off the plate, put a scrap under it."
       }
     </li>
-    if studio.depth_step == :exact {
+    if studio.settings.step == :exact {
       <li>
         "Set one point on a cross, open the compass to the millimeters beside it, and swing lightly "
         "along its arc. Leave the gaps, which are where a solid shape hides it."
@@ -93,7 +93,7 @@ view Instructions(sheets: [Sheet]) {
       "your head from side to side."
     </li>
   </ol>
-  if studio.depth_step == :exact {
+  if studio.settings.step == :exact {
     <p>"Depth steps saves resetting the compass, by giving each sheet just one radius."</p>
   }
 }

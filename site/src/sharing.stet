@@ -23,7 +23,7 @@ pub BrowserCopier is Copier {
 pub action copy_link() {
   skip if running
 
-  fragment = link.pack(studio.artwork, studio.detail, studio.depth_step)
+  fragment = link.pack(studio.artwork, studio.settings)
   address = "{window.location.origin}{window.location.pathname}#{fragment}"
   if await Copier.write(address) is :copied {
     toasts.show("A link to this drawing has been copied.", kind: :success)

@@ -4,6 +4,7 @@ import ./drawing { Drawing }
 import ./helpers { box, line, point }
 import ./old_links
 import ./page_helpers { chosen_detail, chosen_step, copied_link, open_with, saved_strokes, tally }
+import ./settings { Settings }
 
 with test_tabs
 
@@ -69,7 +70,7 @@ test "an older link sets Exact if it has a detail, and otherwise leaves the step
 
 test "a link asks before it replaces someone's own drawing" {
   (mine, theirs) = (box(100, 100, 200, 160), box(500, 500, 900, 900))
-  address = "/#{link.pack(Drawing { strokes: [theirs] }, :by_hand, :two_mm)}"
+  address = "/#{link.pack(Drawing { strokes: [theirs] }, Settings(:by_hand, :two_mm))}"
   tab = open_with([mine])
   tab.click("5 mm")
   tab.visit(address)

@@ -5,6 +5,7 @@ import ./drawing { Drawing, Stroke }
 import ./helpers { box, dot, dot_behind_two_posts, grid, line, point, scribbles, solid }
 import ./page_helpers { open_with }
 import ./plate
+import ./settings { Settings }
 
 with test_tabs
 
@@ -53,7 +54,7 @@ fn expect_headed_for(tab: BrowserTab, sheet: Str, radius: Str) {
 
 // Reads every sheet back, and compares it with the arcs that were shared out to it.
 fn expect_printed_in_full(take strokes: List<Stroke>, step: DepthStep = :exact) {
-  pile = template.sheets(plate.etch(Drawing { strokes }, :medium, step))
+  pile = template.sheets(plate.etch(Drawing { strokes }, Settings(:medium, step)))
   tab = print_template(strokes, step)
   widths_in_mm = tab.bounding_boxes(css(".sheet rect")).map(it => it.width * 25.4 / 96.0)
   expect widths_in_mm.size == pile.size and widths_in_mm.all(it => it.is_near(160.0, 0.4))
@@ -101,7 +102,7 @@ test "arcs that share one needle are all printed, on a sheet each" {
 test "an arc behind a fence is printed in all its pieces" {
   fence = List.filled_by(12, i => solid(box(500 + 50 * i, 560, 525 + 50 * i, 800, depth: 300)))
   behind = dot(point(800, 600), depth: -300)
-  expect plate.etch(Drawing { strokes: fence + [behind] }, :medium).arcs
+  expect plate.etch(Drawing { strokes: fence + [behind] }, Settings(:medium, :exact)).arcs
     .any(arc => arc.spans.size == 13)
   expect_printed_in_full(fence + [behind])
 }
@@ -133,7 +134,9 @@ fn marks(tab: BrowserTab, number: Int) -> List<BoundingBox> {
 fn least_gap(right: Int, down: Int) -> Int {
   for gap in 1..200 {
     strokes = [dot(point(400, 600)), dot(point(400 + gap * right, 600 + gap * down))]
-    if template.sheets(plate.etch(Drawing { strokes: strokes.map(it => it) }, :medium)).size == 1 {
+    if template.sheets(
+      plate.etch(Drawing { strokes: strokes.map(it => it) }, Settings(:medium, :exact))
+    ).size == 1 {
       return gap
     }
   }
@@ -203,7 +206,7 @@ test "all that's to be scratched on a busy sheet is inked, with nothing printed 
     depth: it.depth / 4,
   })
 
-  sheet = template.sheets(plate.etch(Drawing { strokes }, :medium))[0]
+  sheet = template.sheets(plate.etch(Drawing { strokes }, Settings(:medium, :exact)))[0]
   tab = print_template(strokes)
   expect sheet.arcs.size > 15
   for arc in sheet.arcs {

@@ -22,7 +22,7 @@ test "a click on a solid picks it wherever trimming says that it can be seen" (
     strokes: scribbles(seed, 3, 5).map(it => solid(it)).filter(it => it.can_be_solid()),
   }
 
-  (bearing, in_the_way) = (F64(notch), solids.solids_in(drawing))
+  (bearing, in_the_way) = (F64(notch), solids.solids_in(drawing, :exact))
   for i, stroke in drawing.strokes {
     for at in grid() {
       depth = Depth.of(stroke.pane().depth_at(at.vector()).round().to_int_clamped()) else continue

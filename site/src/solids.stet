@@ -27,7 +27,7 @@ pub proof fn steps_keep_the_order(stroke: Stroke, at: Point, depth: Depth, step:
     == Solid(stroke, :exact).is_nearer_than(Sample { at, depth })
 }
 
-pub fn solids_in(drawing: Drawing, step: DepthStep = :exact) -> List<Solid> {
+pub fn solids_in(drawing: Drawing, step: DepthStep) -> List<Solid> {
   // The solids hide all that the drawing's strokes do, and nothing else.
   claim every sample: Sample {
     every notch: Notch {
@@ -39,7 +39,7 @@ pub fn solids_in(drawing: Drawing, step: DepthStep = :exact) -> List<Solid> {
   drawing.strokes.filter(it => it.hides_things()).map(it => Solid(it, step))
 }
 
-fn Solid.new(stroke: Stroke, step: DepthStep = :exact) -> Solid {
+fn Solid.new(stroke: Stroke, step: DepthStep) -> Solid {
   drawn = stroke.pane()
   seen = match one_step_of(stroke, step) {
     some(depth) => Pane { ..drawn, depth: F64(depth), slope: Vector {} }

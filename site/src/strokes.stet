@@ -94,7 +94,7 @@ view Editor(stroke: Stroke) {
     on.slide={studio.try_out(it => it.lean_down = value)}
     on.settle={studio.settle()}
   />
-  <p class="extent muted">{wording.extent(@range.0, @range.1, studio.depth_step)}</p>
+  <p class="extent muted">{wording.extent(@range.0, @range.1, studio.settings.step)}</p>
 
   // Delete may wrap to the line below the switches, where a tip would cover it.
   <div class="row">

@@ -6,9 +6,9 @@ import widgets/dialog
 import ./depth_steps { DepthStep }
 import ./drawing { Drawing, Stroke }
 import ./examples { Example }
-import ./link { Settings }
 import ./plate { Plate }
 import ./sampling { Detail }
+import ./settings { Settings }
 
 live saved = storage.slot("drawing", Example.planet.drawing(), on.outside_change: start_afresh())
 
@@ -16,9 +16,8 @@ var history = undo.History<Drawing>.new(max_steps: 100)
 
 // These have slots of their own, so that changing one doesn't end Undo in another tab.
 live saved_detail = storage.slot("detail", Detail.fine)
-pub live detail: Detail = @saved_detail.value
 live saved_step = storage.slot("depth_step", DepthStep.exact)
-pub live depth_step: DepthStep = @saved_step.value
+pub live settings: Settings = Settings(@saved_detail.value, @saved_step.value)
 
 // The position of the stroke that's being edited.
 pub var selected: Int? = none
@@ -32,7 +31,7 @@ pub live artwork: Drawing = match (@selected, @trial) {
 }
 
 pub live selected_stroke: Stroke? = @artwork.strokes.get(try @selected)
-pub live etched: Plate = plate.etch(@artwork, @detail, @depth_step)
+pub live etched: Plate = plate.etch(@artwork, @settings)
 
 live has_own_work =
   not @artwork.strokes.is_empty() and not Example.all.any(example => example.drawing() == @artwork)
@@ -83,30 +82,31 @@ pub fn may_open(other: Drawing, question: Str, accept: Str) -> Bool {
   )
 }
 
-// Puts another drawing on the plate, as a step that can be undone. If it comes with a detail and a
-// depth step, those are chosen too, and Undo leaves them so.
+// Puts another drawing on the plate, as a step that can be undone. If it comes with settings, those
+// are chosen too, and Undo leaves them so.
 pub fn open(other: Drawing, its_settings: Settings? = none) {
   // A link can be made to take minutes to etch. Trying it first means that someone who closes the
   // frozen tab still has the drawing that they had, and not one that freezes every visit.
   claim before save(saving) {
-    saving != other or plate.etch(other, :fine, :exact) returned _
+    saving != other or plate.etch(other, Settings { detail: :fine, step: :exact }) returned _
   }
 
   claim before save(saving) {
-    if saving == other and its_settings is some(its) {
-      plate.etch(other, its.detail, its.step) returned _
-    }
+    if saving == other and its_settings is some(its) { plate.etch(other, its) returned _ }
   }
 
-  claim before set_detail(chosen) { plate.etch(other, chosen, _) returned _ }
-  claim before set_depth_step(chosen) { plate.etch(other, _, chosen) returned _ }
-
-  // Later visits will etch it with these settings, or at Fine and Exact once those are chosen.
-  shown = its_settings else Settings { detail: @detail, step: @depth_step }
-  _ = plate.etch(other, :fine, :exact)
-  if shown.detail != :fine or shown.step != :exact {
-    _ = plate.etch(other, shown.detail, shown.step)
+  claim before set_detail(chosen) {
+    its_settings is some(its) and chosen == its.detail and plate.etch(other, its) returned _
   }
+
+  claim before set_depth_step(chosen) {
+    its_settings is some(its) and chosen == its.step and plate.etch(other, its) returned _
+  }
+
+  // Later visits will etch it as it's shown now, or at Fine and Exact once those are chosen.
+  (shown, finest) = (its_settings else @settings, Settings(:fine, :exact))
+  _ = plate.etch(other, finest)
+  if shown != finest { _ = plate.etch(other, shown) }
 
   select(none)
   save(other)

@@ -3,25 +3,28 @@ import ./drawing { Drawing, Stroke }
 import ./examples { Example }
 import ./helpers { box, dot, line, point, scribbles, solid }
 import ./sampling { Detail }
+import ./settings { Settings }
 
 test "needles that are close together take turns among the sheets" {
   drawing = Drawing { strokes: [line(point(400, 600), point(680, 600))] }
-  pile = sheets(plate.etch(drawing, :by_hand))
+  pile = sheets(plate.etch(drawing, Settings(:by_hand, :exact)))
   expect pile.map(sheet => sheet.arcs.map(arc => arc.sample.at.x).sorted())
     == [[400, 480, 560, 640], [440, 520, 600, 680]]
 }
 
 test "an arc that's wholly hidden isn't printed, and a blank plate has no sheets" {
   wall = solid(box(200, 200, 1400, 1000))
-  etched =
-    plate.etch(Drawing { strokes: [wall, line(point(800, 600), point(900, 600), 0)] }, :by_hand)
+  etched = plate.etch(
+    Drawing { strokes: [wall, line(point(800, 600), point(900, 600), 0)] },
+    Settings(:by_hand, :exact),
+  )
   expect sheets(etched).all(sheet => sheet.arcs.all(arc => arc.radius() == 100))
   expect sheets(etched).sum(sheet => sheet.arcs.size) == 100
-  expect sheets(Plate {}).is_empty()
+  expect sheets(Plate { step: :exact }).is_empty()
 }
 
 fn stepped_sheets(take strokes: List<Stroke>, step: DepthStep) -> List<Sheet> {
-  sheets(plate.etch(Drawing { strokes }, :by_hand, step))
+  sheets(plate.etch(Drawing { strokes }, Settings(:by_hand, step)))
 }
 
 test "nicks come first, and then each radius with its arcs above and below together" {
@@ -78,7 +81,7 @@ fn modeled_sheets(etched: Plate) -> List<List<Arc>> {
 
 test "stepped sheets are shared out as a plain model does it" (seed: u64, detail: Detail) {
   step = each(DepthStep.two_mm, DepthStep.five_mm)
-  etched = plate.etch(Drawing { strokes: scribbles(seed, 3, 3) }, detail, step)
+  etched = plate.etch(Drawing { strokes: scribbles(seed, 3, 3) }, Settings(detail, step))
   pile = sheets(etched)
   expect pile.map(sheet => copy sheet.arcs) == modeled_sheets(etched)
   expect setting_count(pile)

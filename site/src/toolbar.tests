@@ -5,6 +5,7 @@ import ./link
 import ./page_helpers {
   choose_example, choose_stroke, copied_link, draw, open_with, saved_strokes, tally,
 }
+import ./settings { Settings }
 
 with test_tabs
 
@@ -80,7 +81,7 @@ const warning = "It will replace the one on your plate, and only one is saved. "
   + "To keep yours, choose Keep mine and then Copy link."
 
 fn friends_link() -> Text {
-  "/#{link.pack(Drawing { strokes: [box(500, 500, 900, 900)] }, :by_hand, :exact)}"
+  "/#{link.pack(Drawing { strokes: [box(500, 500, 900, 900)] }, Settings(:by_hand, :exact))}"
 }
 
 fn keep_mine(tab: BrowserTab, question: Str) {

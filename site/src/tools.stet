@@ -91,7 +91,7 @@ pub view DetailChoice() {
   <div class="segmented" role="group" aria-label="Detail">
     for detail in Detail.all {
       <button
-        aria-pressed={detail == studio.detail}
+        aria-pressed={detail == studio.settings.detail}
         data-tip="A scratch every {in_mm(detail.spacing)} mm"
         on.click={studio.set_detail(detail)}
       >
@@ -107,7 +107,7 @@ pub view StepChoice() {
     <div class="segmented" role="group" aria-label="Depth steps">
       for step in DepthStep.all {
         <button
-          aria-pressed={step == studio.depth_step}
+          aria-pressed={step == studio.settings.step}
           data-tip={
             if step == :exact {
               "Every depth as it's drawn"
