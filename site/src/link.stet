@@ -54,21 +54,13 @@ pub fn unpack(text: Str) -> (Drawing, Settings?)? {
   claim never panics
 
   var reader = Reader { bytes: try codec.from_base64(text), at: 1 }
-  var settings: Settings? = none
-  its_version = try reader.bytes.first()
-  if its_version == version or its_version == version_without_step {
-    detail = try Detail.all.get(try reader.number())
+  settings: Settings? = match try reader.bytes.first() {
+    link.version => Settings(try reader.detail(), try reader.step())
 
     // A link from before there were steps has to give the plate that it always gave.
-    step = if its_version == version {
-      try DepthStep.all.get(try reader.number())
-    } else {
-      DepthStep.exact
-    }
-
-    settings = Settings { detail, step }
-  } else if its_version != version_without_detail {
-    return none
+    link.version_without_step => Settings(try reader.detail(), :exact)
+    link.version_without_detail => none
+    else => return none
   }
 
   count = try reader.number()
@@ -84,6 +76,9 @@ fn Reader.number(edit self) -> Int? {
   @at += 2
   Int(try @bytes.be16(@at - 2))
 }
+
+fn Reader.detail(edit self) -> Detail? { Detail.all.get(try @number()) }
+fn Reader.step(edit self) -> DepthStep? { DepthStep.all.get(try @number()) }
 
 fn Reader.name(edit self) -> Name? {
   size = try @number()
