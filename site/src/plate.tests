@@ -3,7 +3,7 @@ import math { pi }
 import ./drawing { Lean, Stroke, StrokeDepth }
 import ./geometry { Point, Vector }
 import ./helpers { box, dot, favored, grid, line, point, scribbles, solid }
-import ./sampling { Detail }
+import ./sampling { Detail, Sample }
 import ./shapes
 
 test "a blank drawing has no scratches and no glints" {
@@ -152,7 +152,11 @@ fn should_glint(strokes: [Stroke], step: DepthStep, sample: Sample, bearing: Int
   is_seen
 }
 
-fn expect_glints_as_pictured(take strokes: List<Stroke>, bearing: Notch, step: DepthStep = :exact) {
+fn expect_glints_as_pictured(
+  take strokes: List<Stroke>,
+  bearing: light.Notch,
+  step: DepthStep = :exact,
+) {
   (drawing, settings) = (Drawing { strokes }, Settings(:by_hand, step))
   plate = etch(drawing, settings)
   lit = Set.of(plate.glints(F64(bearing)).map(glint => Int(glint.arc)))
@@ -163,11 +167,14 @@ fn expect_glints_as_pictured(take strokes: List<Stroke>, bearing: Notch, step: D
   }
 }
 
-test "several solids of any shape hide what a picture of them does" (seed: u64, bearing: Notch) {
+test "several solids of any shape hide what a picture of them does" (
+  seed: u64,
+  bearing: light.Notch,
+) {
   expect_glints_as_pictured(scribbles(seed, 4, 6), bearing)
 }
 
-test "stepped solids hide what a picture of them does" (seed: u64, bearing: Notch) {
+test "stepped solids hide what a picture of them does" (seed: u64, bearing: light.Notch) {
   // Few scribbles would go to one step, so every other one is made to lean only slightly.
   var strokes = scribbles(seed, 4, 6)
   for i in [0, 2] {
