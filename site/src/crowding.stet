@@ -2,6 +2,8 @@
 // square patches, and each has room for only so many points.
 import ./sampling { Detail, Sample }
 
+part crowding_proofs
+
 pub const patch_room = 10
 
 type Patch = (Int, Int)
@@ -63,19 +65,7 @@ pub spec fn yields_only_to(
     or neighbors.any(it => stands_in_for(it, sample, detail) and may_displace(it, sample, rivals))
 }
 
-// A point that yields only to a few rivals also yields only to any list that includes them.
-pub proof fn more_rivals(
-  sample: Sample,
-  few: [Sample],
-  many: [Sample],
-  kept: [Sample],
-  detail: Detail,
-) {
-  require yields_only_to(sample, few, kept, detail) and few.all(it => many.has(it))
-  claim yields_only_to(sample, many, kept, detail)
-}
-
-// Only points that are close together compete for room.
+// This is part of the rule for crowded areas: only points that are close together compete for room.
 pub proof fn patches_are_small(a: Sample, b: Sample, detail: Detail) {
   claim if patch_of(a, detail) == patch_of(b, detail) {
     (a.at.x - b.at.x).abs() < 4 * detail.spacing and (a.at.y - b.at.y).abs() < 4 * detail.spacing
@@ -83,23 +73,28 @@ pub proof fn patches_are_small(a: Sample, b: Sample, detail: Detail) {
 }
 
 // Returns the samples that there's room for. Corners have the first claim on it, and then the
-// samples that come earlier.
+// samples that come earlier. Each "Rule" is one of README.md's, and heads the claims that give it.
 pub fn thin(samples: [Sample], detail: Detail) -> List<Sample> {
-  // Nothing is made up, no arc is repeated, and no patch is overfull.
+  // Rule: Each sampled point has exactly one arc.
+  // Nothing is made up.
   claim every kept in result { samples.has(kept) }
+
+  // No arc is repeated.
   claim every i in 0..result.size {
     every j in 0..i { not is_same_arc(result[i], result[j]) }
   }
 
+  // If the count says that no point is lost, then none is.
+  claim if result.size == samples.size {
+    every sample in samples { result.has(sample) }
+  }
+
+  // Rule: Crowded areas lose plain points before they lose corners.
+  // No patch is overfull.
   claim every patch: Patch { in_patch(result, patch, detail).size <= patch_room }
 
   // No point is lost without a reason.
   claim every sample in samples { is_accounted_for(sample, result, detail) }
-
-  // If the count says that none is lost, then none is.
-  claim if result.size == samples.size {
-    every sample in samples { result.has(sample) }
-  }
 
   // A plain point is never the reason that a corner is lost.
   claim every sample in samples {
@@ -113,30 +108,18 @@ pub fn thin(samples: [Sample], detail: Detail) -> List<Sample> {
     if sample.is_corner and not result.any(it => it.at == sample.at and it.depth == sample.depth) {
       in_patch(result, patch_of(sample, detail), detail).all(it => it.is_corner)
     }
+  } by {
+    corners_fill_the_patch(sample, result, detail)
   }
 
+  // Rule: Other strokes thin out before a favored one does, though corners still come first.
   // Among corners, and among plain points, none is ever lost to one that comes later.
   claim every i, sample in samples { yields_only_to(sample, samples[..=i], result, detail) }
 
+  // From here on, the `invariant`, `spec` and `prove` lines only help the proof.
   var crowd = Crowd { detail }
   for i, sample in samples {
-    invariant crowd.detail == detail
-    invariant every kept in crowd.kept { kept.is_corner and samples.has(kept) }
-    invariant every seen in samples[..i] {
-      if seen.is_corner { is_accounted_for(seen, crowd.kept, detail) }
-    }
-
-    invariant every kept in crowd.kept { samples[..i].has(kept) }
-    invariant every j, seen in samples {
-      if seen.is_corner and j < i { yields_only_to(seen, samples[..=j], crowd.kept, detail) }
-    }
-
-    invariant crowd.kept.size <= samples[..i].count(it => it.is_corner)
-    invariant if crowd.kept.size == samples[..i].count(it => it.is_corner) {
-      every seen in samples[..i] {
-        if seen.is_corner { crowd.kept.has(seen) }
-      }
-    }
+    invariant crowd.detail == detail and has_tried_corners(crowd.kept, samples, i, detail)
 
     if sample.is_corner { crowd.admit(sample) }
   }
@@ -144,22 +127,7 @@ pub fn thin(samples: [Sample], detail: Detail) -> List<Sample> {
   spec corners = crowd.kept
   for i, sample in samples {
     invariant crowd.detail == detail and crowd.kept.filter(it => it.is_corner) == corners
-    invariant every kept in crowd.kept { samples.has(kept) }
-    invariant every j, seen in samples {
-      if seen.is_corner or j < i { is_accounted_for(seen, crowd.kept, detail) }
-    }
-
-    invariant every kept in crowd.kept { kept.is_corner or samples[..i].has(kept) }
-    invariant every j, seen in samples {
-      if seen.is_corner or j < i { yields_only_to(seen, samples[..=j], crowd.kept, detail) }
-    }
-
-    invariant crowd.kept.size <= i + samples[i..].count(it => it.is_corner)
-    invariant if crowd.kept.size == i + samples[i..].count(it => it.is_corner) {
-      every j, seen in samples {
-        if seen.is_corner or j < i { crowd.kept.has(seen) }
-      }
-    }
+    invariant has_tried_plain_points(crowd.kept, samples, i, detail)
 
     if not sample.is_corner {
       crowd.admit(sample)
@@ -182,6 +150,7 @@ type Crowd { detail: Detail, kept: List<Sample> = [], patches: Map<Patch, List<S
   }
 
 fn Crowd.admit(edit self, sample: Sample) {
+  // These claims only help the proof of `thin`.
   claim @detail == old @detail
   claim @kept == old @kept or @kept == old @kept + [sample]
   claim is_accounted_for(sample, @kept, @detail)

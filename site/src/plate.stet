@@ -18,31 +18,31 @@ pub data Plate {
   crowded_out: Int = 0,
 }
 
-// The headings here are README.md's rules, and plate_rules.stet spells out each claim.
+// Each "Rule" is one of README.md's, and plate_rules.stet spells out each claim.
 pub fn etch(drawing: Drawing, settings: Settings) -> Plate {
-  // Each sampled point has exactly one arc.
+  // Rule: Each sampled point has exactly one arc.
   claim rules.arcs_come_from_strokes(result, drawing, settings)
   claim rules.no_arc_is_repeated(result)
   claim rules.no_arc_is_empty(result)
   claim rules.lost_points_are_counted(result, drawing, settings)
   claim rules.only_crowding_loses_a_visible_point(result, drawing, settings)
 
-  // No point's depth moves by more than half a step.
+  // Rule: No point's depth moves by more than half a step.
   claim result.step == settings.step
   claim rules.arcs_are_within_half_a_step(result, drawing, settings)
 
-  // Arcs are trimmed for the angles at which a nearer solid should hide them.
+  // Rule: Arcs are trimmed for the angles at which a nearer solid should hide them.
   claim rules.arcs_are_cut_just_where_hidden(result, drawing, settings)
 
-  // Crowded areas lose plain points before they lose corners.
+  // Rule: Crowded areas lose plain points before they lose corners.
   claim rules.just_the_visible_points_are_thinned(result, drawing, settings)
   claim rules.points_yield_only_to_arcs(result, drawing, settings)
   claim rules.corners_yield_only_to_corners(result, drawing, settings)
 
-  // Other strokes thin out before a favored one does, though corners still come first.
+  // Rule: Other strokes thin out before a favored one does, though corners still come first.
   claim rules.favor_yields_only_to_favor_or_corners(result, drawing, settings)
 
-  // No drawing can crash the etching.
+  // Rule: No drawing can crash the etching.
   claim never panics
   claim terminates
 
