@@ -26,7 +26,7 @@ tab.resize(740, 1300, pixel_ratio: {PIXEL_RATIO})
 tab.screenshot("printed_sheet")
 boxes = tab.bounding_boxes(css(".sheet:first-child, .sheet:first-child .radius"))
 etched = plate.etch(examples.Example.planet.drawing(), settings.Settings(:by_hand, :exact))
-sheet = template.sheets(etched)[0]
+sheet = template.Template(etched).sheets[0]
 (boxes.map(it => (it.x, it.y, it.width, it.height)), sheet.arcs.map(arc => (
   (arc.center().x, arc.center().y), arc.radius(), arc.spans
   .flat_map(span => List.filled_by(span.last - span.first + 1, i => span.first + i))

@@ -2,7 +2,7 @@ import ./examples { Example }
 import ./helpers { box, favored, line, point, scribbles }
 import ./old_links
 import ./plate
-import ./template
+import ./template { Template }
 import ./wording
 
 test "a drawing and its settings come back from their link" (drawing: Drawing, settings: Settings) {
@@ -88,6 +88,6 @@ expect Example.all.all(example => pack(example.drawing(), Settings(:fine, :exact
 test "a curve that was saved with the steps of its pixels keeps them, and its arcs and sheets" {
   (drawing, _) = unpack(old_links.unsmoothed_curve) else panic("the link is whole")
   expect drawing.strokes[0].points.size == 12
-  expect wording.summary(template.sheets(plate.etch(drawing, Settings(:by_hand, :exact))))
+  expect wording.summary(Template(plate.etch(drawing, Settings(:by_hand, :exact))))
     == "10 arcs on 6 sheets"
 }

@@ -227,7 +227,6 @@ test "strokes that can never be seen make no difference to the scratches" (
   in_front = [wall] + strokes.filter(it => it.depth > 0)
   behind = strokes.filter(it => it.depth < -5)
   expect etch(Drawing { strokes: behind + in_front }, Settings(detail, :exact)).arcs
-      .filter(it => not it.spans.is_empty())
     == etch(Drawing { strokes: in_front }, Settings(detail, :exact)).arcs
 }
 

@@ -5,30 +5,34 @@ import widgets/dialog
 import ./geometry { in_mm, plate_height, plate_width }
 import ./sheet_view { SheetView }
 import ./studio
-import ./template { Sheet }
+import ./template { Template }
 import ./tools { DetailChoice, StepChoice }
 import ./wording
 
 pub view TemplateDialog(on.close) {
-  live sheets = template.sheets(studio.etched)
+  live template = Template(studio.etched)
 
   <dialog.Dialog class="template" aria-label="Compass template" on.close={on.close()}>
     <div class="guide">
       <h2>"Scratch it by hand"</h2>
-      <Instructions sheets={@sheets}/>
+      <Instructions template={@template}/>
       <div class="foot">
         <p class="summary" role="status">
-          if @sheets.is_empty() {
+          if @template.sheets.is_empty() {
             "There's nothing to scratch yet. Draw on the plate first."
           } else {
-            {wording.summary(@sheets)}
+            {wording.summary(@template)}
           }
         </p>
         <div class="controls">
           <DetailChoice/>
           <StepChoice/>
           <div class="row">
-            <button class="primary" disabled={@sheets.is_empty()} on.click={Window.print()}>
+            <button
+              class="primary"
+              disabled={@template.sheets.is_empty()}
+              on.click={Window.print()}
+            >
               <Icon name={icons.printer}/>"Print"
             </button>
             <button on.click={on.close()}>"Close"</button>
@@ -37,19 +41,16 @@ pub view TemplateDialog(on.close) {
       </div>
     </div>
     <div class="sheets" tabindex="0" role="group" aria-label="Sheets">
-      for i, sheet in @sheets key i {
-        <SheetView sheet={sheet} number={i + 1} total={@sheets.size}/>
+      for i, sheet in @template.sheets key i {
+        <SheetView sheet={sheet} number={i + 1} total={@template.sheets.size}/>
       }
     </div>
   </dialog.Dialog>
 }
 
-view Instructions(sheets: [Sheet]) {
-  live has_nicks = sheets.any(sheet => sheet.is_nicks())
-  live is_all_nicks = @has_nicks and sheets.all(sheet => sheet.is_nicks())
-
+view Instructions(template: Template) {
   <p>
-    if @is_all_nicks {
+    if template.is_all_nicks() {
       "You need a steel point"
     } else {
       "You need a compass with two steel points"
@@ -61,13 +62,13 @@ view Instructions(sheets: [Sheet]) {
     <li>"Print at 100%, and check the bar at the foot of a sheet with a ruler."</li>
     <li>
       "Tape the acrylic over a sheet's rectangle. For metal, lay the sheet on top and prick the "
-      if @is_all_nicks {
+      if template.is_all_nicks() {
         "crosses through."
       } else {
         "crosses and the arcs' ends through. If a cross is off the plate, put a scrap under it."
       }
     </li>
-    if studio.settings.step == :exact {
+    if template.has_labels {
       <li>
         "Set one point on a cross, open the compass to the millimeters beside it, and swing lightly "
         "along its arc. Leave the gaps, which are where a solid shape hides it."
@@ -78,9 +79,9 @@ view Instructions(sheets: [Sheet]) {
     } else {
       <li>
         "Do every sheet on the same plate, in order."
-        if @has_nicks { " On a sheet of nicks, just make a tiny nick at each cross." }
+        if template.has_nicks() { " On a sheet of nicks, just make a tiny nick at each cross." }
       </li>
-      if not @is_all_nicks {
+      if not template.is_all_nicks() {
         <li>
           "When a heading gives a new radius, set the compass on the gauge under it. Put one point "
           "on each cross, and swing lightly along its arc. Leave the gaps, which are where a solid "
@@ -93,7 +94,7 @@ view Instructions(sheets: [Sheet]) {
       "your head from side to side."
     </li>
   </ol>
-  if studio.settings.step == :exact {
+  if template.has_labels {
     <p>"Depth steps saves resetting the compass, by giving each sheet just one radius."</p>
   }
 }

@@ -3,10 +3,14 @@ import ./arcs { Arc, Span }
 import ./geometry { Vector, in_mm, plate_height, plate_width }
 import ./template { Sheet }
 
+// With a depth step, the heading moves up to make room for a gauge, since a needle can be as high
+// as -400.
+const heading_y = -470
+const raised_y = -502
+
 // The paper has room for needles that are above or below the plate, a heading and a ruler.
 pub view SheetView(sheet: Sheet, number: Int, total: Int) {
-  // A heading moves up to make room for a gauge, since a needle can be as high as -400.
-  live heading_y = if sheet.radius is none { -470 } else { -502 }
+  live count = "Sheet {number} of {total} · {sheet.arcs.size.with_noun("arc", "arcs")}"
 
   <svg
     class="sheet"
@@ -14,27 +18,20 @@ pub view SheetView(sheet: Sheet, number: Int, total: Int) {
     role="img"
     aria-label="Sheet {number} of {total}"
   >
-    <text class="title" x="0" y={@heading_y}>
-      if sheet.setting() is some(radius) {
-        "Set the compass to {in_mm(radius)} mm"
-      } else if sheet.is_nicks() {
-        "Make a tiny nick at each cross"
-      } else {
-        "Glints Scratched in Gold"
+    match sheet.kind {
+      :labeled => <Heading count={@count} y={heading_y}>"Glints Scratched in Gold"</Heading>
+      :nicks => <Heading count={@count} y={raised_y}>"Make a tiny nick at each cross"</Heading>
+      :setting(radius) => {
+        <Heading count={@count} y={raised_y}>"Set the compass to {in_mm(radius)} mm"</Heading>
+        <path class="gauge" d="M 0 -474 v 28 m 0 -14 h {radius} m 0 -14 v 28"/>
+        <text class="note" x={radius + 30} y="-450">"Put the points on these two marks."</text>
       }
-    </text>
-    if sheet.setting() is some(radius) {
-      <path class="gauge" d="M 0 -474 v 28 m 0 -14 h {radius} m 0 -14 v 28"/>
-      <text class="note" x={radius + 30} y="-450">"Put the points on these two marks."</text>
     }
-    <text class="count" x={plate_width} y={@heading_y}>
-      "Sheet {number} of {total} · {sheet.arcs.size.with_noun("arc", "arcs")}"
-    </text>
     <rect width={plate_width} height={plate_height}/>
     // A needle may be anywhere above the plate, so this runs up the margin beside it.
     <text class="note" y="-30" text-anchor="end" transform="rotate(-90)">"Top of the plate →"</text>
     <path class="spokes" d={sheet.arcs.map(spokes).join(" ")}/>
-    if sheet.radius is none {
+    if sheet.kind is :labeled {
       for i, arc in sheet.arcs key i {
         <text class="radius" x={arc.sample.at.x + 11} y={arc.center_y() + 8}>
           {in_mm(arc.radius())}
@@ -47,6 +44,11 @@ pub view SheetView(sheet: Sheet, number: Int, total: Int) {
     <path class="ruler" d="M 0 1660 v 24 h 1000 v -24"/>
     <text class="note" x="1030" y="1684">"This bar should measure 100 mm."</text>
   </svg>
+}
+
+view Heading(count: Str, y: Int, children: view()) {
+  <text class="title" x="0" y={y}>children()</text>
+  <text class="count" x={plate_width} y={y}>{count}</text>
 }
 
 fn xy(place: Vector) -> Text { "{place.x.to_fixed(1)} {place.y.to_fixed(1)}" }

@@ -6,6 +6,7 @@ import ./helpers { box, dot, dot_behind_two_posts, grid, line, point, scribbles,
 import ./page_helpers { open_with }
 import ./plate
 import ./settings { Settings }
+import ./template { Template }
 
 with test_tabs
 
@@ -54,7 +55,7 @@ fn expect_headed_for(tab: BrowserTab, sheet: Str, radius: Str) {
 
 // Reads every sheet back, and compares it with the arcs that were shared out to it.
 fn expect_printed_in_full(take strokes: List<Stroke>, step: DepthStep = :exact) {
-  pile = template.sheets(plate.etch(Drawing { strokes }, Settings(:medium, step)))
+  pile = Template(plate.etch(Drawing { strokes }, Settings(:medium, step))).sheets
   tab = print_template(strokes, step)
   widths_in_mm = tab.bounding_boxes(css(".sheet rect")).map(it => it.width * 25.4 / 96.0)
   expect widths_in_mm.size == pile.size and widths_in_mm.all(it => it.is_near(160.0, 0.4))
@@ -133,12 +134,11 @@ fn marks(tab: BrowserTab, number: Int) -> List<BoundingBox> {
 // The least that a dot has to move in some direction to share a sheet with one that stayed behind.
 fn least_gap(right: Int, down: Int) -> Int {
   for gap in 1..200 {
-    strokes = [dot(point(400, 600)), dot(point(400 + gap * right, 600 + gap * down))]
-    if template.sheets(
-      plate.etch(Drawing { strokes: strokes.map(it => it) }, Settings(:medium, :exact))
-    ).size == 1 {
-      return gap
+    pair = Drawing {
+      strokes: [dot(point(400, 600)), dot(point(400 + gap * right, 600 + gap * down))],
     }
+
+    if Template(plate.etch(pair, Settings(:medium, :exact))).sheets.size == 1 { return gap }
   }
 
   panic("dots that are 20 mm apart share a sheet")
@@ -206,7 +206,7 @@ test "all that's to be scratched on a busy sheet is inked, with nothing printed 
     depth: it.depth / 4,
   })
 
-  sheet = template.sheets(plate.etch(Drawing { strokes }, Settings(:medium, :exact)))[0]
+  sheet = Template(plate.etch(Drawing { strokes }, Settings(:medium, :exact))).sheets[0]
   tab = print_template(strokes)
   expect sheet.arcs.size > 15
   for arc in sheet.arcs {

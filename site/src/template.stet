@@ -12,105 +12,138 @@ const label_height = 28
 // The room that a cross needs by itself.
 const cross_room = 20
 
-// `radius` is none if the sheet has any mixture of them, with a label for each.
-pub type Sheet { pub readonly radius: Int?, pub readonly arcs: List<Arc> }
-  // The radius in a sheet's heading is that of every arc on it.
-  claim if @radius is some(radius) { @arcs.all(arc => arc.sample.depth.abs() == radius) }
+pub type Kind =
+  // Any mixture of radii, with a label for each.
+  | labeled
+  // Nicks, which need no compass.
+  | nicks
+  // Arcs that are all made with the compass set to this radius.
+  | setting(radius: Int)
+
+// The kind of sheet that an arc goes on.
+fn kind_for(arc: Arc, has_labels: Bool) -> Kind {
+  if has_labels { return :labeled }
+  if arc.radius() == nick_radius { :nicks } else { :setting(arc.radius()) }
+}
+
+pub type Sheet { pub readonly kind: Kind, pub readonly arcs: List<Arc> }
+  // A sheet's heading is true of every arc on it.
+  claim every arc in @arcs {
+    match @kind {
+      :labeled => true
+      :nicks => arc.sample.depth.abs() == nick_radius
+      :setting(radius) => arc.sample.depth.abs() == radius and radius != nick_radius
+    }
+  }
   claim every i in 0..@arcs.size {
-    every j in 0..i { are_apart(@arcs[j], @arcs[i], @radius is none) }
+    every j in 0..i { are_apart(@arcs[j], @arcs[i], @kind) }
   }
   // No needle mark is printed over another.
   claim every i in 0..@arcs.size {
-    every j in 0..i {
-      not marks_collide(@arcs[j].sample, @arcs[i].sample, @radius is none)
-    }
+    every j in 0..i { not marks_collide(@arcs[j].sample, @arcs[i].sample, @kind) }
   }
-
-pub fn Sheet.is_nicks(self) -> Bool { @radius == nick_radius }
-
-// What the compass is set to for the whole sheet. Nicks aren't a setting.
-pub fn Sheet.setting(self) -> Int? {
-  if @is_nicks() { none } else { @radius }
-}
 
 // On paper, a cross and the longest label take 6.6 by 2.8 mm, which sheet_view.tests measures. The
 // figures are written out here so that a slip in the constants above can't change the claim too.
-spec fn marks_collide(a: Sample, b: Sample, has_labels: Bool) -> Bool {
+spec fn marks_collide(a: Sample, b: Sample, kind: Kind) -> Bool {
   (across, down) = (a.at.x - b.at.x, (a.at.y - a.depth) - (b.at.y - b.depth))
-  if has_labels {
-    -66 < across < 66 and -28 < down < 28
-  } else {
-    -20 < across < 20 and -20 < down < 20
+  match kind {
+    :labeled => -66 < across < 66 and -28 < down < 28
+    :nicks | :setting(_) => -20 < across < 20 and -20 < down < 20
   }
 }
 
-fn are_apart(a: Arc, b: Arc, has_labels: Bool) -> Bool {
-  (width, height) = if has_labels { (label_width, label_height) } else { (cross_room, cross_room) }
+fn are_apart(a: Arc, b: Arc, kind: Kind) -> Bool {
+  (width, height) = match kind {
+    :labeled => (label_width, label_height)
+    :nicks | :setting(_) => (cross_room, cross_room)
+  }
+
   (a.sample.at.x - b.sample.at.x).abs() >= width or (a.center_y() - b.center_y()).abs() >= height
 }
 
-fn Sheet.has_room_for(self, arc: Arc) -> Bool {
-  (@radius is none or @radius == arc.radius())
-    and @arcs.all(other => are_apart(other, arc, @radius is none))
-}
+fn Sheet.has_room_for(self, arc: Arc) -> Bool { @arcs.all(other => are_apart(other, arc, @kind)) }
 
-pub fn sheets(plate: Plate) -> List<Sheet> {
+// A blank plate's template has no sheets, but its instructions still go by `has_labels`.
+pub type Template { pub readonly has_labels: Bool, pub readonly sheets: List<Sheet> }
+  claim every sheet in @sheets { (sheet.kind is :labeled) == @has_labels }
+
+pub fn Template.new(plate: Plate) -> Template {
   claim never panics
 
-  // Each arc that has any length is printed once, and nothing else is.
+  // Each arc is printed once, and nothing else is.
   claim every arc: Arc {
-    result.sum(sheet => sheet.arcs.count(it => it == arc))
-      == if arc.spans.is_empty() { 0 } else { plate.arcs.count(it => it == arc) }
+    result.sheets.sum(sheet => sheet.arcs.count(it => it == arc))
+      == plate.arcs.count(it => it == arc)
   }
 
   // No sheet is blank.
-  claim every sheet in result { not sheet.arcs.is_empty() }
+  claim every sheet in result.sheets { not sheet.arcs.is_empty() }
 
   // With a step, each sheet has one radius, and at Exact each has labels.
-  claim every sheet in result { (sheet.radius is none) == (plate.step == :exact) }
+  claim result.has_labels == (plate.step == :exact)
 
-  // Someone who works through those sheets in order never has to close the compass again.
+  // Someone who works through stepped sheets in order never has to close the compass again.
   claim if plate.step != :exact {
-    every later in 0..result.size {
+    every later in 0..result.sheets.size {
       every earlier in 0..later {
-        every done in result[earlier].arcs {
-          every arc in result[later].arcs { done.radius() <= arc.radius() }
+        every done in result.sheets[earlier].arcs {
+          every arc in result.sheets[later].arcs { done.radius() <= arc.radius() }
         }
       }
     }
   }
 
   // Going from left to right leaves the fewest gaps, and so takes fewer sheets.
-  var pile = List<Sheet>()
-  is_stepped = plate.step != :exact
-  in_order = plate.arcs.sorted_by(it => (if is_stepped { it.radius() } else { 0 }, it.sample.at.x))
+  var sheets = List<Sheet>()
+  has_labels = plate.step == :exact
+  in_order = plate.arcs.sorted_by(it => (if has_labels { 0 } else { it.radius() }, it.sample.at.x))
   for i, arc in in_order {
     invariant every other: Arc {
-      pile.sum(sheet => sheet.arcs.count(it => it == other))
-        == if other.spans.is_empty() { 0 } else { in_order[..i].count(it => it == other) }
+      sheets.sum(sheet => sheet.arcs.count(it => it == other))
+        == in_order[..i].count(it => it == other)
     }
 
     // The radii never shrink, since no sheet so far has a larger one than the next arc.
-    invariant if is_stepped {
-      every later in 0..pile.size {
-        every earlier in 0..later { (pile[earlier].radius else 0) <= (pile[later].radius else 0) }
+    invariant every later in 0..sheets.size {
+      every earlier in 0..later {
+        radius_of(sheets[earlier].kind) <= radius_of(sheets[later].kind)
       }
     }
 
-    invariant if is_stepped and i < in_order.size {
-      every sheet in pile { (sheet.radius else 0) <= in_order[i].radius() }
+    invariant if i < in_order.size {
+      every sheet in sheets { radius_of(sheet.kind) <= in_order[i].radius() }
     }
 
-    if arc.spans.is_empty() { continue }
-    if pile.find_where(sheet => sheet.has_room_for(arc)) is some(index) {
-      pile[index].arcs.push(arc)
+    kind = kind_for(arc, has_labels)
+    if sheets.find_where(sheet => sheet.kind == kind and sheet.has_room_for(arc)) is some(index) {
+      sheets[index].arcs.push(arc)
     } else {
-      pile.push(Sheet { radius: if is_stepped { arc.radius() } else { none }, arcs: [arc] })
+      sheets.push(Sheet { kind, arcs: [arc] })
     }
   }
 
-  pile
+  Template { has_labels, sheets }
 }
 
-// How many times the compass has to be set for these sheets. One with labels isn't counted.
-pub fn setting_count(pile: [Sheet]) -> Int { Set.of(pile.filter_map(it => it.setting())).size }
+// This only helps the proof above. Sheets with labels are in no order of radius, so they all tie.
+spec fn radius_of(kind: Kind) -> Int {
+  match kind {
+    :labeled => 0
+    :nicks => nick_radius
+    :setting(radius) => radius
+  }
+}
+
+pub fn Template.arc_count(self) -> Int { @sheets.sum(sheet => sheet.arcs.size) }
+
+// How many times the compass has to be set. A sheet with labels isn't counted.
+pub fn Template.setting_count(self) -> Int {
+  Set.of(@sheets.map(sheet => sheet.kind).filter(kind => kind is :setting(_))).size
+}
+
+pub fn Template.has_nicks(self) -> Bool { @sheets.any(sheet => sheet.kind is :nicks) }
+
+pub fn Template.is_all_nicks(self) -> Bool {
+  @has_nicks() and @sheets.all(sheet => sheet.kind is :nicks)
+}

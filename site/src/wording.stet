@@ -3,7 +3,7 @@ import ./depth_steps { DepthStep }
 import ./drawing { Stroke }
 import ./geometry { Bounds, in_mm }
 import ./plate { Plate }
-import ./template { Sheet }
+import ./template { Template }
 
 // This is more than arithmetic can take from a lean in percent, and less than the limit ever does.
 const rounding_error = 1e-9
@@ -68,10 +68,10 @@ pub fn tally(plate: Plate) -> Text {
 }
 
 // How much work the template is.
-pub fn summary(pile: [Sheet]) -> Text {
-  arcs = pile.sum(sheet => sheet.arcs.size).with_noun("arc", "arcs")
-  work = "{arcs} on {pile.size.with_noun("sheet", "sheets")}"
-  settings = template.setting_count(pile)
+pub fn summary(template: Template) -> Text {
+  arcs = template.arc_count().with_noun("arc", "arcs")
+  work = "{arcs} on {template.sheets.size.with_noun("sheet", "sheets")}"
+  settings = template.setting_count()
   if settings == 0 { return work }
   "{work}, {settings.with_noun("compass setting", "compass settings")}"
 }
