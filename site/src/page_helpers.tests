@@ -4,6 +4,7 @@ import test_tabs { BrowserTab, TestColor, css, open_blank_tab, role, wait }
 import ./drawing { Drawing, Stroke }
 import ./geometry { Point, Vector }
 import ./helpers { Mouse }
+import ./settings { Settings }
 
 // A tab with no page yet, in which these strokes are saved and the candle will start still.
 fn blank_tab_with(take strokes: List<Stroke>) -> BrowserTab {
@@ -46,15 +47,45 @@ pub fn saved_strokes(tab: BrowserTab) -> List<Stroke> {
 
 pub fn tally(tab: BrowserTab) -> Text { tab.texts(css(".tally")).join("") }
 
-// What the open template says about its arcs, sheets and compass settings.
-pub fn summary(tab: BrowserTab) -> Text { tab.texts(css(".summary")).join("") }
-
 pub fn chosen_detail(tab: BrowserTab) -> Text {
   tab.texts(css(".tools [aria-label=Detail] [aria-pressed=true]")).join(" ")
 }
 
 pub fn chosen_step(tab: BrowserTab) -> Text {
   tab.texts(css(".tools [aria-label='Depth steps'] [aria-pressed=true]")).join(" ")
+}
+
+// Opens the page with these strokes and settings, and then opens its template.
+pub fn open_template(take strokes: List<Stroke>, settings: Settings) -> BrowserTab {
+  tab = open_with(strokes)
+  tab.click(settings.detail.title)
+  tab.click(settings.step.title)
+  tab.click("Compass template")
+  tab
+}
+
+// What the open template says about its arcs, sheets and compass settings.
+pub fn summary(tab: BrowserTab) -> Text { tab.texts(css(".summary")).join("") }
+
+// A sheet as the page shows it. Its arcs and its needles are each an SVG path.
+pub data ShownSheet { heading: Text, labels: List<Text>, arcs: Text, needles: Text }
+
+// Opens the template, reads every sheet, and closes it again.
+pub fn read_sheets(tab: BrowserTab) -> List<ShownSheet> {
+  tab.click("Compass template")
+  var sheets = List<ShownSheet>()
+  for i, heading in tab.texts(css(".sheet .title")) {
+    own = ".sheet:nth-child({i + 1})"
+    sheets.push(ShownSheet {
+      heading,
+      labels: tab.texts(css("{own} .radius")),
+      arcs: tab.attribute(css("{own} .arcs"), "d") else panic("a sheet has arcs"),
+      needles: tab.attribute(css("{own} .needles"), "d") else panic("a sheet has needles"),
+    })
+  }
+
+  tab.click("Close")
+  sheets
 }
 
 // Presses Copy link, and returns an address that a tab can visit.

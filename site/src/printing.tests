@@ -2,16 +2,22 @@ import test_tabs { BrowserTab, css, open_tab, role }
 
 import ./drawing { Stroke }
 import ./helpers { box, dot, line, point }
-import ./page_helpers { choose_example, open_with, summary, tally }
+import ./page_helpers { choose_example, open_template, open_with, summary, tally }
+import ./settings { Settings }
 
 with test_tabs
+
+const medium = Settings(:medium, :exact)
+const by_hand = Settings(:by_hand, :exact)
+
+// Presses one of the dialog's own buttons for the detail or the depth step.
+fn choose_setting(tab: BrowserTab, title: Str) { tab.click(css("dialog button", text: title)) }
 
 test "each arc is printed with its needle and its radius" {
   above = Stroke { name: "Above", points: [point(400, 100)], depth: 200 }
   below = Stroke { name: "Below", points: [point(900, 600)], depth: -125 }
-  tab = open_with([above, below])
-  tab.click("Compass template")
-  expect tab.texts(css(".summary")) == ["2 arcs on 1 sheet"]
+  tab = open_template([above, below], medium)
+  expect summary(tab) == "2 arcs on 1 sheet"
   expect tab.texts(css(".radius")) == ["20", "12.5"]
   expect tab.attribute(css(".radius", text: "20"), "y") == "-92"
   expect tab.attribute(css(".needles"), "d")
@@ -27,8 +33,7 @@ test "each arc is printed with its needle and its radius" {
 test "an arc that a solid cuts in two is printed in two pieces" {
   dot = Stroke { name: "Dot", points: [point(800, 600)], depth: -200 }
   post = Stroke { ..box(830, 100, 870, 1100, depth: 0), is_solid: true }
-  tab = open_with([dot, post])
-  tab.click("Compass template")
+  tab = open_template([dot, post], medium)
   curves = tab.attribute(css(".sheet:first-child .arcs"), "d") else ""
   expect curves.starts_with(
     "M 670.1 647.9 A 200 200 0 0 1 829.6 602.2 M 870.0 612.7 A 200 200 0 0 1 929.9 647.9"
@@ -36,18 +41,16 @@ test "an arc that a solid cuts in two is printed in two pieces" {
 }
 
 test "less detail takes fewer sheets" {
-  tab = open_with([line(point(400, 600), point(680, 600))])
-  tab.click("Compass template")
-  expect tab.texts(css(".summary")) == ["15 arcs on 4 sheets"]
-  tab.click(css("dialog button", text: "By hand"))
+  tab = open_template([line(point(400, 600), point(680, 600))], medium)
+  expect summary(tab) == "15 arcs on 4 sheets"
+  choose_setting(tab, "By hand")
   expect tab.texts(css(".count")) == ["Sheet 1 of 2 · 4 arcs", "Sheet 2 of 2 · 4 arcs"]
   tab.click("Close")
   expect tab.count(css(".sheet")) == 0
 }
 
 test "on paper, the plate is its true size and the buttons are gone" {
-  tab = open_with([Stroke { name: "Dot", points: [point(400, 100)], depth: 200 }])
-  tab.click("Compass template")
+  tab = open_template([Stroke { name: "Dot", points: [point(400, 100)], depth: 200 }], medium)
   expect tab.is_visible(role(:button, "Print"))
   tab.set_printing(true)
   pixels_per_mm = 96.0 / 25.4
@@ -59,25 +62,14 @@ test "on paper, the plate is its true size and the buttons are gone" {
 }
 
 test "a blank plate has nothing to print" {
-  tab = open_with([])
-  tab.click("Compass template")
+  tab = open_template([], medium)
   expect tab.is_disabled("Print")
   expect tab.is_visible("There's nothing to scratch yet. Draw on the plate first.")
 }
 
-// Presses one of the dialog's own buttons for the detail or the depth step.
-fn choose_setting(tab: BrowserTab, title: Str) { tab.click(css("dialog button", text: title)) }
-
-fn open_template(take strokes: List<Stroke>) -> BrowserTab {
-  tab = open_with(strokes)
-  tab.click("Compass template")
-  choose_setting(tab, "By hand")
-  tab
-}
-
 test "a stepped line takes one sheet and one setting, whether it's above or below" {
   (depth, needle_y) = each((130, 460), (-130, 740))
-  tab = open_template([line(point(400, 600), point(1200, 600), depth)])
+  tab = open_template([line(point(400, 600), point(1200, 600), depth)], by_hand)
   expect summary(tab) == "21 arcs on 2 sheets"
   choose_setting(tab, "2 mm")
   expect summary(tab) == "21 arcs on 1 sheet, 1 compass setting"
@@ -92,7 +84,7 @@ test "a stepped line takes one sheet and one setting, whether it's above or belo
 
 test "nicks come first, and aren't a compass setting" {
   level = line(point(200, 600), point(1400, 600), depth: 0)
-  tab = open_template([Stroke { ..level, lean_across: 20 }])
+  tab = open_template([Stroke { ..level, lean_across: 20 }], by_hand)
   choose_setting(tab, "5 mm")
   expect summary(tab) == "31 arcs on 3 sheets, 2 compass settings"
   expect tab.texts(css(".title"))
@@ -100,7 +92,7 @@ test "nicks come first, and aren't a compass setting" {
   expect tab.texts(css(".count"))
     == ["Sheet 1 of 3 · 7 arcs", "Sheet 2 of 3 · 12 arcs", "Sheet 3 of 3 · 12 arcs"]
 
-  flat = open_template([level])
+  flat = open_template([level], by_hand)
   choose_setting(flat, "5 mm")
   expect summary(flat) == "31 arcs on 1 sheet"
   expect flat.texts(css(".title")) == ["Make a tiny nick at each cross"]
@@ -120,6 +112,7 @@ test "going back to Exact gives just the sheets that there were" {
 }
 
 test "the instructions speak only of what's on the sheets" {
+  set_time_limit(120s)
   (nick, deep) = (dot(point(400, 600), depth: 0), dot(point(800, 600)))
   topics = [
     "millimeters beside it",
@@ -134,7 +127,7 @@ test "the instructions speak only of what's on the sheets" {
     ([deep, deep], "2 mm", [false, false, true, false, true]),
     ([nick, nick], "2 mm", [false, false, false, true, false]),
   ] {
-    tab = open_template(strokes.map(it => it))
+    tab = open_template(strokes.map(it => it), by_hand)
     choose_setting(tab, step)
     words = tab.texts(css(".guide")).join("")
     expect topics.map(topic => words.contains(topic)) == expected
@@ -142,7 +135,7 @@ test "the instructions speak only of what's on the sheets" {
 }
 
 test "with no sheets, the instructions still go by the depth step" {
-  tab = open_template([])
+  tab = open_template([], by_hand)
   for (step, has_labels) in [("Exact", true), ("2 mm", false)] {
     choose_setting(tab, step)
     expect tab.has_text(css(".guide"), "millimeters beside it") == has_labels

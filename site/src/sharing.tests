@@ -1,9 +1,11 @@
-import test_tabs { css, open_tab }
+import test_tabs { open_tab }
 
 import ./drawing { Drawing }
 import ./helpers { box, line, point }
 import ./old_links
-import ./page_helpers { chosen_detail, chosen_step, copied_link, open_with, saved_strokes, tally }
+import ./page_helpers {
+  chosen_detail, chosen_step, copied_link, open_with, saved_strokes, summary, tally,
+}
 import ./settings { Settings }
 
 with test_tabs
@@ -53,7 +55,7 @@ test "Planet at 2 mm is the same after a reload, and from its link in a fresh br
   tab.reload()
   for visitor in [tab, friend] {
     visitor.click("Compass template")
-    expect visitor.texts(css(".summary")) == ["216 arcs on 17 sheets, 13 compass settings"]
+    expect summary(visitor) == "216 arcs on 17 sheets, 13 compass settings"
   }
 }
 

@@ -3,17 +3,16 @@ import test_tabs { BoundingBox, BrowserTab, css }
 import ./depth_steps { DepthStep }
 import ./drawing { Drawing, Stroke }
 import ./helpers { box, dot, dot_behind_two_posts, grid, line, point, scribbles, solid }
-import ./page_helpers { open_with }
+import ./page_helpers { open_template }
 import ./plate
 import ./settings { Settings }
 import ./template { Template }
 
 with test_tabs
 
+// The template at Medium, with its print styles.
 fn print_template(take strokes: List<Stroke>, step: DepthStep = :exact) -> BrowserTab {
-  tab = open_with(strokes)
-  tab.click(step.title)
-  tab.click("Compass template")
+  tab = open_template(strokes, Settings(:medium, step))
   tab.set_printing(true)
   tab
 }

@@ -5,8 +5,8 @@ import ./examples
 import ./helpers { box, dot, favored, grid, line, point, solid }
 import ./old_links
 import ./page_helpers {
-  choose_example, choose_stroke, copied_link, draw, glints_at, open_with, saved_strokes, set_candle,
-  tally,
+  choose_example, choose_stroke, copied_link, draw, glints_at, open_with, read_sheets,
+  saved_strokes, set_candle, tally,
 }
 
 with test_tabs
@@ -182,16 +182,19 @@ fn marked(tab: BrowserTab) -> List<Text> { tab.texts(css("#stroke-list li:has(.f
 
 // How many arcs the template's stepped sheets have for each of these radii, in millimeters.
 fn arcs_on_sheets(tab: BrowserTab, radii: [Int]) -> List<Int> {
-  tab.click("Compass template")
+  headings = radii.map(it => "Set the compass to {it} mm")
   var arcs = List.filled(radii.size, 0)
-  for i, heading in tab.texts(css(".sheet .title")) {
-    at = radii.find_where(it => heading == "Set the compass to {it} mm") else panic("a stray sheet")
-    curves = tab.attribute(css(".sheet:nth-child({i + 1}) .arcs"), "d") else panic("a blank sheet")
-    arcs[at] += curves.bytes.count(it => it == 'M')
+  for sheet in read_sheets(tab) {
+    at = headings.find(sheet.heading) else panic("a stray sheet")
+    arcs[at] += sheet.arcs.bytes.count(it => it == 'M')
   }
 
-  tab.click("Close")
   arcs
+}
+
+// How many arcs the template labels with this radius, at Exact.
+fn arcs_labeled(tab: BrowserTab, radius: Str) -> Int {
+  read_sheets(tab).sum(sheet => sheet.labels.count(it => it == radius))
 }
 
 test "favored lines keep their arcs, and share the room as they would if none were favored" {
@@ -229,10 +232,7 @@ test "a favored line takes the place of one that runs along it, until it's switc
     expect tally(tab) == "23 arcs · 19 crowded out"
     expect glints_at(tab, 80.0, 60.0) == (at_10 == 21)
       and glints_at(tab, 80.0, 61.0) == (at_9 == 21)
-    tab.click("Compass template")
-    radii = tab.texts(css(".radius"))
-    expect (radii.count(it => it == "10"), radii.count(it => it == "9")) == (at_10, at_9)
-    tab.click("Close")
+    expect (arcs_labeled(tab, "10"), arcs_labeled(tab, "9")) == (at_10, at_9)
     tab.click("Favor")
   }
 }
@@ -250,25 +250,19 @@ test "favoring a line doesn't bring it out from behind a solid" {
   expect marked(tab) == ["Line"] and tally(tab) == "60 arcs · 10 points always hidden"
 }
 
-// The star is the only part of Caged star that's 5 mm from the plate.
-fn star_arcs(tab: BrowserTab) -> Int {
-  tab.click("Compass template")
-  count = tab.texts(css(".radius")).count(it => it == "5")
-  tab.click("Close")
-  count
-}
-
 test "the caged star keeps all its points once it's favored, and after a reload or by a link" {
+  // The star is the only part of Caged star that's 5 mm from the plate.
+  star_radius = "5"
   tab = open_with([])
   choose_example(tab, "Caged star")
   tab.click("By hand")
-  expect star_arcs(tab) == 46 and marked(tab).is_empty()
+  expect arcs_labeled(tab, star_radius) == 46 and marked(tab).is_empty()
   flip_favor(tab, "Star")
-  expect star_arcs(tab) == 50 and marked(tab) == ["Star"]
+  expect arcs_labeled(tab, star_radius) == 50 and marked(tab) == ["Star"]
   friend = open_tab(copied_link(tab), browser: "friend")
   tab.reload()
   for visitor in [tab, friend] {
-    expect star_arcs(visitor) == 50 and marked(visitor) == ["Star"]
+    expect arcs_labeled(visitor, star_radius) == 50 and marked(visitor) == ["Star"]
     expect tally(visitor).starts_with("194 arcs ·") and tally(visitor).ends_with("· 20 crowded out")
   }
 }

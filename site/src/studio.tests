@@ -3,7 +3,8 @@ import test_tabs { BrowserTab, css, open_blank_tab, open_tab, wait }
 
 import ./helpers { box, dot, line, point, solid }
 import ./page_helpers {
-  choose_example, choose_stroke, chosen_detail, chosen_step, copied_link, draw, open_with, tally,
+  choose_example, choose_stroke, chosen_detail, chosen_step, copied_link, draw, open_with,
+  read_sheets, summary, tally,
 }
 
 with test_tabs
@@ -50,7 +51,7 @@ test "the detail outlasts a reload, a blank plate and an example" {
   tab.reload()
   expect chosen_detail(tab) == "By hand"
   tab.click("Compass template")
-  expect tab.texts(css(".summary")) == ["216 arcs on 7 sheets"]
+  expect summary(tab) == "216 arcs on 7 sheets"
   tab.click("Close")
   tab.click("Blank plate")
   expect chosen_detail(tab) == "By hand"
@@ -147,17 +148,6 @@ fn take_step(tab: BrowserTab, step: Step, detail: Detail, depth_step: DepthStep)
   }
 }
 
-// The arcs and needles of each sheet of the template.
-fn template_of(tab: BrowserTab) -> List<List<Text?>> {
-  tab.click("Compass template")
-  sheets = List.filled_by(tab.count(css(".sheet")), i => {
-    [".arcs", ".needles"].map(part => tab.attribute(css(".sheet:nth-child({i + 1}) {part}"), "d"))
-  })
-
-  tab.click("Close")
-  sheets
-}
-
 // A run takes seconds, so there are only a few. Each takes every step, in an order of its own.
 test "whatever was done, a reload or a link gives the same sheets" {
   set_time_limit(120s)
@@ -167,7 +157,7 @@ test "whatever was done, a reload or a link gives the same sheets" {
   dice.shuffle(edit steps)
   tab = open_with([solid(box(400, 400, 600, 600)), line(point(300, 500), point(700, 500), -100)])
   for step in steps { take_step(tab, step, mine, DepthStep.all[run / 2]) }
-  had = template_of(tab)
+  had = read_sheets(tab)
   expect not had.is_empty()
 
   friend = open_blank_tab(browser: "friend")
@@ -176,9 +166,9 @@ test "whatever was done, a reload or a link gives the same sheets" {
   friend.click(theirs.title)
   friend.click(DepthStep.all[(run / 2 + 1 + run % 2) % 3].title)
   friend.visit(copied_link(tab))
-  expect template_of(friend) == had
+  expect read_sheets(friend) == had
   for visitor in [tab, friend] {
     visitor.reload()
-    expect template_of(visitor) == had
+    expect read_sheets(visitor) == had
   }
 }
