@@ -1,6 +1,6 @@
 // Drawings to start from.
 import ./drawing { Drawing, Name, Stroke, StrokeDepth }
-import ./geometry { Bounds, Vector }
+import ./geometry { Vector }
 import ./shapes { around, oval, star }
 
 pub table Example | title: Str {
@@ -22,11 +22,15 @@ pub fn Example.drawing(self) -> Drawing {
 fn at(x: Int, y: Int) -> Vector { Vector { x: F64(x), y: F64(y) } }
 
 fn wire(name: Name, places: [Vector], depth: StrokeDepth) -> Stroke {
-  Stroke { name, points: shapes.outline(places), depth }
+  Stroke { name, points: shapes.outline(places, is_closed: false), depth }
+}
+
+fn hoop(name: Name, places: [Vector], depth: StrokeDepth) -> Stroke {
+  Stroke { name, points: shapes.outline(places, is_closed: true), depth, is_closed: true }
 }
 
 fn solid(name: Name, places: [Vector], depth: StrokeDepth) -> Stroke {
-  Stroke { ..wire(name, places, depth), is_closed: true, is_solid: true }
+  Stroke { ..hoop(name, places, depth), is_solid: true }
 }
 
 fn turned(place: Vector, degrees: F64) -> Vector {
@@ -48,12 +52,7 @@ fn planet() -> List<Stroke> {
   var strokes: List<Stroke> = [solid("Planet", oval(middle, 290.0, 290.0), -70)]
   for (name, size) in [("Inner ring", 480.0), ("Outer ring", 600.0)] {
     places = oval(Vector {}, size, size * 0.3).map(place => middle + turned(place, -16.0))
-    strokes.push(Stroke {
-      ..wire(name, places, -70),
-      lean_across: 22,
-      lean_down: 76,
-      is_closed: true,
-    })
+    strokes.push(Stroke { ..hoop(name, places, -70), lean_across: 22, lean_down: 76 })
   }
 
   for (name, height, width, depth) in [

@@ -5,7 +5,7 @@ import ./candle
 import ./drawing { Stroke, StrokeDepth, max_strokes }
 import ./geometry { Point, Vector, plate_width }
 import ./light { max_bearing }
-import ./shapes { Shape }
+import ./shapes { Outcome, Shape }
 import ./sight
 import ./studio
 
@@ -36,9 +36,14 @@ var gesture: Gesture? = none
 // Only the pointer that began a gesture can go on with it, so a resting palm does nothing.
 var pointer = 0
 
+live traced: Outcome? = match @gesture {
+  some(:tracing(shape, trail)) => shape.trace(trail)
+  else => none
+}
+
 // The stroke that would be added if the pointer were lifted now.
-pub live draft: Stroke? = match @gesture {
-  some(:tracing(shape, trail)) => shape.stroke(trail).map(stroke => with_settings(stroke))
+pub live draft: Stroke? = match @traced {
+  some(:made(stroke)) => with_settings(stroke)
   else => none
 }
 
@@ -100,13 +105,12 @@ pub fn drag(event: PointerEvent) {
     none => {}
   }
 
-  end_if_full(event)
+  if @traced is some(:full) { end_full_stroke(event) }
 }
 
-// A curve has no draft if its last move didn't fit, so it ends just before that move.
-fn end_if_full(event: PointerEvent) {
-  if @draft is not none { return }
-  if edit @gesture is some(:tracing(:curve, trail)) { _ = trail.pop() } else { return }
+// The last move didn't fit, so the stroke ends just before it.
+fn end_full_stroke(event: PointerEvent) {
+  if edit @gesture is some(:tracing(_, trail)) { _ = trail.pop() }
   lift(event)
   toasts.show("That stroke is full. Lift the pen, and start another.", kind: :warning)
 }

@@ -84,10 +84,13 @@ fn Mouse.snap(self, place: Vector) -> Vector {
   @origin + Vector { x: pixels.x.round(), y: pixels.y.round() } * @pixel
 }
 
-// The stroke that the pen makes as it visits these places.
-pub fn penned(places: [Vector]) -> Stroke {
-  Shape.curve.stroke(places.map(it => it.nearest_point())) else panic("no stroke")
+pub fn drawn(shape: Shape, trail: [Point]) -> Stroke {
+  :made(stroke) = shape.trace(trail) else panic("no stroke")
+  stroke
 }
+
+// The stroke that the pen makes as it visits these places.
+pub fn penned(places: [Vector]) -> Stroke { drawn(:curve, places.map(it => it.nearest_point())) }
 
 pub fn corners_of(stroke: Stroke) -> List<Vector> {
   sampling.sample(stroke, :fine).filter(it => it.is_corner).map(it => it.at.vector())

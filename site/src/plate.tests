@@ -204,7 +204,7 @@ test "stars that a solid always hides cut no hole in a line that's in front of i
   wire = line(point(300, 560), point(1300, 560), depth: 150)
   stars = List.filled_by(4, i => {
     places = shapes.star(point(560 + 160 * i, 560).vector(), 70.0, 70.0)
-    Stroke { name: "Star", points: shapes.outline(places), is_closed: true }
+    Stroke { name: "Star", points: shapes.outline(places, is_closed: true), is_closed: true }
   })
 
   plate = etch(Drawing { strokes: stars + [wall, wire] }, Settings(:by_hand, :exact))

@@ -1,5 +1,5 @@
-import ./helpers { box, line, point, scribbles }
-import ./shapes { Shape }
+import ./helpers { box, drawn, line, point, scribbles }
+import ./shapes
 
 fn corners(stroke: Stroke) -> List<Point> {
   sample(stroke, :medium).filter(it => it.is_corner).map(it => it.at)
@@ -41,7 +41,7 @@ test "a turn of 34° isn't a corner, and one of 36° is" {
 
 test "a box that's dragged out flat has a corner at each end" {
   ends: List<Point> = [point(100, 50), point(300, 50)]
-  flat = Shape.box.stroke(ends) else panic("a drag makes a box")
+  flat = drawn(:box, ends)
   expect ends.all(end => corners(flat).has(end))
 }
 
@@ -143,8 +143,7 @@ test "a spiral that's meters long, with no corner on the way, is evenly sampled"
 test "a ring that leans as far as it can still has no radius over 40 mm" {
   for size in 100..=400 {
     for depth in [-300, 300] {
-      ring =
-        Shape.ring.stroke([point(500, 400), point(500 + size, 400 + size)]) else panic("a ring")
+      ring = drawn(:ring, [point(500, 400), point(500 + size, 400 + size)])
       leaning = Stroke { ..ring, depth, lean_across: 100, lean_down: 100 }
       expect sample(leaning, :fine).all(it => it.depth.abs() <= 400)
     }

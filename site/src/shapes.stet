@@ -28,29 +28,38 @@ pub table Shape | title: Str {
   star          | "Star"
 }
 
-// A click makes a dot if the shape is a curve, and otherwise nothing. Nor does a curve that needs
-// more points than a stroke can hold make anything.
-pub fn Shape.stroke(self, trail: [Point]) -> Stroke? {
-  (from, to) = ((try trail.first()).vector(), (try trail.last()).vector())
-  if self != :curve and (to - from).length() < shortest_drag { return none }
-  (middle, reach) = ((from + to) / 2.0, (to - from) / 2.0)
+// What a pointer's trail comes to.
+pub type Outcome =
+  | made(Stroke)
+  // It's only a click, or less. With a curve, a click makes a dot instead.
+  | too_short
+  // It's a curve that needs more points than a stroke can hold.
+  | full
+
+pub fn Shape.trace(self, trail: [Point]) -> Outcome {
+  if trail.is_empty() { return :too_short }
+  (from, to) = (trail[0].vector(), trail[trail.size - 1].vector())
+  if self != :curve and (to - from).length() < shortest_drag { return :too_short }
+  (middle, half) = ((from + to) / 2.0, (to - from) / 2.0)
   places: List<Vector> = match self {
     :curve => return curve(trail)
     :line => [from, to]
     :box => [from, Vector { x: to.x, y: from.y }, to, Vector { x: from.x, y: to.y }]
-    :ring => oval(middle, reach.x.abs(), reach.y.abs())
-    :star => star(middle, reach.x.abs(), reach.y.abs())
+    :ring => oval(middle, half.x.abs(), half.y.abs())
+    :star => star(middle, half.x.abs(), half.y.abs())
   }
 
-  Stroke { name: @title, points: outline(places), is_closed: self != :line }
+  is_closed = self != :line
+  :made(Stroke { name: @title, points: outline(places, is_closed), is_closed })
 }
 
-fn curve(trail: [Point]) -> Stroke? {
+fn curve(trail: [Point]) -> Outcome {
   visited = trail.map(point => point.vector())
   round = as_loop(visited)
   is_closed = round is not none
-  points = try Outline.of(outline(steadied(round else visited, is_closed), is_closed: is_closed))
-  Stroke { name: Shape.curve.title, points, is_closed }
+  places = steadied(round else visited, is_closed)
+  points = Outline.of(outline(places, is_closed)) else return :full
+  :made(Stroke { name: Shape.curve.title, points, is_closed })
 }
 
 // The part of a curve that makes a loop, or none if it stays open.
@@ -106,7 +115,7 @@ fn stays_near(path: [Vector], from: Vector, to: Vector) -> Bool {
 
 // Rounds places to points. A point that's repeated adds nothing, so it's left out. A closed
 // outline gets back to its first point by itself.
-pub fn outline(places: [Vector], is_closed: Bool = true) -> List<Point> {
+pub fn outline(places: [Vector], is_closed: Bool) -> List<Point> {
   var points = List<Point>()
   for place in places {
     if points.last() != place.nearest_point() { points.push(place.nearest_point()) }

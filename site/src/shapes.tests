@@ -1,14 +1,12 @@
 import random
 
 import ./helpers {
-  Mouse, circling, corners_of, has_corners, length_of, penned, point, shading, toward, vectors,
-  width_by_pairs,
+  Mouse, circling, corners_of, drawn, has_corners, length_of, penned, point, shading, toward,
+  vectors, width_by_pairs,
 }
 import ./drawing { max_stroke_points }
 import ./geometry
 import ./sampling
-
-fn drawn(shape: Shape, trail: [Point]) -> Stroke { shape.stroke(trail) else panic("no stroke") }
 
 fn corner_count(stroke: Stroke) -> Int { sampling.sample(stroke, :fine).count(it => it.is_corner) }
 
@@ -24,7 +22,7 @@ test "a box, a ring and a star are dragged out from corner to corner" {
 
 test "a click makes a dot with the pen, and nothing with another shape" {
   expect drawn(:curve, [point(9, 9), point(9, 9)]).points == [point(9, 9)]
-  expect Shape.box.stroke([point(9, 9), point(12, 12)]) is none
+  expect Shape.box.trace([point(9, 9), point(12, 12)]) == :too_short
 }
 
 test "a shaky hand makes no corners of its own" {
@@ -50,7 +48,7 @@ test "a small open curve that ends just where it began keeps its last side" {
 test "a curve holds 400 points, and a longer one isn't squeezed in" {
   turns = shading(400).map(((x, y)) => point(x, y))
   expect drawn(:curve, turns[..400]).points == turns[..400]
-  expect Shape.curve.stroke(turns) is none
+  expect Shape.curve.trace(turns) == :full
 }
 
 test "a curve passes near everywhere that the pointer went" (first: Point, rest: List<Point>) {
@@ -236,10 +234,10 @@ fn scrawl(seed: u64, moves: Int) -> List<Vector> {
   places
 }
 
-// A curve that isn't made at all is full, and the page says so.
 fn expect_faithful(places: [Vector]) {
-  stroke = Shape.curve.stroke(places.map(it => it.nearest_point())) else {
-    expect places.size > max_stroke_points / 2
+  outcome = Shape.curve.trace(places.map(it => it.nearest_point()))
+  :made(stroke) = outcome else {
+    expect outcome == :full and places.size > max_stroke_points / 2
     return
   }
 
