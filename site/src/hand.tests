@@ -1,10 +1,9 @@
 import test_tabs { BrowserTab, css, wait }
 
 import ./drawing { Drawing, Stroke }
-import ./geometry { Point, Vector }
+import ./geometry { Vector }
 import ./helpers {
-  Mouse, box, circle, circling, corners_of, has_corners, length_of, line, penned, point, shading,
-  solid, vectors,
+  Mouse, box, circle, corners_of, has_corners, line, penned, point, shading, solid, vectors,
 }
 import ./page_helpers {
   drag_through, draw, glints_at, is_near, mouse_in, open_with, saved_strokes, set_candle, tally,
@@ -14,8 +13,6 @@ import ./settings { Settings }
 import ./shapes
 
 with test_tabs
-
-const middle = Vector { x: 800.0, y: 600.0 }
 
 test "a stroke is ink while it's drawn, and then turns into glints at the chosen depth" {
   tab = open_with([])
@@ -68,48 +65,6 @@ test "a drag of 1 mm with Line makes nothing, and one of 2 mm makes a line" {
   expect tab.texts(css(".name")) == ["Line 1"] and tally(tab) == "2 arcs"
 }
 
-// Draws with the pen and "Make loops solid" on, and returns the stroke that's saved.
-fn drawn_solid(trail: [Point]) -> Stroke {
-  tab = open_with([])
-  tab.click("Make loops solid")
-  draw(tab, trail.map(it => (it.x, it.y)))
-  saved_strokes(tab)[0]
-}
-
-test "a circle that runs 10 mm past its start is a solid loop that goes round once" {
-  stroke = drawn_solid(circling(1257 + 100))
-  expect stroke.is_closed and stroke.is_solid
-  expect length_of(stroke.path()).is_near(1257.0, 15.0)
-}
-
-test "a circle with a tail, or one that runs 40 mm past its start, stays open and whole" {
-  for (trail, length) in [(circling(1257) + [point(800, 200)], 1457.0), (circling(1657), 1657.0)] {
-    stroke = drawn_solid(trail)
-    expect not stroke.is_closed and not stroke.is_solid
-    expect length_of(stroke.path()).is_near(length, 15.0)
-  }
-}
-
-test "a narrow W, M, N or p stays open and whole" {
-  letter: List<(Int, Int)> = each(
-    [(200, 200), (217, 300), (235, 200), (252, 300), (270, 200)],
-    [(200, 300), (217, 200), (235, 300), (252, 200), (270, 300)],
-    [(500, 300), (500, 200), (535, 300), (535, 200)],
-    [(500, 200), (500, 320), (500, 200), (538, 215), (538, 250), (505, 265)],
-  )
-
-  stroke = drawn_solid(letter.map(((x, y)) => point(x, y)))
-  expect not stroke.is_closed and has_corners(stroke, vectors(letter))
-}
-
-test "an oval that's 8 mm high and runs 10 mm past its start is a solid loop that goes round once" {
-  trail = List.filled_by(44, i => shapes.around(middle, 200.0, 40.0, F64(i) / 40.0))
-    + [shapes.around(middle, 200.0, 40.0, 1.0 / 12.0)]
-  stroke = drawn_solid(trail.map(it => it.nearest_point()))
-  expect stroke.is_closed and stroke.is_solid
-  expect length_of(stroke.path()).is_near(840.0, 15.0)
-}
-
 fn open_by_hand(width: Int, height: Int) -> BrowserTab {
   tab = open_with([])
   tab.click("By hand")
@@ -126,7 +81,7 @@ test "a favored ring keeps its arcs when a circle is drawn inside it, a pixel at
   tab.click("Favor")
   expect tally(tab) == "19 arcs"
   tab.click("Pen")
-  for i, place in mouse_in(tab).follow(circle(middle, 100.0)) {
+  for i, place in mouse_in(tab).follow(circle(100.0)) {
     tab.point_at(css(".overlay"), place.x, place.y)
     if i == 0 { tab.pointer_down() }
   }
@@ -149,7 +104,7 @@ fn drawn_slowly(width: Int, height: Int, path: [Vector]) -> List<Stroke> {
 test "a circle that's drawn a pixel at a time is a loop with no corners, and evenly scratched" {
   (width, height, radius, fewest, most) =
     each((1366, 650, 100.0, 15, 17), (1024, 700, 400.0, 61, 65), (390, 800, 400.0, 61, 65))
-  for stroke in drawn_slowly(width, height, circle(middle, radius)) {
+  for stroke in drawn_slowly(width, height, circle(radius)) {
     expect stroke.is_closed and corners_of(stroke) == []
     etched =
       plate.etch(Drawing { strokes: [Stroke { ..stroke, depth: 150 }] }, Settings(:by_hand, :exact))

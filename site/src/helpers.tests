@@ -5,6 +5,9 @@ import ./geometry { Point, Vector }
 import ./sampling
 import ./shapes { Shape }
 
+// The middle of the plate.
+pub const middle = Vector { x: 800.0, y: 600.0 }
+
 pub fn point(x: Int, y: Int) -> Point { Point { x, y } }
 
 pub fn dot(at: Point, depth: StrokeDepth = 100) -> Stroke {
@@ -40,8 +43,8 @@ pub fn vectors(places: [(Int, Int)]) -> List<Vector> {
   places.map(((x, y)) => point(x, y).vector())
 }
 
-// Once round a circle, clockwise from its top.
-pub fn circle(middle: Vector, radius: F64) -> List<Vector> {
+// Once round a circle about the middle of the plate, clockwise from its top.
+pub fn circle(radius: F64) -> List<Vector> {
   List.filled_by(361, degrees => middle + toward(F64(degrees - 90)) * radius)
 }
 
@@ -101,6 +104,13 @@ pub fn has_corners(stroke: Stroke, places: [Vector]) -> Bool {
   found = corners_of(stroke)
   found.size == places.size
     and List.filled_by(found.size, i => (found[i] - places[i]).length()).all(gap => gap <= 10.0)
+}
+
+// Whether a stroke and a trail are everywhere within a millimeter of each other.
+pub fn follows(stroke: Stroke, trail: [Vector]) -> Bool {
+  path = stroke.path().map(it => it.vector())
+  path.all(at => at.distance_to_path(trail) <= 10.0)
+    and trail.all(place => place.distance_to_path(path) <= 10.0)
 }
 
 // A slow model of the least width, which tries the direction between every two places.
