@@ -10,7 +10,7 @@ import ./sight
 import ./studio
 
 // A pointer that moves less than this has clicked, and not dragged.
-const wobble = 6.0
+const click_slack = 6.0
 
 pub table Tool | title: Str | key: Str | shape: Shape? | hint: Str {
   pen          | "Pen"      | "p"      | :curve        | "Draw on the plate. End where you began to close a loop."
@@ -89,7 +89,7 @@ fn place_of(event: PointerEvent) -> Vector {
 }
 
 fn move_by(offset: Vector) {
-  if offset.length() < wobble { return studio.abandon() }
+  if offset.length() < click_slack { return studio.abandon() }
   (right, down) = (offset.x.round().to_int_clamped(), offset.y.round().to_int_clamped())
   studio.try_out(it => it.shift(right, down))
 }

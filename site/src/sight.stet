@@ -6,7 +6,7 @@ import ./light
 import ./region { Region }
 
 // A stroke can be picked from this far off.
-const reach = 35.0
+const pick_distance = 35.0
 
 pub fn seen_path(stroke: Stroke, bearing: F64) -> List<Vector> {
   (pane, slide) = (stroke.pane(), light.slide(bearing))
@@ -21,7 +21,7 @@ pub fn point_behind(place: Vector, depth: Int, bearing: F64) -> Point {
 // The position of the stroke whose line passes nearest to a place, or else of the nearest solid
 // that covers it.
 pub fn stroke_at(drawing: Drawing, place: Vector, bearing: F64) -> Int? {
-  var nearest: Int? = none, distance = reach
+  var nearest: Int? = none, distance = pick_distance
   var cover: (Int, F64)? = none
   for i, stroke in drawing.strokes {
     off_line = place.distance_to_path(seen_path(stroke, bearing))

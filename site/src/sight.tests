@@ -31,7 +31,9 @@ test "a click on a solid picks it wherever trimming says that it can be seen" (
       if not place.is_on_plate() or not Region(stroke.path()).contains(at) { continue }
 
       // A line that's within reach is picked first, and where two solids meet, either will do.
-      if drawing.strokes.any(it => place.distance_to_path(seen_path(it, bearing)) <= reach) {
+      if drawing.strokes.any(
+        it => place.distance_to_path(seen_path(it, bearing)) <= pick_distance
+      ) {
         continue
       }
 
