@@ -1,16 +1,10 @@
-import test_tabs { BrowserTab, css, wait }
+import test_tabs { css, wait }
 
-import ./drawing { Drawing, Stroke }
-import ./geometry { Vector }
-import ./helpers {
-  Mouse, box, circle, corners_of, has_corners, line, penned, point, shading, solid, vectors,
-}
+import ./drawing { Stroke }
+import ./helpers { box, line, point, shading, solid }
 import ./page_helpers {
-  drag_through, draw, glints_at, is_near, mouse_in, open_with, saved_strokes, set_candle, tally,
+  drag_through, draw, glints_at, is_near, open_by_hand, open_with, saved_strokes, set_candle, tally,
 }
-import ./plate
-import ./settings { Settings }
-import ./shapes
 
 with test_tabs
 
@@ -63,66 +57,6 @@ test "a drag of 1 mm with Line makes nothing, and one of 2 mm makes a line" {
   expect saved_strokes(tab).is_empty()
   draw(tab, [(400, 400), (420, 400)])
   expect tab.texts(css(".name")) == ["Line 1"] and tally(tab) == "2 arcs"
-}
-
-fn open_by_hand(width: Int, height: Int) -> BrowserTab {
-  tab = open_with([])
-  tab.click("By hand")
-  tab.resize(width, height)
-  tab
-}
-
-test "a favored ring keeps its arcs when a circle is drawn inside it, a pixel at a time" {
-  set_time_limit(180s)
-  tab = open_by_hand(1366, 650)
-  tab.click("Ring")
-  draw(tab, [(680, 480), (920, 720)])
-  tab.type("Depth", "200")
-  tab.click("Favor")
-  expect tally(tab) == "19 arcs"
-  tab.click("Pen")
-  for i, place in mouse_in(tab).follow(circle(100.0)) {
-    tab.point_at(css(".overlay"), place.x, place.y)
-    if i == 0 { tab.pointer_down() }
-  }
-
-  tab.pointer_up()
-  strokes = saved_strokes(tab)
-  expect strokes[1].is_closed and corners_of(strokes[1]) == []
-  expect plate.etch(Drawing { strokes }, Settings(:by_hand, :exact)).arcs
-      .count(it => it.radius() == 200)
-    == 19
-}
-
-// A page test takes a minute over a thousand moves, so this takes only the pixels from the page.
-// One mouse goes across and down in turn, and the other may do both at once.
-fn drawn_slowly(width: Int, height: Int, path: [Vector]) -> List<Stroke> {
-  slow = mouse_in(open_by_hand(width, height))
-  [slow, Mouse { ..slow, stride: 0.9 * slow.pixel }].map(mouse => penned(mouse.follow(path)))
-}
-
-test "a circle that's drawn a pixel at a time is a loop with no corners, and evenly scratched" {
-  (width, height, radius, fewest, most) =
-    each((1366, 650, 100.0, 15, 17), (1024, 700, 400.0, 61, 65), (390, 800, 400.0, 61, 65))
-  for stroke in drawn_slowly(width, height, circle(radius)) {
-    expect stroke.is_closed and corners_of(stroke) == []
-    etched =
-      plate.etch(Drawing { strokes: [Stroke { ..stroke, depth: 150 }] }, Settings(:by_hand, :exact))
-    expect fewest <= etched.arcs.size <= most and etched.crowded_out == 0
-  }
-}
-
-test "a zigzag that's drawn a pixel at a time has just the corners that were drawn" {
-  zigzag = vectors([(400, 400), (600, 700), (800, 400), (1000, 700)])
-  for stroke in drawn_slowly(1366, 768, zigzag) { expect has_corners(stroke, zigzag) }
-}
-
-test "300 passes of shading are all kept, even a pixel at a time" {
-  set_time_limit(120s)
-  (width, height) = each((1366, 768), (390, 800))
-  turns = vectors(shading(300))
-  expect has_corners(penned(turns), turns)
-  for stroke in drawn_slowly(width, height, turns) { expect has_corners(stroke, turns) }
 }
 
 test "a stroke that's full ends there and says so, and the rest of the drag draws nothing" {

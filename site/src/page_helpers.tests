@@ -23,6 +23,14 @@ pub fn open_with(take strokes: List<Stroke>) -> BrowserTab {
   tab
 }
 
+// Opens a blank plate at By hand, in a window of this size.
+pub fn open_by_hand(width: Int, height: Int) -> BrowserTab {
+  tab = open_with([])
+  tab.click("By hand")
+  tab.resize(width, height)
+  tab
+}
+
 pub fn open_on_phone(take strokes: List<Stroke>) -> BrowserTab {
   tab = blank_tab_with(strokes)
   tab.add_touch_screen()

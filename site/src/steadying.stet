@@ -1,7 +1,7 @@
 // Takes the steps of pixels out of a pen's trail, and leaves the turns that were meant.
 //
-// The line stays within 1 mm of the trail. That's `max_drift` and `bevel`, and what's lost by rounding
-// the trail and the line to points.
+// The line stays within 1 mm of the trail. That's `max_drift` and `bevel`, and what's lost by
+// rounding the trail and the line to points.
 import ./geometry { Vector }
 import ./sampling { corner_degrees }
 
@@ -75,7 +75,10 @@ fn bend(before: Vector, here: Vector, after: Vector) -> List<Vector> {
   // shift at one end of a side turns it by the shift over the side's length, in radians, and no cut
   // leaves a side that's shorter than `room`.
   rounding_degrees = (rounding_shift / room).to_degrees()
-  if degrees + rounding_degrees <= corner_degrees or degrees > sharpest_bevel_degrees { return [here] }
+  if degrees + rounding_degrees <= corner_degrees or degrees > sharpest_bevel_degrees {
+    return [here]
+  }
+
   cut = min(bevel / (degrees / 2.0).to_radians().sin(), room)
   arms.map(arm => here + arm * (cut / arm.length()))
 }
@@ -105,8 +108,8 @@ fn Trail.count_up_to(self, distance: F64) -> Int {
   @distances.partition_point(it => it <= distance)
 }
 
-// The trail's average over a stretch that's `turn_span` long. Going by distance, and not by the places
-// that were reported, makes it the same at any speed.
+// The trail's average over a stretch that's `turn_span` long. Going by distance, and not by the
+// places that were reported, makes it the same at any speed.
 fn Trail.average_at(self, distance: F64) -> Vector {
   (@integral_to(distance + turn_span / 2.0) - @integral_to(distance - turn_span / 2.0)) / turn_span
 }
