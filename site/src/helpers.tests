@@ -2,6 +2,7 @@ import random
 
 import ./drawing { Stroke, StrokeDepth }
 import ./geometry { Point, Vector }
+import ./plate { Plate }
 import ./sampling
 import ./shapes { Shape }
 
@@ -167,3 +168,6 @@ pub fn scribbles(seed: u64, count: Int, max_points: Int) -> List<Stroke> {
 
   strokes
 }
+
+// The depth of each of a plate's arcs, from the farthest to the nearest.
+pub fn depths(plate: Plate) -> List<Int> { plate.arcs.map(arc => Int(arc.sample.depth)).sorted() }
