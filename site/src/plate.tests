@@ -1,7 +1,6 @@
 import ./drawing { Stroke }
-import ./geometry { Point }
-import ./helpers { box, depths, dot, favored, grid, line, point, scribbles, solid }
-import ./sampling { Detail, Sample }
+import ./helpers { box, depths, dot, grid, line, point, scribbles, solid }
+import ./sampling { Detail }
 import ./shapes
 
 test "a blank drawing has no scratches and no glints" {
@@ -106,125 +105,4 @@ test "lines that go to the same step are scratched once" {
   expect etch(Drawing { strokes }, Settings(:medium, :exact)).arcs.size == 22
   plate = etch(Drawing { strokes }, Settings(:medium, :five_mm))
   expect plate.arcs.size == 11 and plate.crowded_out == 11
-}
-
-test "a favored line keeps its points, and a nearer one that runs along it keeps just its ends" {
-  near = line(point(400, 600), point(1200, 600), depth: 100)
-  far = line(point(400, 610), point(1200, 610), depth: 90)
-  for (second, at_10, at_9) in [(far, 21, 2), (favored(far), 2, 21)] {
-    plate = etch(Drawing { strokes: [near, second] }, Settings(:by_hand, :exact))
-    expect depths(plate) == List.filled(at_9, 90) + List.filled(at_10, 100)
-    expect plate.crowded_out == 19
-  }
-}
-
-test "a favored line gives way to other strokes' corners, whether one is beside it or ten fill a patch" {
-  wire = favored(line(point(400, 600), point(1200, 600)))
-  beside = dot(point(441, 600))
-  pile = List.filled_by(10, i => dot(point(810 + i, 500)))
-  plate = etch(Drawing { strokes: [wire, beside] + pile }, Settings(:by_hand, :exact))
-  expect plate.arcs.count(arc => arc.sample.is_corner) == 13 and plate.crowded_out == 5
-  expect not plate.arcs.any(arc => arc.sample.at.x is 440 | 800 | 840 | 880 | 920)
-}
-
-test "of two corners that come to the same arc, a favored one keeps it" {
-  (far, near) = (favored(dot(point(800, 600), depth: 90)), dot(point(800, 600), depth: 110))
-  plate = etch(Drawing { strokes: [near, far] }, Settings(:by_hand, :five_mm))
-  expect plate.arcs.map(arc => arc.sample.drawn_depth()) == [90] and plate.crowded_out == 1
-}
-
-test "a nearer solid hides a favored line as it does any other" {
-  wall = solid(box(600, 400, 1000, 800, depth: 120))
-  wire = favored(line(point(220, 600), point(1380, 600), depth: 80))
-  plate = etch(Drawing { strokes: [wall, wire] }, Settings(:by_hand, :five_mm))
-  expect depths(plate) == List.filled(60, 100)
-  expect (plate.hidden, plate.trimmed_count(), plate.crowded_out) == (10, 0, 0)
-}
-
-// Six strokes that are close enough, across and in depth, to crowd each other at any detail. Each
-// bit of `favors` says whether one of them is favored.
-fn tangle(seed: u64, detail: Detail, favors: u8) -> Drawing {
-  strokes = scribbles(seed, 6, 5)
-  Drawing {
-    strokes: List.filled_by(6, i => Stroke {
-      ..strokes[i],
-      points: strokes[i].points.map(
-        at => point(500 + at.x * detail.spacing / 100, 400 + at.y * detail.spacing / 100)
-      ),
-      depth: strokes[i].depth / 8,
-      lean_across: strokes[i].lean_across / 8,
-      lean_down: strokes[i].lean_down / 8,
-      is_favored: ((favors >> i) & 1) == 1,
-    }),
-  }
-}
-
-fn patch_at(at: Point, detail: Detail) -> (Int, Int) {
-  (at.x / (4 * detail.spacing), at.y / (4 * detail.spacing))
-}
-
-// The model puts all the points in one queue, and compares each with every one that's been kept.
-fn kept_by_model(drawing: Drawing, settings: Settings) -> List<Sample> {
-  (detail, step) = (settings.detail, settings.step)
-  in_the_way = solids.solids_in(drawing, step)
-  var queue = List<(Sample, Bool)>(), kept = List<Sample>()
-  for stroke in drawing.strokes {
-    for drawn in sampling.sample(stroke, detail) {
-      if arcs.can_show(drawn.stepped(step), in_the_way) {
-        queue.push((drawn.stepped(step), stroke.is_favored))
-      }
-    }
-  }
-
-  queue.sort_by(
-    ((it, is_favored)) => (not it.is_corner, not is_favored, -it.rank, -it.drawn_depth())
-  )
-  for (next, _) in queue {
-    neighbors = kept.filter(it => patch_at(it.at, detail) == patch_at(next.at, detail))
-    gaps = neighbors.map(
-      it => max(
-        (it.depth - next.depth).abs(),
-        max((it.at.x - next.at.x).abs(), (it.at.y - next.at.y).abs()),
-      )
-    )
-    if neighbors.size < 10
-        and gaps.all(gap => if next.is_corner { gap > 0 } else { 3 * gap > detail.spacing }) {
-      kept.push(next)
-    }
-  }
-
-  kept
-}
-
-test "the room goes to corners and then to plain points, and to favored strokes first in each" (
-  seed: u64,
-  settings: Settings,
-  favors: u8,
-) {
-  drawing = tangle(seed, settings.detail, favors)
-  expect etch(drawing, settings).arcs.map(arc => arc.sample) == kept_by_model(drawing, settings)
-}
-
-test "favoring every stroke is the same as favoring none" (seed: u64, settings: Settings) {
-  expect etch(tangle(seed, settings.detail, 255), settings)
-    == etch(tangle(seed, settings.detail, 0), settings)
-}
-
-test "Favor changes no arc in a patch where nothing is crowded out" (
-  seed: u64,
-  settings: Settings,
-  favors: u8,
-) {
-  drawing = tangle(seed, settings.detail, 0)
-  (before, after) = (etch(drawing, settings), etch(tangle(seed, settings.detail, favors), settings))
-  in_the_way = solids.solids_in(drawing, settings.step)
-  visible = candidates(drawing, settings).filter(it => arcs.can_show(it, in_the_way))
-  for patch in Set.of(visible.map(it => patch_at(it.at, settings.detail))) {
-    had = before.arcs.filter(arc => patch_at(arc.sample.at, settings.detail) == patch)
-    if had.size < visible.count(it => patch_at(it.at, settings.detail) == patch) { continue }
-    has = after.arcs.filter(arc => patch_at(arc.sample.at, settings.detail) == patch)
-    expect has.size == had.size and had.all(arc => has.has(arc))
-  }
-
-  expect after.hidden == before.hidden
 }

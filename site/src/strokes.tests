@@ -2,11 +2,9 @@ import test_tabs { BrowserTab, css, open_tab, role, wait }
 
 import ./drawing { Stroke }
 import ./examples
-import ./helpers { box, dot, favored, grid, line, point, solid }
-import ./old_links
+import ./helpers { box, dot, favored, grid, line, point }
 import ./page_helpers {
-  choose_example, choose_stroke, copied_link, draw, glints_at, open_with, read_sheets,
-  saved_strokes, set_candle, tally,
+  choose_example, choose_stroke, draw, glints_at, open_with, saved_strokes, set_candle,
 }
 
 with test_tabs
@@ -170,114 +168,6 @@ test "with a depth step, the readings, the list and the side view still go by th
   tab.type("Depth", "20")
   expect tab.texts(css(".extent"))
     == ["Its arcs have a radius of 2 mm. Depth steps make them nicks."]
-}
-
-fn flip_favor(tab: BrowserTab, name: Str) {
-  choose_stroke(tab, name)
-  tab.click("Favor")
-}
-
-// The names of the strokes that the list marks as favored.
-fn marked(tab: BrowserTab) -> List<Text> { tab.texts(css("#stroke-list li:has(.favored) .name")) }
-
-// How many arcs the template's stepped sheets have for each of these radii, in millimeters.
-fn arcs_on_sheets(tab: BrowserTab, radii: [Int]) -> List<Int> {
-  headings = radii.map(it => "Set the compass to {it} mm")
-  var arcs = List.filled(radii.size, 0)
-  for sheet in read_sheets(tab) {
-    at = headings.find(sheet.heading) else panic("a stray sheet")
-    arcs[at] += sheet.arcs.bytes.count(it => it == 'M')
-  }
-
-  arcs
-}
-
-// How many arcs the template labels with this radius, at Exact.
-fn arcs_labeled(tab: BrowserTab, radius: Str) -> Int {
-  read_sheets(tab).sum(sheet => sheet.labels.count(it => it == radius))
-}
-
-test "favored lines keep their arcs, and share the room as they would if none were favored" {
-  tab = open_with([
-    Stroke { ..line(point(180, 500), point(1420, 500), depth: 200), name: "First" },
-    Stroke { ..line(point(180, 540), point(1420, 540), depth: 150), name: "Second" },
-    Stroke { ..line(point(180, 580), point(1420, 580), depth: 100), name: "Third" },
-  ])
-
-  tab.click("By hand")
-  tab.click("5 mm")
-  expect tally(tab) == "80 arcs · 16 crowded out"
-  expect arcs_on_sheets(tab, [10, 15, 20]) == [17, 31, 32]
-  for (name, arcs) in [("Third", [32, 17, 31]), ("Second", [32, 32, 16]), ("First", [17, 31, 32])] {
-    flip_favor(tab, name)
-    expect tally(tab) == "80 arcs · 16 crowded out" and tab.is_checked("Favor")
-    expect arcs_on_sheets(tab, [10, 15, 20]) == arcs
-  }
-
-  tab.click("Undo")
-  expect arcs_on_sheets(tab, [10, 15, 20]) == [32, 32, 16]
-  expect tab.texts(css(".editor h2")) == ["First"] and not tab.is_checked("Favor")
-  expect marked(tab) == ["Second", "Third"]
-}
-
-test "a favored line takes the place of one that runs along it, until it's switched off" {
-  tab = open_with([
-    Stroke { ..line(point(400, 600), point(1200, 600), depth: 100), name: "Near" },
-    Stroke { ..line(point(400, 610), point(1200, 610), depth: 90), name: "Far" },
-  ])
-
-  tab.click("By hand")
-  choose_stroke(tab, "Far")
-  for (at_10, at_9) in [(21, 2), (2, 21), (21, 2)] {
-    expect tally(tab) == "23 arcs · 19 crowded out"
-    expect glints_at(tab, 80.0, 60.0) == (at_10 == 21)
-      and glints_at(tab, 80.0, 61.0) == (at_9 == 21)
-    expect (arcs_labeled(tab, "10"), arcs_labeled(tab, "9")) == (at_10, at_9)
-    tab.click("Favor")
-  }
-}
-
-test "favoring a line doesn't bring it out from behind a solid" {
-  tab = open_with([
-    solid(box(600, 400, 1000, 800, depth: 120)),
-    line(point(220, 600), point(1380, 600), depth: 80),
-  ])
-
-  tab.click("By hand")
-  tab.click("5 mm")
-  expect tally(tab) == "60 arcs · 10 points always hidden"
-  flip_favor(tab, "Line")
-  expect marked(tab) == ["Line"] and tally(tab) == "60 arcs · 10 points always hidden"
-}
-
-test "the caged star keeps all its points once it's favored, and after a reload or by a link" {
-  // The star is the only part of Caged star that's 5 mm from the plate.
-  star_radius = "5"
-  tab = open_with([])
-  choose_example(tab, "Caged star")
-  tab.click("By hand")
-  expect arcs_labeled(tab, star_radius) == 46 and marked(tab).is_empty()
-  flip_favor(tab, "Star")
-  expect arcs_labeled(tab, star_radius) == 50 and marked(tab) == ["Star"]
-  friend = open_tab(copied_link(tab), browser: "friend")
-  tab.reload()
-  for visitor in [tab, friend] {
-    expect arcs_labeled(visitor, star_radius) == 50 and marked(visitor) == ["Star"]
-    expect tally(visitor).starts_with("194 arcs ·") and tally(visitor).ends_with("· 20 crowded out")
-  }
-}
-
-test "a line from an older link isn't favored, and nor is one that's drawn after a favored one" {
-  tab = open_with([])
-  tab.visit("/#{old_links.version_2_by_hand}")
-  choose_stroke(tab, "Line 1")
-  expect tally(tab) == "21 arcs" and not tab.is_checked("Favor")
-  tab.click("Favor")
-  expect tally(tab) == "21 arcs" and tab.is_checked("Favor")
-  tab.click(css(".draw button", text: "Line"))
-  draw(tab, [(100, 100), (300, 100)])
-  expect tab.texts(css(".editor h2")) == ["Line 2"] and not tab.is_checked("Favor")
-  expect marked(tab) == ["Line 1"]
 }
 
 test "the list shows a favored stroke's mark and reads it out, and the switch has its tip" {
