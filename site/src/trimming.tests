@@ -8,7 +8,7 @@ import ./depth_steps { DepthStep }
 import ./drawing { Drawing, Lean, Stroke, StrokeDepth }
 import ./geometry { Point, Vector }
 import ./helpers { box, depths, dot, grid, line, point, scribbles, solid }
-import ./light
+import ./light { Notch }
 import ./plate { Plate, etch }
 import ./sampling { Sample }
 import ./settings { Settings }
@@ -182,11 +182,7 @@ fn should_glint(strokes: [Stroke], step: DepthStep, sample: Sample, bearing: Int
   is_seen
 }
 
-fn expect_glints_as_pictured(
-  take strokes: List<Stroke>,
-  bearing: light.Notch,
-  step: DepthStep = :exact,
-) {
+fn expect_glints_as_pictured(take strokes: List<Stroke>, bearing: Notch, step: DepthStep = :exact) {
   (drawing, settings) = (Drawing { strokes }, Settings(:by_hand, step))
   plate = etch(drawing, settings)
   lit = Set.of(plate.glints(F64(bearing)).map(glint => Int(glint.arc)))
@@ -197,14 +193,11 @@ fn expect_glints_as_pictured(
   }
 }
 
-test "several solids of any shape hide what a picture of them does" (
-  seed: u64,
-  bearing: light.Notch,
-) {
+test "several solids of any shape hide what a picture of them does" (seed: u64, bearing: Notch) {
   expect_glints_as_pictured(scribbles(seed, 4, 6), bearing)
 }
 
-test "stepped solids hide what a picture of them does" (seed: u64, bearing: light.Notch) {
+test "stepped solids hide what a picture of them does" (seed: u64, bearing: Notch) {
   // Few scribbles would go to one step, so every other one is made to lean only slightly.
   var strokes = scribbles(seed, 4, 6)
   for i in [0, 2] {
