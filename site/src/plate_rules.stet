@@ -164,7 +164,8 @@ pub proof fn favored_points_come_first(
   }
 
   spec first = favored.filter(it => arcs.can_show(it, in_the_way))
-  prove points == favored + points[favored.size..]
+
+  // The favored points are still first once the hidden ones have been set aside.
   prove first.size <= visible.size and visible[..first.size] == first
   prove every i, sample in first { crowding.yields_only_to(sample, favored, kept, detail) } by {
     crowding.more_rivals(sample, visible[..=i], favored, kept, detail)
